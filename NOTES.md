@@ -1,0 +1,20 @@
+# Notes
+
+## Open questions
+- **How does a student name a cell, when labels hide identity?** By any spot that showed it. A link
+  says that one spot's cell is the mother of another's. A grandmother, or the same cell, is wrong.
+- **What is "exactly once" when many spots show one cell?** A pair of cells is scored the first time
+  that it's claimed. Claiming it again, by any spots, neither earns nor costs anything.
+- **Does light reach a lit cell's daughters?** They get their mother's dye, faded as it is, since
+  nothing makes more. They don't inherit her slowness.
+- **Are the days real?** No. Each dish has its own clock, which jumps forward to each picture.
+- **Who is the facility's instructor?** One server is one facility. Whoever runs it names the
+  instructors, and anyone who can reach it may join as a student.
+
+## Rules that must always hold
+1. My picture fades and slows the cells that were inside its area at that moment, and no others.
+2. A spot's label never tells me which cell it is.
+3. Each parent and child that I claim is scored exactly once, against what happened in my own dish.
+4. I can't take anything back: my pictures stay, time runs forward, and my submission is final.
+5. Only I can work on my dish, and no other student can see it.
+6. Only an instructor sees a dish's true tree, and only once it's submitted.
