@@ -1,16 +1,87 @@
 // One cell, from its birth until it divides.
 import random
-import ./stage { dish_side, Point }
+import ./stage { Coordinate, dish_side, Minute, Point }
 
-// All that a cell does by chance comes from its own seed, so what happens to one cell can't change
-// another's luck.
-pub data Cell { seed: u64, position: Point }
+// A cell's place in its colony's list. Students are never sent one.
+pub type CellId = Size
 
-// One of the cells that a dish starts with.
+// Growth is counted in small units, and a healthy cell gains this many a minute.
+const full_pace = 1_000
+const shortest_cycle = 16 * 60 * full_pace
+const longest_cycle = 24 * 60 * full_pace
+
+// These are in micrometers, along each axis.
+const longest_step = 2
+const longest_parting = 8
+
+pub type Cycle = Int where shortest_cycle <= it <= longest_cycle
+
+pub data Cell {
+  // All that a cell does by chance comes from its own seed, so what happens to one cell can't
+  // change another's luck.
+  seed: u64,
+  position: Point,
+  cycle: Cycle,  // It divides when it has grown this much.
+  growth: Size = 0,
+  mother: CellId? = none,
+  born_at: Minute = 0,
+  divided_at: Minute? = none,
+}
+
+// One of the cells that a dish starts with. It's away from the walls, and has some hours to go
+// before it divides.
 pub fn founder(edit rng: random.Rng) -> Cell {
   (low, high) = (dish_side / 5, dish_side * 4 / 5)
   Cell {
     seed: rng.next(),
     position: Point { x: rng.between(low, high), y: rng.between(low, high) },
+    cycle: rng.between(shortest_cycle, longest_cycle),
+    growth: rng.below(shortest_cycle * 3 / 4),
   }
+}
+
+// A cell that has divided lives on only as its daughters.
+pub fn Cell.is_present(self) -> Bool { @divided_at is none }
+
+pub fn Cell.is_ready_to_divide(self) -> Bool { @growth >= @cycle }
+
+// Wanders and grows through the minute that ends at `minute`.
+pub fn Cell.live(edit self, minute: Minute) {
+  var rng = random.stream(@seed, minute)
+  (right, down) = offset(edit rng, longest_step)
+  @position = @position.moved(right, down)
+  @growth += full_pace
+}
+
+// No minute has this number.
+const division_stream = -1
+
+// Returns the two daughters, who start on opposite sides of where this cell was.
+pub fn Cell.divide(edit self, own_id: CellId, minute: Minute) -> (Cell, Cell) {
+  @divided_at = minute
+  var rng = random.stream(@seed, division_stream)
+  (right, down) = offset(edit rng, longest_parting)
+  first = @daughter(own_id, minute, @position.moved(right, down), edit rng)
+  second = @daughter(own_id, minute, @position.moved(-right, -down), edit rng)
+  (first, second)
+}
+
+fn Cell.daughter(
+  self,
+  own_id: CellId,
+  minute: Minute,
+  position: Point,
+  edit rng: random.Rng,
+) -> Cell {
+  Cell {
+    seed: rng.next(),
+    position,
+    cycle: rng.between(shortest_cycle, longest_cycle),
+    mother: own_id,
+    born_at: minute,
+  }
+}
+
+fn offset(edit rng: random.Rng, reach: Coordinate) -> (Int, Int) {
+  (rng.between(-reach, reach), rng.between(-reach, reach))
 }

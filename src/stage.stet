@@ -10,3 +10,8 @@ pub type Minute = Int where 0 <= it <= last_minute
 pub type Coordinate = Int where 0 <= it < dish_side
 
 pub data Point { x: Coordinate, y: Coordinate }
+
+// The dish's walls stop whatever would leave it.
+pub fn Point.moved(self, right: Int, down: Int) -> Point {
+  Point { x: (@x + right).clamp(0, dish_side - 1), y: (@y + down).clamp(0, dish_side - 1) }
+}
