@@ -14,6 +14,16 @@ const longest_cycle = 24 * 60 * full_pace
 const longest_step = 2
 const longest_parting = 8
 
+pub const fresh_dye = 1_000_000
+
+// Each percent of brightness fades this fraction of the dye, so full brightness takes a fifth.
+const fading_divisor = 500
+
+// Ten pictures at full brightness halve a cell's pace.
+const half_pace_dose = 1_000
+
+pub type Brightness = Int where 1 <= it <= 100
+pub type Dye = Int where 0 <= it <= fresh_dye
 pub type Cycle = Int where shortest_cycle <= it <= longest_cycle
 
 pub data Cell {
@@ -23,6 +33,8 @@ pub data Cell {
   position: Point,
   cycle: Cycle,  // It divides when it has grown this much.
   growth: Size = 0,
+  dye: Dye = fresh_dye,
+  dose: Size = 0,  // The total brightness of the pictures that it has been in.
   mother: CellId? = none,
   born_at: Minute = 0,
   divided_at: Minute? = none,
@@ -45,12 +57,31 @@ pub fn Cell.is_present(self) -> Bool { @divided_at is none }
 
 pub fn Cell.is_ready_to_divide(self) -> Bool { @growth >= @cycle }
 
+pub fn Cell.expose(edit self, brightness: Brightness) {
+  claim self == Cell { ..old self, dye: @dye, dose: @dose }
+
+  @dye -= (@dye * brightness).ceil_div(fading_divisor)
+  @dose += brightness
+}
+
+// How fast a cell grows and wanders, out of `full_pace`.
+fn pace(dose: Size) -> Int {
+  claim (result == full_pace) == (dose == 0)
+
+  full_pace * half_pace_dose / (half_pace_dose + dose)
+}
+
+pub proof fn light_never_speeds_a_cell_up(less: Size, more: Size) {
+  require less <= more
+  claim pace(more) <= pace(less)
+}
+
 // Wanders and grows through the minute that ends at `minute`.
 pub fn Cell.live(edit self, minute: Minute) {
   var rng = random.stream(@seed, minute)
   (right, down) = offset(edit rng, longest_step)
-  @position = @position.moved(right, down)
-  @growth += full_pace
+  if rng.below(full_pace) < pace(@dose) { @position = @position.moved(right, down) }
+  @growth += pace(@dose)
 }
 
 // No minute has this number.
@@ -77,6 +108,7 @@ fn Cell.daughter(
     seed: rng.next(),
     position,
     cycle: rng.between(shortest_cycle, longest_cycle),
+    dye: @dye,
     mother: own_id,
     born_at: minute,
   }

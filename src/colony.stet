@@ -1,8 +1,8 @@
 // The truth about a dish: every cell that has lived in it so far.
 import random
 import server/store
-import ./cell { Cell }
-import ./stage { last_minute, Minute }
+import ./cell { Brightness, Cell }
+import ./stage { Area, last_minute, Minute }
 
 const founder_count = 6
 
@@ -21,10 +21,44 @@ pub fn Colony.new(seed: u64) -> Colony {
   Colony { cells }
 }
 
+// Lights an area for a moment.
+pub fn Colony.light(edit self, area: Area, brightness: Brightness) {
+  claim is_lit(old self, self, area, brightness)
+
+  for edit target in @cells {
+    if target.is_present() and area.has(target.position) { target.expose(brightness) }
+  }
+}
+
+// Each cell that was in the area has lost dye, if it had any, and taken the dose that slows it.
+// Nothing else is different.
+pub spec fn is_lit(before: Colony, after: Colony, area: Area, brightness: Int) -> Bool {
+  after.minute == before.minute
+    and after.cells.size == before.cells.size
+    and every id, was in before.cells {
+      now = after.cells[id]
+      if was.divided_at is none and area.has(was.position) {
+        (now.dye < was.dye or now.dye == 0)
+          and now.dose == was.dose + brightness
+          and now == Cell { ..was, dye: now.dye, dose: now.dose }
+      } else {
+        now == was
+      }
+    }
+}
+
+// No cell has been lost, faded or slowed, and any new ones are at full pace.
+pub spec fn is_unharmed(before: [Cell], after: [Cell]) -> Bool {
+  before.size <= after.size
+    and (every id, was in before { after[id].dye == was.dye and after[id].dose == was.dose })
+    and (every id in before.size..after.size { after[id].dose == 0 })
+}
+
 // Lets time pass in the dark.
 pub fn Colony.grow_until(edit self, minute: Minute) {
   require minute >= @minute
   claim @minute == minute
+  claim is_unharmed(old @cells, @cells)
 
   while @minute < minute { @pass_minute() }
 }
@@ -32,6 +66,7 @@ pub fn Colony.grow_until(edit self, minute: Minute) {
 fn Colony.pass_minute(edit self) {
   require @minute < last_minute
   claim @minute == old @minute + 1
+  claim is_unharmed(old @cells, @cells)
 
   @minute += 1
   for id in 0..@cells.size {

@@ -1,3 +1,6 @@
+import ./cell { fresh_dye }
+import ./stage { Point, whole_dish }
+
 fn grown_in_the_dark(seed: u64) -> Colony {
   var colony = Colony(seed)
   colony.grow_until(last_minute)
@@ -44,4 +47,76 @@ test "a pause on the way changes nothing" (seed: u64, pause: Minute) {
   colony.grow_until(pause)
   colony.grow_until(last_minute)
   expect colony == grown_in_the_dark(seed)
+}
+
+fn pinpoint(point: Point) -> Area { Area { x: point.x, y: point.y, width: 1, height: 1 } }
+
+test "an area lights a cell on its left or top edge, but not on its right or bottom one" {
+  (left, up, dose) = each((0, 0, 40), (9, 9, 40), (10, 0, 0), (0, 10, 0), (-1, 0, 0), (0, -1, 0))
+  var colony = Colony(1)
+  at = colony.cells[0].position
+  colony.light(Area { x: at.x - left, y: at.y - up, width: 10, height: 10 }, 40)
+  expect colony.cells[0].dose == dose
+}
+
+test "light misses a cell that has left the area, and one that has yet to arrive" {
+  var left = Colony(1), arriving = Colony(1)
+  left.grow_until(120)
+  unlit = copy left
+
+  left.light(pinpoint(Colony(1).cells[0].position), 100)
+  arriving.light(pinpoint(unlit.cells[0].position), 100)
+  arriving.grow_until(120)
+  expect left == unlit and arriving == unlit
+}
+
+// A founder and its descendants, without the ids that other families' births would shift.
+fn Colony.family(self, founder: Size) -> List<Cell> {
+  var ids: List<Size> = [founder]
+  for id, child in @cells {
+    if child.mother is some(mother) and ids.has(mother) { ids.push(id) }
+  }
+
+  ids.map(id => Cell { ..@cells[id], mother: none })
+}
+
+test "a family that light missed lives just as it would have in the dark" (seed: u64) {
+  left_half = Area { x: 0, y: 0, width: 500, height: 1_000 }
+  var colony = Colony(seed)
+  for _ in 0..10 { colony.light(left_half, 100) }
+  colony.grow_until(last_minute)
+  dark = grown_in_the_dark(seed)
+  for id, first in Colony(seed).cells {
+    expect (colony.family(id) == dark.family(id)) == (first.position.x >= 500)
+  }
+}
+
+test "ten pictures at full brightness double the wait for a division" (seed: u64) {
+  var colony = Colony(seed)
+  for _ in 0..10 { colony.light(whole_dish, 100) }
+  colony.grow_until(last_minute)
+  lit = colony.cells[0].divided_at else panic("it didn't divide")
+  dark = grown_in_the_dark(seed).cells[0].divided_at else panic("it didn't divide")
+  expect lit.ceil_div(2) == dark
+}
+
+test "a lit cell wanders less" {
+  var lit = Colony(1).cells[0], moves = 0
+  for _ in 0..10 { lit.expose(100) }
+  for minute in 1..=1_000 {
+    before = lit.position
+    lit.live(minute)
+    if lit.position != before { moves += 1 }
+  }
+
+  expect 430 <= moves <= 530  // In the dark it would move in about 960 of them.
+}
+
+test "daughters inherit faded dye, but not the dose" {
+  var colony = Colony(1)
+  colony.light(whole_dish, 100)
+  colony.grow_until(last_minute)
+  for child in colony.cells[founder_count..] {
+    expect child.dye == fresh_dye * 4 / 5 and child.dose == 0
+  }
 }
