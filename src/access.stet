@@ -1,6 +1,9 @@
 // Who may see what. Handlers look inside rows only through these functions.
+import error
 import server/private_rows { Reader }
 import server/saved_state { Tx }
+import ./dish { Dish }
+import ./state { State }
 
 // A member at work on their own dishes. The field is private, so that handlers can't read a row
 // themselves.
@@ -16,3 +19,9 @@ pub fn writer_for(tx: Tx) -> Student {
 pub fn Student.id(self) -> Str { @reader.owner }
 
 pub fn Student.key(self, dish_id: Str) -> (Text, Text) { (@id(), dish_id) }
+
+// Someone else's dish gets 404, as if it didn't exist.
+pub fn Student.dish(self, state: State, dish_id: Str) -> Dish {
+  stored = error.found(state.dishes.get(@key(dish_id)))
+  error.found(stored.read(@reader))
+}

@@ -63,6 +63,13 @@ pub fn Colony.grow_until(edit self, minute: Minute) {
   while @minute < minute { @pass_minute() }
 }
 
+pub fn Colony.grown_until(take self, minute: Minute) -> Colony {
+  require minute >= @minute
+
+  @grow_until(minute)
+  self
+}
+
 fn Colony.pass_minute(edit self) {
   require @minute < last_minute
   claim @minute == old @minute + 1

@@ -1,6 +1,8 @@
 // Cells Under Scarce Light: a service on which students practice following dividing cells.
 //
 // What must never happen, and what stops it. NOTES.md has the rules in a student's words.
+// - Light touches a cell outside its area: the claims on `Dish.take_picture` and in colony.stet.
+// - A label gives a cell away: the claims on `Picture` and `picture_view`.
 // - A student sees or changes another's dish: `Private` rows, access.stet and `State.rules`.
 
 import cores
@@ -37,7 +39,7 @@ fn main() {
   port = settings.port("PORT") else 8080
 
   http_config = http.Config {
-    max_body: 65_536,
+    max_body: 256 * 1_024,  // enough for all of a dish's shots at once
     logged_params: ["id"],  // The log shows each write's :id, so it mustn't be a secret.
   }
 

@@ -1,7 +1,7 @@
 // These tests run the real server on a simulated network, disk and clock.
 import server/access_test { Customer }
 import server/request_search
-import server/scenarios { TestClient, anonymous, as_user, kill, start }
+import server/scenarios { Reply, TestClient, anonymous, as_user, kill, start }
 
 fn with_server(scenario: fn()) { scenarios.run(main, scenario) }
 
@@ -26,10 +26,54 @@ test "a dish is started once for each idempotency key, even across a crash" with
   })
 }
 
+const whole_dish = `{"x":0,"y":0,"width":1000,"height":1000}`
+
+fn shot(minute: Int, brightness: Int = 20, area: Str = whole_dish) -> Text {
+  "\{\"minute\":{minute},\"area\":{area},\"brightness\":{brightness}}"
+}
+
+// Returns the new dish's path.
+fn start_dish(student: TestClient) -> Text { "/dishes/{student.post("/dishes", "").text_at("id")}" }
+
+fn take_pictures(student: TestClient, dish: Str, shots: [Text]) -> Reply {
+  student.post("{dish}/pictures", "\{\"shots\":[{shots.join(",")}]}")
+}
+
+test "a schedule returns a numbered picture for each shot" with scenarios {
+  with_server(() => {
+    ann = sign_up("ann")
+    taken = take_pictures(ann, start_dish(ann), [shot(0), shot(90)])
+    expect taken.status() == 201 and taken.int_at("pictures.size") == 2
+    expect taken.int_at("pictures.1.number") == 2 and taken.json_at("pictures.1.shot") == shot(90)
+    for at in 0..6 {
+      expect taken.text_at("pictures.1.spots.{at}.label") == "p2s{at + 1}"
+    }
+  })
+}
+
+test "if one shot of a schedule is refused, none is taken" with scenarios {
+  with_server(() => {
+    ann = sign_up("ann")
+    dish = start_dish(ann)
+    backward = take_pictures(ann, dish, [shot(60), shot(59)])
+    expect backward.status() == 409 and backward.text_at("error") == "in_the_past"
+
+    outside = shot(60, area: `{"x":1,"y":0,"width":1000,"height":1}`)
+    empty = shot(60, area: `{"x":0,"y":0,"width":1,"height":0}`)
+    for bad in [shot(-1), shot(4_321), shot(60, 0), shot(60, 101), outside, empty] {
+      expect take_pictures(ann, dish, [shot(30), bad]).status() == 400
+    }
+
+    expect take_pictures(ann, dish, []).status() == 400
+    expect take_pictures(ann, dish, [shot(0)]).int_at("pictures.0.number") == 1
+  })
+}
+
 // The tests below find each route by themselves. If one can't make a request work, send that route
 // one here.
 fn set_up_student(name: Str) -> Customer {
   (student, spare) = (sign_up(name), log_in(name))
+  _ = take_pictures(student, start_dish(student), [shot(0), shot(600)])
   Customer { people: [student], leavers: [(spare, spare.new_request("POST", "/logout", ""))] }
 }
 

@@ -3,6 +3,7 @@
 import server/private_rows { Private }
 import server/saved_state { Tx }
 import server/store
+import ./camera { Picture }
 import ./dish { Dish }
 
 const max_dishes = 200
@@ -10,6 +11,9 @@ const max_dishes = 200
 pub type State {
   // By student and dish id.
   pub dishes: store.Table<(Text, Text), Private<Dish>> = store.Table(),
+
+  // By student, dish id and the picture's number, which starts at 1.
+  pub pictures: store.Table<(Text, Text, Int), Private<Picture>> = store.Table(),
 }
 
 pub State is store.Tables
@@ -22,11 +26,20 @@ pub State is saved_state.Stored {
   // This runs after every change. If a rule is broken, nothing is saved.
   fn rules(before: State, after: State, edit tx: Tx) {
     // A new table won't compile until it's listed here.
-    State { dishes } = after
+    State { dishes, pictures } = after
 
     only_own_dishes = dishes.all_changes(before.dishes, ((owner, _), _, _) => owner == tx.user_id)
       and dishes.all_new_values(before.dishes, row => row.owner, id => id == tx.user_id)
     tx.guard_rule("a student can change only their own dishes", only_own_dishes)
+
+    only_own_pictures = pictures.all_changes(
+      before.pictures,
+      ((owner, _, _), _, _) => owner == tx.user_id,
+    ) and pictures.all_new_values(before.pictures, row => row.owner, id => id == tx.user_id)
+    tx.guard_rule("a student can add only their own pictures", only_own_pictures)
+
+    pictures_stay = pictures.all_old_rows(before.pictures, _ => false)
+    tx.guard_rule("a picture is never changed or removed", pictures_stay)
 
     tx.guard_rule(
       "a student's dishes are within the quota",

@@ -1,5 +1,7 @@
 // These tests break each rule in `State.rules` on purpose. The routes never do, so nothing else
 // would notice if a rule were weakened or removed.
+import ./camera { Shot }
+import ./stage { Minute, whole_dish }
 
 fn is_allowed(before: State, user_id: Str, make_edit: fn(edit State)) -> Bool {
   var after = copy before, tx = saved_state.fake_tx(user_id, Moment.epoch())
@@ -36,4 +38,19 @@ test "a student has at most 200 dishes" {
     "ann",
     state => for i in 1..201 { state.put_dish("ann", i, Dish(2)) },
   )
+}
+
+fn shot_at(minute: Minute) -> Shot { Shot { minute, area: whole_dish, brightness: 20 } }
+
+test "a student adds only their own pictures, and never changes one" {
+  var dish = Dish(1), before = State {}
+  (first, second) = (dish.take_picture(shot_at(0), 1), dish.take_picture(shot_at(5), 2))
+  before.pictures.put(("ann", "0", 1), Private("ann", first))
+
+  (anns, bos) = (Private("ann", second), Private("bo", second))
+  expect is_allowed(before, "ann", state => state.pictures.put(("ann", "0", 2), anns))
+  expect not is_allowed(before, "bo", state => state.pictures.put(("ann", "0", 2), bos))
+  expect not is_allowed(before, "ann", state => state.pictures.put(("ann", "0", 2), bos))
+  expect not is_allowed(before, "ann", state => state.pictures.put(("ann", "0", 1), anns))
+  expect not is_allowed(before, "ann", state => state.pictures.remove(("ann", "0", 1)))
 }

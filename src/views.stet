@@ -1,0 +1,34 @@
+// What a student is shown. Replies have their own types, so that nothing stored is sent by
+// accident.
+import json { Json }
+import ./camera { Picture, Shot, Spot }
+import ./dish { Dish }
+import ./label { Label, Ordinal }
+
+pub data DishView is Json { id: Text, minute: Int, pictures: Int }
+
+pub fn dish_view(id: Str, dish: Dish) -> DishView {
+  DishView { id, minute: dish.minute(), pictures: dish.picture_count }
+}
+
+pub data SpotView { label: Label, x: Int, y: Int, intensity: Int, size: Int }
+pub data PictureView { number: Int, shot: Shot, spots: List<SpotView> }
+
+pub fn picture_view(number: Ordinal, picture: Picture) -> PictureView {
+  // A label is only the picture's number and the spot's place in its list.
+  claim result.spots.size == picture.spots.size
+  claim every at, shown in result.spots {
+    shown.label.picture == number
+      and shown.label.spot == at + 1
+      and picture.spots[at]
+        == Spot { x: shown.x, y: shown.y, intensity: shown.intensity, size: shown.size }
+  }
+
+  var spots = List<SpotView>()
+  for at, spot in picture.spots {
+    Spot { x, y, intensity, size } = spot
+    spots.push(SpotView { label: Label { picture: number, spot: at + 1 }, x, y, intensity, size })
+  }
+
+  PictureView { number, shot: picture.shot, spots }
+}
