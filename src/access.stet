@@ -1,13 +1,21 @@
 // Who may see what. Handlers look inside rows only through these functions.
 import error
-import server/private_rows { Reader }
+import server/http
+import server/private_rows { Private, Reader }
 import server/saved_state { Tx }
+import ./camera { Picture }
 import ./dish { Dish }
 import ./state { State }
 
 // A member at work on their own dishes. The field is private, so that handlers can't read a row
 // themselves.
 pub check Student { reader: Reader }
+
+pub fn viewer_for(caller: http.SignedIn<Text>) -> Student {
+  claim result.reader.owner == caller.id
+
+  Student { reader: private_rows.read_as(caller.id) }
+}
 
 // Who a change is for, which a handler can't set.
 pub fn writer_for(tx: Tx) -> Student {
@@ -20,8 +28,11 @@ pub fn Student.id(self) -> Str { @reader.owner }
 
 pub fn Student.key(self, dish_id: Str) -> (Text, Text) { (@id(), dish_id) }
 
+// Returns none for someone else's row.
+pub fn Student.read<T: Copy>(self, stored: Private<T>) -> T? { stored.read(@reader) }
+
 // Someone else's dish gets 404, as if it didn't exist.
 pub fn Student.dish(self, state: State, dish_id: Str) -> Dish {
   stored = error.found(state.dishes.get(@key(dish_id)))
-  error.found(stored.read(@reader))
+  error.found(@read(stored))
 }

@@ -20,7 +20,7 @@ import ./state { database }
 import ./student_routes
 
 // A stored row can be read only through these functions, whichever route asks.
-claim never uses private_rows.read_as except [access.writer_for]
+claim never uses private_rows.read_as except [access.viewer_for, access.writer_for]
 
 fn add_routes(edit router: http.Router<Text>) {
   accounts.add_routes(edit router)

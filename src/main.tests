@@ -1,7 +1,9 @@
 // These tests run the real server on a simulated network, disk and clock.
+import tasks
 import server/access_test { Customer }
 import server/request_search
 import server/scenarios { Reply, TestClient, anonymous, as_user, kill, start }
+import server/two_worlds
 
 fn with_server(scenario: fn()) { scenarios.run(main, scenario) }
 
@@ -69,6 +71,55 @@ test "if one shot of a schedule is refused, none is taken" with scenarios {
   })
 }
 
+test "dishes and pictures can be read again after a crash, a page at a time" with scenarios {
+  with_server(() => {
+    ann = sign_up("ann")
+    (dish, _) = (start_dish(ann), start_dish(ann))
+    taken = take_pictures(ann, dish, [shot(0), shot(60), shot(120)])
+
+    kill()
+    start([])
+    expect ann.get(dish).int_at("minute") == 120
+    listed = ann.get("/dishes")
+    expect listed.int_at("dishes.0.pictures") == 3 and listed.int_at("dishes.1.pictures") == 0
+
+    first = ann.get("{dish}/pictures?limit=2")
+    second = ann.get("{dish}/pictures?from={first.text_at("next")}")
+    expect first.json_at("pictures.1") == taken.json_at("pictures.1")
+    expect second.json_at("pictures") == "[{taken.json_at("pictures.2")}]"
+  })
+}
+
+test "schedules that are sent together are taken whole, one after the other" with scenarios {
+  with_server(() => {
+    ann = sign_up("ann")
+    dish = start_dish(ann)
+    replies = simulate(only: [], () => {
+      tasks.map_index(3, _ => take_pictures(ann, dish, [shot(60), shot(60)]))
+    })
+
+    expect replies.map(reply => reply.int_at("pictures.0.number")).sorted() == [1, 3, 5]
+    expect ann.get(dish).int_at("pictures") == 6
+  })
+}
+
+test "whatever fails, a picture that was sent is kept, and a retry spends no more light"
+    with scenarios {
+  with_server(() => {
+    ann = sign_up("ann")
+    dish = start_dish(ann)
+    retrier = ann.with_header("idempotency-key", "k")
+    first = simulate(() => take_pictures(retrier, dish, [shot(60)]))
+
+    expect take_pictures(retrier, dish, [shot(60)]).status() == 201
+    saved = ann.get("{dish}/pictures")
+    expect saved.int_at("pictures.size") == 1 and ann.get(dish).int_at("pictures") == 1
+    if first.end is :status(201) {
+      expect saved.json_at("pictures") == first.json_at("pictures")
+    }
+  })
+}
+
 // The tests below find each route by themselves. If one can't make a request work, send that route
 // one here.
 fn set_up_student(name: Str) -> Customer {
@@ -84,4 +135,13 @@ test "each route keeps students apart" with scenarios {
 
 test "no sequence of requests breaks a rule" (seed: request_search.Seed) with scenarios {
   request_search.run(with_server, seed, set_up_student)
+}
+
+test "no other student can tell that Ann has a dish" with scenarios {
+  two_worlds.run(with_server, worlds => {
+    (ann, bo) = (set_up_student("ann").people[0], set_up_student("bo").people[0])
+    _ = worlds.secretly(owner: ann, outsiders: [bo, anonymous()], () => {
+      take_pictures(ann, start_dish(ann), [shot(60)])
+    })
+  })
 }

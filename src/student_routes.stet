@@ -8,11 +8,14 @@ import ./access
 import ./camera { Shot }
 import ./dish { Dish, max_pictures, Refusal }
 import ./state { database }
-import ./views { dish_view, picture_view, PictureView }
+import ./views { dish_view, DishView, picture_view, PictureView, WantedPage }
 
 pub fn add_routes(edit router: http.Router<Text>) {
   router.write("POST /dishes", start_dish)
+  router.read("GET /dishes", list_dishes)
+  router.read("GET /dishes/:id", show_dish)
   router.write("POST /dishes/:id/pictures", take_pictures)
+  router.read("GET /dishes/:id/pictures", list_pictures)
 }
 
 fn explain(refusal: Refusal) -> error.Error {
@@ -32,6 +35,24 @@ fn start_dish(caller: SignedIn<Text>, request: Request) -> Response {
     state.dishes.insert(student.key(id), Private(student.id(), dish))
     Created(dish_view(id, dish)).respond()
   })
+}
+
+data DishPage is Json { dishes: List<DishView>, next: Text? }
+
+fn list_dishes(caller: SignedIn<Text>, request: Request, wanted: WantedPage) -> DishPage {
+  database.read(request, state => {
+    student = access.viewer_for(caller)
+    rows = state.dishes.all().under(student.id())
+    page = rows.page(wanted.from, wanted.limit, ((_, id), stored) => {
+      dish_view(id, try student.read(stored))
+    })
+
+    DishPage { dishes: page.items, next: page.next }
+  })
+}
+
+fn show_dish(caller: SignedIn<Text>, request: Request, id: Str) -> DishView {
+  database.read(request, state => dish_view(id, access.viewer_for(caller).dish(state, id)))
 }
 
 type Shots = List<Shot> where 1 <= it.size <= max_pictures
@@ -56,5 +77,25 @@ fn take_pictures(
 
     state.dishes.put(student.key(id), Private(student.id(), dish))
     Created(TakenPictures { pictures }).respond()
+  })
+}
+
+data PicturePage is Json { pictures: List<PictureView>, next: Text? }
+
+fn list_pictures(
+  caller: SignedIn<Text>,
+  request: Request,
+  id: Str,
+  wanted: WantedPage,
+) -> PicturePage {
+  database.read(request, state => {
+    student = access.viewer_for(caller)
+    _ = student.dish(state, id)  // This fails unless they have such a dish.
+    rows = state.pictures.all().under(student.key(id))
+    page = rows.page(wanted.from, wanted.limit, ((_, _, number), stored) => {
+      picture_view(number, try student.read(stored))
+    })
+
+    PicturePage { pictures: page.items, next: page.next }
   })
 }

@@ -1,9 +1,15 @@
 // What a student is shown. Replies have their own types, so that nothing stored is sent by
 // accident.
 import json { Json }
+import server/http
 import ./camera { Picture, Shot, Spot }
 import ./dish { Dish }
 import ./label { Label, Ordinal }
+
+pub type PageSize = Int where 1 <= it <= 200
+
+// `from` is the `next` of the page before.
+pub data WantedPage is http.Query { from: Text = "", limit: PageSize = 50 }
 
 pub data DishView is Json { id: Text, minute: Int, pictures: Int }
 
