@@ -4,6 +4,7 @@ import server/http
 import server/private_rows { Private, Reader }
 import server/saved_state { Tx }
 import ./camera { Picture }
+import ./camera { Picture }
 import ./dish { Dish }
 import ./state { State }
 
@@ -35,4 +36,10 @@ pub fn Student.read<T: Copy>(self, stored: Private<T>) -> T? { stored.read(@read
 pub fn Student.dish(self, state: State, dish_id: Str) -> Dish {
   stored = error.found(state.dishes.get(@key(dish_id)))
   error.found(@read(stored))
+}
+
+// All of a dish's pictures, in order.
+pub fn Student.pictures(self, state: State, dish_id: Str) -> List<Picture> {
+  rows = state.pictures.all().under(@key(dish_id)).values()
+  rows.map(stored => @read(stored) else panic("a picture is stored under its owner"))
 }

@@ -3,14 +3,20 @@ import random
 import server/store
 import ./camera { Picture, Shot }
 import ./colony { Colony }
-import ./stage { Minute }
+import ./stage { last_minute, Minute }
+import ./submission { Link, Submission }
 
 pub const max_pictures = 1_000
 
-pub type Dish { colony: Colony, pub readonly picture_count: Size = 0 }
+pub type Dish {
+  colony: Colony,
+  pub readonly picture_count: Size = 0,
+  pub readonly submission: Submission? = none,
+}
+
 pub Dish is store.Row
 
-pub type Refusal = in_the_past | too_many_pictures
+pub type Refusal = in_the_past | too_many_pictures | unknown_spot | already_submitted
 
 pub fn Dish.new(seed: u64) -> Dish { Dish { colony: Colony(seed) } }
 
@@ -19,7 +25,10 @@ pub fn Dish.minute(self) -> Minute { @colony.minute }
 // Waits for the shot's minute and takes it. The picture shows the dye as it was before its own
 // light faded it.
 pub fn Dish.take_picture(edit self, shot: Shot, noise_seed: u64) -> Picture {
-  claim fails == (shot.minute < old @colony.minute or old @picture_count >= max_pictures)
+  claim fails
+    == (old @submission is not none
+      or shot.minute < old @colony.minute
+      or old @picture_count >= max_pictures)
   claim if fails { identical(self, old self) }
   claim if succeeds {
     @colony.minute == shot.minute and @picture_count == old @picture_count + 1
@@ -30,6 +39,7 @@ pub fn Dish.take_picture(edit self, shot: Shot, noise_seed: u64) -> Picture {
     colony.is_lit((old @colony).grown_until(shot.minute), @colony, shot.area, shot.brightness)
   }
 
+  if @submission is not none { fail Refusal.already_submitted }
   if shot.minute < @colony.minute { fail Refusal.in_the_past }
   if @picture_count >= max_pictures { fail Refusal.too_many_pictures }
 
@@ -39,4 +49,31 @@ pub fn Dish.take_picture(edit self, shot: Shot, noise_seed: u64) -> Picture {
   @colony.light(shot.area, shot.brightness)
   @picture_count += 1
   picture
+}
+
+// Ends the round. The colony first grows to its last minute, or a student could stop after one
+// division and score full marks.
+pub fn Dish.submit(edit self, pictures: [Picture], links: [Link]) {
+  require pictures.size == @picture_count
+  claim succeeds == (old @submission is none and submission.are_known(pictures, links))
+  claim if fails { identical(self, old self) }
+  claim if succeeds {
+    @colony == (old @colony).grown_until(last_minute)
+      and @submission is some(scored)
+      and scored.links == links
+      and scored.is_scored_against(@colony.cells, pictures)
+  }
+
+  if @submission is not none { fail Refusal.already_submitted }
+
+  grown = @colony.grown_until(last_minute)
+  scored = submission.score(grown.cells, pictures, links) else fail Refusal.unknown_spot
+  @colony = grown
+  @submission = scored
+}
+
+// Whether a dish can get from `earlier` to this without anything being taken back.
+pub fn Dish.can_follow(self, earlier: Dish) -> Bool {
+  if earlier.submission is not none { return self == earlier }
+  @minute() >= earlier.minute() and @picture_count >= earlier.picture_count
 }

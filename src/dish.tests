@@ -1,3 +1,4 @@
+import ./label { Label }
 import ./stage { whole_dish }
 
 fn shot_at(minute: Minute) -> Shot { Shot { minute, area: whole_dish, brightness: 100 } }
@@ -20,4 +21,35 @@ test "a dish has at most 1,000 pictures" {
   var dish = Dish(1)
   for _ in 0..1_000 { _ = dish.take_picture(shot_at(0), 1) }
   expect dish.take_picture(shot_at(0), 1) fails :too_many_pictures
+}
+
+// The label that a cell has in one of the pictures.
+fn label_of(id: Size, pictures: [Picture], number: Int) -> Label {
+  picture = pictures[number - 1]
+  for at in 0..picture.spots.size {
+    if picture.source(at) == :cell(id) { return Label { picture: number, spot: at + 1 } }
+  }
+
+  panic("the cell isn't in the picture")
+}
+
+test "a mother and daughter earn once, whichever of their spots are named" {
+  var dish = Dish(1)
+  pictures = [0, 1, 1_500, 1_501].map(minute => dish.take_picture(shot_at(minute), 1))
+  daughter = 6  // She's the first to be born.
+  mother = dish.colony.cells[daughter].mother else panic("she's a founder")
+
+  dish.submit(pictures, [
+    Link { parent: label_of(mother, pictures, 1), child: label_of(daughter, pictures, 3) },
+    Link { parent: label_of(mother, pictures, 2), child: label_of(daughter, pictures, 4) },
+    Link { parent: label_of(mother, pictures, 1), child: label_of(mother, pictures, 2) },
+  ])
+  expect dish.submission?.marking.verdicts == [:correct, :repeat, :wrong]
+}
+
+test "submitting early doesn't shorten the tree" (seed: u64) {
+  var dish = Dish(seed)
+  dish.submit([], [])
+  expect dish.submission?.marking.score.missed
+    == Colony(seed).grown_until(last_minute).cells.size - 6
 }

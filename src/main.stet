@@ -3,6 +3,8 @@
 // What must never happen, and what stops it. NOTES.md has the rules in a student's words.
 // - Light touches a cell outside its area: the claims on `Dish.take_picture` and in colony.stet.
 // - A label gives a cell away: the claims on `Picture` and `picture_view`.
+// - A link is scored twice or not at all: the claims on `Dish.submit` and `scoring.mark`.
+// - A picture or a submission is taken back: `State.rules`.
 // - A student sees or changes another's dish: `Private` rows, access.stet and `State.rules`.
 
 import cores

@@ -1,4 +1,5 @@
 // These tests run the real server on a simulated network, disk and clock.
+import json
 import tasks
 import server/access_test { Customer }
 import server/request_search
@@ -120,11 +121,76 @@ test "whatever fails, a picture that was sent is kept, and a retry spends no mor
   })
 }
 
+fn submit(student: TestClient, dish: Str, links: [(Str, Str)]) -> Reply {
+  items =
+    links.map(((parent, child)) => json.object().put("parent", parent).put("child", child).finish())
+  student.post("{dish}/submission", "\{\"links\":[{items.join(",")}]}")
+}
+
+// Returns the path of a new dish that has two pictures, each with six spots or more.
+fn pictured_dish(student: TestClient) -> Text {
+  dish = start_dish(student)
+  expect take_pictures(student, dish, [shot(0), shot(1_500)]).status() == 201
+  dish
+}
+
+test "a submission is scored, kept and final" with scenarios {
+  with_server(() => {
+    ann = sign_up("ann")
+    dish = pictured_dish(ann)
+    expect ann.get("{dish}/submission").status() == 404
+
+    scored = submit(ann, dish, [("p2s1", "p1s1"), ("p2s1", "p1s1")])
+    expect scored.status() == 201 and scored.int_at("score.wrong") == 1
+    expect scored.text_at("links.0.verdict") == "wrong"
+    expect scored.text_at("links.1.verdict") == "repeat"
+
+    kill()
+    start([])
+    expect submit(ann, dish, []).text_at("error") == "already_submitted"
+    expect take_pictures(ann, dish, [shot(4_320)]).text_at("error") == "already_submitted"
+    expect ann.get("{dish}/submission").body == scored.body
+    expect ann.get(dish).json_at("score") == scored.json_at("score")
+  })
+}
+
+test "a spot that's only in another dish is refused, and the round goes on" with scenarios {
+  with_server(() => {
+    ann = sign_up("ann")
+    _ = pictured_dish(ann)
+    _ = pictured_dish(sign_up("bo"))
+    dish = start_dish(ann)
+    _ = take_pictures(ann, dish, [shot(0)])
+
+    for label in ["p2s1", "p1s99"] {
+      expect submit(ann, dish, [("p1s1", label)]).text_at("error") == "unknown_spot"
+    }
+
+    expect submit(ann, dish, [("p1s1", "cell 7")]).text_at("field") == "links[0].child"
+    expect take_pictures(ann, dish, [shot(1)]).status() == 201
+  })
+}
+
+test "of two submissions that are sent together, just one is scored" with scenarios {
+  with_server(() => {
+    ann = sign_up("ann")
+    dish = pictured_dish(ann)
+    replies = simulate(only: [], () => {
+      tasks.map_index(2, i => submit(ann, dish, [("p1s1", "p2s{i + 1}")]))
+    })
+
+    expect replies.map(reply => reply.status()).sorted() == [201, 409]
+    saved = ann.get("{dish}/submission")
+    expect replies.any(reply => reply.body == saved.body)
+  })
+}
+
 // The tests below find each route by themselves. If one can't make a request work, send that route
 // one here.
 fn set_up_student(name: Str) -> Customer {
   (student, spare) = (sign_up(name), log_in(name))
-  _ = take_pictures(student, start_dish(student), [shot(0), shot(600)])
+  _ = submit(student, pictured_dish(student), [("p1s1", "p2s1")])
+  _ = pictured_dish(student)
   Customer { people: [student], leavers: [(spare, spare.new_request("POST", "/logout", ""))] }
 }
 

@@ -3,6 +3,7 @@
 import server/private_rows { Private }
 import server/saved_state { Tx }
 import server/store
+import ./access
 import ./camera { Picture }
 import ./dish { Dish }
 
@@ -40,6 +41,15 @@ pub State is saved_state.Stored {
 
     pictures_stay = pictures.all_old_rows(before.pictures, _ => false)
     tx.guard_rule("a picture is never changed or removed", pictures_stay)
+
+    student = access.writer_for(tx)
+    dishes_move_forward = dishes.all_changes(before.dishes, (_, old_row, new_row) => {
+      earlier = student.read(old_row else return true) else return false
+      later = student.read(new_row else return false) else return false
+      later.can_follow(earlier)
+    })
+
+    tx.guard_rule("a dish is never rewound, removed or changed once submitted", dishes_move_forward)
 
     tx.guard_rule(
       "a student's dishes are within the quota",

@@ -54,3 +54,16 @@ test "a student adds only their own pictures, and never changes one" {
   expect not is_allowed(before, "ann", state => state.pictures.put(("ann", "0", 1), anns))
   expect not is_allowed(before, "ann", state => state.pictures.remove(("ann", "0", 1)))
 }
+
+test "a dish is never rewound, removed or changed once submitted" {
+  var pictured = Dish(1), submitted = Dish(1), other = Dish(2)
+  _ = pictured.take_picture(shot_at(each(0, 60)), 1)
+  submitted.submit([], [])
+  other.submit([], [])
+
+  expect is_allowed(with_anns(Dish(1)), "ann", state => state.put_dish("ann", 0, pictured))
+  expect is_allowed(with_anns(Dish(1)), "ann", state => state.put_dish("ann", 0, submitted))
+  expect not is_allowed(with_anns(pictured), "ann", state => state.put_dish("ann", 0, Dish(1)))
+  expect not is_allowed(with_anns(submitted), "ann", state => state.put_dish("ann", 0, other))
+  expect not is_allowed(with_anns(submitted), "ann", state => state.dishes.remove(("ann", "0")))
+}

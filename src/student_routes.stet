@@ -8,7 +8,10 @@ import ./access
 import ./camera { Shot }
 import ./dish { Dish, max_pictures, Refusal }
 import ./state { database }
-import ./views { dish_view, DishView, picture_view, PictureView, WantedPage }
+import ./submission { Link }
+import ./views {
+  dish_view, DishView, picture_view, PictureView, submission_view, SubmissionView, WantedPage,
+}
 
 pub fn add_routes(edit router: http.Router<Text>) {
   router.write("POST /dishes", start_dish)
@@ -16,12 +19,19 @@ pub fn add_routes(edit router: http.Router<Text>) {
   router.read("GET /dishes/:id", show_dish)
   router.write("POST /dishes/:id/pictures", take_pictures)
   router.read("GET /dishes/:id/pictures", list_pictures)
+  router.write("POST /dishes/:id/submission", submit)
+  router.read("GET /dishes/:id/submission", show_submission)
 }
 
 fn explain(refusal: Refusal) -> error.Error {
   match refusal {
     :in_the_past => error.conflict("a shot is earlier than the one before it", code: "in_the_past")
     :too_many_pictures => error.conflict("the dish has no pictures left", code: "too_many_pictures")
+    :unknown_spot => error.bad_request(
+      "a link names a spot that this dish's pictures don't have",
+      code: "unknown_spot",
+    )
+    :already_submitted => error.conflict("the dish has been submitted", code: "already_submitted")
   }
 }
 
@@ -97,5 +107,26 @@ fn list_pictures(
     })
 
     PicturePage { pictures: page.items, next: page.next }
+  })
+}
+
+// The largest true tree has under 400 links.
+type Links = List<Link> where it.size <= 2_000
+data Answer is Json { links: Links }
+
+fn submit(caller: SignedIn<Text>, request: Request, id: Str, answer: Answer) -> Response {
+  database.write(request, caller, (state, tx) => {
+    student = access.writer_for(tx)
+    var dish = student.dish(state, id)
+    pictures = student.pictures(state, id)
+    dish.submit(pictures, answer.links) catch refusal { fail explain(refusal) }
+    state.dishes.put(student.key(id), Private(student.id(), dish))
+    Created(submission_view(dish.submission else panic("it was just submitted"))).respond()
+  })
+}
+
+fn show_submission(caller: SignedIn<Text>, request: Request, id: Str) -> SubmissionView {
+  database.read(request, state => {
+    submission_view(error.found(access.viewer_for(caller).dish(state, id).submission))
   })
 }

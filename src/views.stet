@@ -5,16 +5,23 @@ import server/http
 import ./camera { Picture, Shot, Spot }
 import ./dish { Dish }
 import ./label { Label, Ordinal }
+import ./scoring { Score, Verdict }
+import ./submission { Submission }
 
 pub type PageSize = Int where 1 <= it <= 200
 
 // `from` is the `next` of the page before.
 pub data WantedPage is http.Query { from: Text = "", limit: PageSize = 50 }
 
-pub data DishView is Json { id: Text, minute: Int, pictures: Int }
+pub data DishView is Json { id: Text, minute: Int, pictures: Int, score: Score? }
 
 pub fn dish_view(id: Str, dish: Dish) -> DishView {
-  DishView { id, minute: dish.minute(), pictures: dish.picture_count }
+  DishView {
+    id,
+    minute: dish.minute(),
+    pictures: dish.picture_count,
+    score: dish.submission?.marking.score,
+  }
 }
 
 pub data SpotView { label: Label, x: Int, y: Int, intensity: Int, size: Int }
@@ -37,4 +44,17 @@ pub fn picture_view(number: Ordinal, picture: Picture) -> PictureView {
   }
 
   PictureView { number, shot: picture.shot, spots }
+}
+
+pub data LinkView { parent: Label, child: Label, verdict: Verdict }
+pub data SubmissionView is Json { score: Score, links: List<LinkView> }
+
+pub fn submission_view(submission: Submission) -> SubmissionView {
+  var links = List<LinkView>()
+  for at, link in submission.links {
+    verdict = submission.marking.verdicts[at]
+    links.push(LinkView { parent: link.parent, child: link.child, verdict })
+  }
+
+  SubmissionView { score: submission.marking.score, links }
 }
