@@ -6,5 +6,6 @@ limits src/main.stet
   may read $BACKUP_SENT
   // `including` lets an operator link a subfolder to another disk, which they name in MORE_DATA.
   may edit ($DATA or data) including $MORE_DATA
-  // What a spot really was is looked up only to score a final answer.
-  only src/submission may use src/camera.Picture.source
+  // The truth is looked up only to score a final answer, and to compare it for an instructor.
+  only src/submission, src/comparison may use src/camera.Picture.source
+  only src/comparison may use src/dish.Dish.truth

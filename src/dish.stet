@@ -2,6 +2,7 @@
 import random
 import server/store
 import ./camera { Picture, Shot }
+import ./cell { Cell }
 import ./colony { Colony }
 import ./stage { last_minute, Minute }
 import ./submission { Link, Submission }
@@ -9,6 +10,7 @@ import ./submission { Link, Submission }
 pub const max_pictures = 1_000
 
 pub type Dish {
+  seed: u64,
   colony: Colony,
   pub readonly picture_count: Size = 0,
   pub readonly submission: Submission? = none,
@@ -18,7 +20,7 @@ pub Dish is store.Row
 
 pub type Refusal = in_the_past | too_many_pictures | unknown_spot | already_submitted
 
-pub fn Dish.new(seed: u64) -> Dish { Dish { colony: Colony(seed) } }
+pub fn Dish.new(seed: u64) -> Dish { Dish { seed, colony: Colony(seed) } }
 
 pub fn Dish.minute(self) -> Minute { @colony.minute }
 
@@ -70,6 +72,17 @@ pub fn Dish.submit(edit self, pictures: [Picture], links: [Link]) {
   scored = submission.score(grown.cells, pictures, links) else fail Refusal.unknown_spot
   @colony = grown
   @submission = scored
+}
+
+// What happened in a dish, and what would have if it had never been lit.
+pub data Truth { cells: List<Cell>, cells_in_the_dark: List<Cell> }
+
+// This is the only way to a dish's cells, and package.stet limits who may call it.
+pub fn Dish.truth(self) -> Truth? {
+  claim (result is none) == (@submission is none)
+
+  if @submission is none { return none }
+  Truth { cells: @colony.cells, cells_in_the_dark: Colony(@seed).grown_until(last_minute).cells }
 }
 
 // Whether a dish can get from `earlier` to this without anything being taken back.

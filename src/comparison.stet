@@ -1,0 +1,119 @@
+// A submitted tree beside the true one, for the instructor.
+import json
+import ./camera { Picture }
+import ./cell { Cell, fresh_dye }
+import ./dish { Dish }
+import ./label { Label }
+import ./scoring { Pair, Score, Subject, Verdict }
+
+// What became of the link from a cell's mother to it. It's `unseen` if one of the two is in no
+// picture, so the fault was in the schedule. It's `missed` if it could have been claimed.
+pub type Outcome = founder | found | missed | unseen
+
+pub data TrueCell {
+  name: Text,
+  mother: Text?,
+  born_at: Int,
+  divided_at: Int?,
+  dye_percent: Int,
+  dose: Int,
+  spots: List<Label>,
+  outcome: Outcome,
+}
+
+// `was` is a true cell's name, or "debris".
+pub data NamedSpot { label: Label, minute: Int, was: Text }
+pub data ClaimedLink { parent: NamedSpot, child: NamedSpot, verdict: Verdict }
+
+pub data Comparison {
+  score: Score,
+  divisions: Int,
+  divisions_in_the_dark: Int,  // if the same dish had never been lit
+  cells: List<TrueCell>,
+  links: List<ClaimedLink>,
+}
+
+pub Comparison is json.Json
+
+// Returns none until the dish is submitted. `pictures` is all of its pictures, in order.
+pub fn compare(dish: Dish, pictures: [Picture]) -> Comparison? {
+  claim (result is none) == (dish.submission is none)
+
+  (submission, truth) = (try dish.submission, try dish.truth())
+  names = name_cells(truth.cells)
+  spots = spots_by_cell(truth.cells.size, pictures)
+
+  cells = List.filled_by(truth.cells.size, id => {
+    cell = truth.cells[id]
+    TrueCell {
+      name: names[id],
+      mother: cell.mother.map(mother => names[mother]),
+      born_at: cell.born_at,
+      divided_at: cell.divided_at,
+      dye_percent: 100 * cell.dye / fresh_dye,
+      dose: cell.dose,
+      spots: spots[id],
+      outcome: outcome(id, cell, submission.pairs, spots),
+    }
+  })
+
+  links = List.filled_by(submission.links.size, at => {
+    (link, pair) = (submission.links[at], submission.pairs[at])
+    ClaimedLink {
+      parent: name_spot(link.parent, pair.parent, pictures, names),
+      child: name_spot(link.child, pair.child, pictures, names),
+      verdict: submission.marking.verdicts[at],
+    }
+  })
+
+  Comparison {
+    score: submission.marking.score,
+    divisions: count_divisions(truth.cells),
+    divisions_in_the_dark: count_divisions(truth.cells_in_the_dark),
+    cells,
+    links,
+  }
+}
+
+fn count_divisions(cells: [Cell]) -> Int { cells.count(cell => not cell.is_present()) }
+
+// The founders are A, B and so on. A's daughters are A1 and A2, and A1's are A11 and A12.
+fn name_cells(cells: [Cell]) -> List<Text> {
+  var names = List<Text>()
+  for id, cell in cells {
+    names.push(match cell.mother {
+      none => "{Char(u8('A') + u8(id))}"
+      some(mother) => "{names[mother]}{1 + cells[..id].count(older => older.mother == mother)}"
+    })
+  }
+
+  names
+}
+
+fn spots_by_cell(cell_count: Size, pictures: [Picture]) -> List<List<Label>> {
+  var spots = List.filled(cell_count, List<Label>())
+  for index, picture in pictures {
+    for at in 0..picture.spots.size {
+      if picture.source(at) is some(:cell(id)) {
+        spots[id].push(Label { picture: index + 1, spot: at + 1 })
+      }
+    }
+  }
+
+  spots
+}
+
+fn outcome(id: Size, cell: Cell, claimed: [Pair], spots: [List<Label>]) -> Outcome {
+  mother = cell.mother else return :founder
+  if claimed.has(Pair { parent: :cell(mother), child: :cell(id) }) { return :found }
+  if spots[mother].is_empty() or spots[id].is_empty() { :unseen } else { :missed }
+}
+
+fn name_spot(label: Label, subject: Subject, pictures: [Picture], names: [Text]) -> NamedSpot {
+  was: Text = match subject {
+    :cell(id) => names[id]
+    :debris(_) => "debris"
+  }
+
+  NamedSpot { label, minute: pictures[label.picture - 1].shot.minute, was }
+}
