@@ -9,3 +9,4 @@ limits src/main.stet
   // The truth is looked up only to score a final answer, and to compare it for an instructor.
   only src/submission, src/comparison may use src/camera.Picture.source
   only src/comparison may use src/dish.Dish.truth
+  only src/access may use src/comparison.compare

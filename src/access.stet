@@ -5,8 +5,12 @@ import server/private_rows { Private, Reader }
 import server/saved_state { Tx }
 import ./camera { Picture }
 import ./camera { Picture }
+import ./comparison { compare, Comparison }
 import ./dish { Dish }
 import ./state { State }
+import ./views { dish_view, DishView }
+
+pub const instructor_role = 1
 
 // A member at work on their own dishes. The field is private, so that handlers can't read a row
 // themselves.
@@ -42,4 +46,23 @@ pub fn Student.dish(self, state: State, dish_id: Str) -> Dish {
 pub fn Student.pictures(self, state: State, dish_id: Str) -> List<Picture> {
   rows = state.pictures.all().under(@key(dish_id)).values()
   rows.map(stored => @read(stored) else panic("a picture is stored under its owner"))
+}
+
+// An instructor may read any student's rows. This is private, so they get only what's below.
+fn look_over(_instructor: http.Staff<Text>, student_id: Str) -> Student {
+  Student { reader: private_rows.read_as(student_id) }
+}
+
+// As much of a dish as its own student sees.
+pub fn progress(instructor: http.Staff<Text>, dish_id: Str, stored: Private<Dish>) -> DishView {
+  dish = look_over(instructor, stored.owner).read(stored) else panic("it's read as its owner")
+  dish_view(dish_id, dish)
+}
+
+// Even an instructor has to wait for the submission, so nobody can pass on the answer.
+pub fn comparison(instructor: http.Staff<Text>, state: State, dish_id: Str) -> Comparison {
+  ((student_id, _), _) = error.found(state.dishes.find(it => it.id, dish_id))
+  student = look_over(instructor, student_id)
+  compare(student.dish(state, dish_id), student.pictures(state, dish_id))
+    else fail error.conflict("the dish hasn't been submitted", code: "not_submitted")
 }

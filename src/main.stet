@@ -6,6 +6,7 @@
 // - A link is scored twice or not at all: the claims on `Dish.submit` and `scoring.mark`.
 // - A picture or a submission is taken back: `State.rules`.
 // - A student sees or changes another's dish: `Private` rows, access.stet and `State.rules`.
+// - The truth reaches a student, or anyone too early: `Dish.truth` and the limits in package.stet.
 
 import cores
 import settings
@@ -18,15 +19,22 @@ import server/private_rows
 import server/saved_state
 import ./access
 import ./accounts
+import ./instructor_routes
 import ./state { database }
 import ./student_routes
 
 // A stored row can be read only through these functions, whichever route asks.
-claim never uses private_rows.read_as except [access.viewer_for, access.writer_for]
+claim never uses private_rows.read_as except [
+  access.viewer_for,
+  access.writer_for,
+  access.progress,
+  access.comparison,
+]
 
 fn add_routes(edit router: http.Router<Text>) {
   accounts.add_routes(edit router)
   student_routes.add_routes(edit router)
+  instructor_routes.add_routes(edit router)
   router.health("/healthz", () => true)
 }
 
@@ -42,14 +50,22 @@ fn main() {
 
   http_config = http.Config {
     max_body: 256 * 1_024,  // enough for all of a dish's shots at once
+    staff_role: access.instructor_role,
     logged_params: ["id"],  // The log shows each write's :id, so it mustn't be a secret.
   }
 
   // Check the settings first, since opening the data may upgrade it, and that can't be undone.
   http_config.validate(host)
   with saved_state.Store = database.open() {
+    members.add_admin_from_env(
+      "INSTRUCTOR_NAME",
+      "INSTRUCTOR_PASSWORD",
+      database,
+      access.instructor_role,
+    )
+
     // Up to four cores serve requests. They share what's provided above, and each has its own
-    // copy of anything that's created inside this call (`stet doc SERVICE.cores`).
+    // copy of anything that's created inside this call.
     cores.each(config.core_count(port), _ => {
       http.serve(
         host,

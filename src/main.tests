@@ -6,7 +6,10 @@ import server/request_search
 import server/scenarios { Reply, TestClient, anonymous, as_user, kill, start }
 import server/two_worlds
 
-fn with_server(scenario: fn()) { scenarios.run(main, scenario) }
+fn with_server(scenario: fn()) {
+  instructor = ["INSTRUCTOR_NAME=ida", "INSTRUCTOR_PASSWORD=ida password"]
+  scenarios.run(main, settings: instructor, scenario)
+}
 
 fn sign_up(name: Str) -> TestClient {
   as_user(name).with_login(anonymous().post("/join", "name={name}&password={name}+password", :form))
@@ -185,13 +188,47 @@ test "of two submissions that are sent together, just one is scored" with scenar
   })
 }
 
+test "only an instructor sees the true tree, and only once it's submitted" with scenarios {
+  with_server(() => {
+    (ann, ida) = (sign_up("ann"), log_in("ida"))
+    dish = pictured_dish(ann)
+    listed = ida.get("/results")
+    expect listed.text_at("results.0.student") == "ann" and not listed.contains("score")
+    compared = "/results/{listed.text_at("results.0.dish.id")}"
+    expect ida.get(compared).text_at("error") == "not_submitted"
+
+    score = submit(ann, dish, [("p1s1", "p2s1")]).json_at("score")
+    expect ida.get("/results").json_at("results.0.dish.score") == score
+    shown = ida.get(compared)
+    expect shown.json_at("score") == score and shown.text_at("cells.0.name") == "A"
+    expect shown.text_at("links.0.child.label") == "p2s1"
+
+    for path in ["/results", compared] {
+      expect ann.get(path).status() == 403 and anonymous().get(path).status() == 401
+    }
+  })
+}
+
+test "an instructor can't work on a student's dish" with scenarios {
+  with_server(() => {
+    (dish, ida) = (pictured_dish(sign_up("ann")), log_in("ida"))
+    expect take_pictures(ida, dish, [shot(2_000)]).status() == 404
+    expect submit(ida, dish, []).status() == 404
+  })
+}
+
 // The tests below find each route by themselves. If one can't make a request work, send that route
 // one here.
 fn set_up_student(name: Str) -> Customer {
   (student, spare) = (sign_up(name), log_in(name))
   _ = submit(student, pictured_dish(student), [("p1s1", "p2s1")])
   _ = pictured_dish(student)
-  Customer { people: [student], leavers: [(spare, spare.new_request("POST", "/logout", ""))] }
+  Customer {
+    people: [student],
+    staff: [log_in("ida")],
+    staff_only: ["/results/*"],
+    leavers: [(spare, spare.new_request("POST", "/logout", ""))],
+  }
 }
 
 test "each route keeps students apart" with scenarios {
@@ -204,6 +241,7 @@ test "no sequence of requests breaks a rule" (seed: request_search.Seed) with sc
 }
 
 test "no other student can tell that Ann has a dish" with scenarios {
+  set_time_limit(5m)
   two_worlds.run(with_server, worlds => {
     (ann, bo) = (set_up_student("ann").people[0], set_up_student("bo").people[0])
     _ = worlds.secretly(owner: ann, outsiders: [bo, anonymous()], () => {

@@ -9,9 +9,15 @@ import ./dish { Dish }
 
 const max_dishes = 200
 
+pub data DishIndexes { id: store.Index<Text> }
+
+pub DishIndexes is store.Indexes<(Text, Text), Private<Dish>> {
+  fn add_keys(edit self, key: (Text, Text), _dish: Private<Dish>) { @id.add_unique(key.1) }
+}
+
 pub type State {
   // By student and dish id.
-  pub dishes: store.Table<(Text, Text), Private<Dish>> = store.Table(),
+  pub dishes: store.Table<(Text, Text), Private<Dish>, store.InMemory, DishIndexes> = store.Table(),
 
   // By student, dish id and the picture's number, which starts at 1.
   pub pictures: store.Table<(Text, Text, Int), Private<Picture>> = store.Table(),

@@ -1,0 +1,36 @@
+// The routes by which an instructor follows the students.
+import json { Json }
+import server/http { Request, Staff }
+import server/verbs { Verbs }
+import ./access
+import ./comparison { Comparison }
+import ./state { database }
+import ./views { DishView, WantedPage }
+
+pub fn add_routes(edit router: http.Router<Text>) {
+  router.read("GET /results", list_results)
+  router.read("GET /results/:id", show_comparison)
+}
+
+data ResultView { student: Text, dish: DishView }
+data ResultPage is Json { results: List<ResultView>, next: Text? }
+
+fn student_name(id: Str) -> Text {
+  database.members().get(id)?.name else panic("accounts are never removed")
+}
+
+// Lists every dish, by student, including those that have no score yet.
+fn list_results(instructor: Staff<Text>, request: Request, wanted: WantedPage) -> ResultPage {
+  page = database.read(request, state => {
+    state.dishes.all().page(wanted.from, wanted.limit, ((student, id), stored) => {
+      (copy student, access.progress(instructor, id, stored))
+    })
+  })
+
+  results = page.items.map(((student, dish)) => ResultView { student: student_name(student), dish })
+  ResultPage { results, next: page.next }
+}
+
+fn show_comparison(instructor: Staff<Text>, request: Request, id: Str) -> Comparison {
+  database.read(request, state => access.comparison(instructor, state, id))
+}
