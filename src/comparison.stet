@@ -1,6 +1,6 @@
 // A submitted tree beside the true one, for the instructor.
 import json
-import ./camera { Picture }
+import ./camera { Picture, Shot }
 import ./cell { Cell, fresh_dye }
 import ./dish { Dish }
 import ./label { Label }
@@ -21,7 +21,9 @@ pub data TrueCell {
   outcome: Outcome,
 }
 
-// `was` is a true cell's name, or "debris".
+pub const debris_name = "debris"
+
+// `was` is a true cell's name, or `debris_name`.
 pub data NamedSpot { label: Label, minute: Int, was: Text }
 pub data ClaimedLink { parent: NamedSpot, child: NamedSpot, verdict: Verdict }
 
@@ -29,6 +31,7 @@ pub data Comparison {
   score: Score,
   divisions: Int,
   divisions_in_the_dark: Int,  // if the same dish had never been lit
+  shots: List<Shot>,
   cells: List<TrueCell>,
   links: List<ClaimedLink>,
 }
@@ -70,6 +73,7 @@ pub fn compare(dish: Dish, pictures: [Picture]) -> Comparison? {
     score: submission.marking.score,
     divisions: count_divisions(truth.cells),
     divisions_in_the_dark: count_divisions(truth.cells_in_the_dark),
+    shots: pictures.map(picture => picture.shot),
     cells,
     links,
   }
@@ -112,7 +116,7 @@ fn outcome(id: Size, cell: Cell, claimed: [Pair], spots: [List<Label>]) -> Outco
 fn name_spot(label: Label, subject: Subject, pictures: [Picture], names: [Text]) -> NamedSpot {
   was: Text = match subject {
     :cell(id) => names[id]
-    :debris(_) => "debris"
+    :debris(_) => debris_name
   }
 
   NamedSpot { label, minute: pictures[label.picture - 1].shot.minute, was }

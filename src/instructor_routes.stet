@@ -1,15 +1,18 @@
 // The routes by which an instructor follows the students.
 import json { Json }
-import server/http { Request, Staff }
+import server/http { Request, Response, Staff }
+import server/page
 import server/verbs { Verbs }
 import ./access
 import ./comparison { Comparison }
 import ./state { database }
+import ./tree_page
 import ./views { DishView, WantedPage }
 
 pub fn add_routes(edit router: http.Router<Text>) {
   router.read("GET /results", list_results)
   router.read("GET /results/:id", show_comparison)
+  router.read("GET /results/:id/tree", show_tree)
 }
 
 data ResultView { student: Text, dish: DishView }
@@ -33,4 +36,8 @@ fn list_results(instructor: Staff<Text>, request: Request, wanted: WantedPage) -
 
 fn show_comparison(instructor: Staff<Text>, request: Request, id: Str) -> Comparison {
   database.read(request, state => access.comparison(instructor, state, id))
+}
+
+fn show_tree(instructor: Staff<Text>, request: Request, id: Str) -> Response {
+  page.html(200, tree_page.render(show_comparison(instructor, request, id)))
 }

@@ -195,15 +195,21 @@ test "only an instructor sees the true tree, and only once it's submitted" with 
     listed = ida.get("/results")
     expect listed.text_at("results.0.student") == "ann" and not listed.contains("score")
     compared = "/results/{listed.text_at("results.0.dish.id")}"
-    expect ida.get(compared).text_at("error") == "not_submitted"
+    for path in [compared, "{compared}/tree"] {
+      expect ida.get(path).text_at("error") == "not_submitted"
+    }
 
-    score = submit(ann, dish, [("p1s1", "p2s1")]).json_at("score")
+    score = submit(ann, dish, [("p1s1", "p2s1"), ("p2s1", "p1s1")]).json_at("score")
     expect ida.get("/results").json_at("results.0.dish.score") == score
     shown = ida.get(compared)
     expect shown.json_at("score") == score and shown.text_at("cells.0.name") == "A"
     expect shown.text_at("links.0.child.label") == "p2s1"
 
-    for path in ["/results", compared] {
+    drawn = ida.get("{compared}/tree").body
+    expect drawn.count("<g ") == shown.int_at("cells.size")
+    expect drawn.count("<line class='wrong'") == shown.int_at("score.wrong")
+
+    for path in ["/results", compared, "{compared}/tree"] {
       expect ann.get(path).status() == 403 and anonymous().get(path).status() == 401
     }
   })
