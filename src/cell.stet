@@ -19,8 +19,12 @@ pub const fresh_dye = 1_000_000
 // Each percent of brightness fades this fraction of the dye, so full brightness takes a fifth.
 const fading_divisor = 500
 
-// Ten pictures at full brightness halve a cell's pace.
-const half_pace_dose = 1_000
+// Light can take only this much of a cell's pace. If it could stop cells from dividing, a student
+// could scorch the dish after the first easy divisions, and have nothing left to miss.
+const most_slowing = full_pace * 2 / 5
+
+// This dose does half of that.
+const half_slowing_dose = 500
 
 pub type Brightness = Int where 1 <= it <= 100
 pub type Dye = Int where 0 <= it <= fresh_dye
@@ -67,8 +71,9 @@ pub fn Cell.expose(edit self, brightness: Brightness) {
 // How fast a cell grows and wanders, out of `full_pace`.
 fn pace(dose: Size) -> Int {
   claim (result == full_pace) == (dose == 0)
+  claim full_pace / 2 < result <= full_pace
 
-  full_pace * half_pace_dose / (half_pace_dose + dose)
+  full_pace - (most_slowing * dose).ceil_div(half_slowing_dose + dose)
 }
 
 pub proof fn light_never_speeds_a_cell_up(less: Size, more: Size) {

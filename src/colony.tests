@@ -91,25 +91,25 @@ test "a family that light missed lives just as it would have in the dark" (seed:
   }
 }
 
-test "ten pictures at full brightness double the wait for a division" (seed: u64) {
+test "after five pictures at full brightness, a cell grows at four fifths of its pace" (seed: u64) {
   var colony = Colony(seed)
-  for _ in 0..10 { colony.light(whole_dish, 100) }
+  growth_left = colony.cells[0].cycle - colony.cells[0].growth
+  for _ in 0..5 { colony.light(whole_dish, 100) }
   colony.grow_until(last_minute)
-  lit = colony.cells[0].divided_at else panic("it didn't divide")
-  dark = grown_in_the_dark(seed).cells[0].divided_at else panic("it didn't divide")
-  expect lit.ceil_div(2) == dark
+  expect colony.cells[0].divided_at == growth_left.ceil_div(800)
+  expect grown_in_the_dark(seed).cells[0].divided_at == growth_left.ceil_div(1_000)
 }
 
 test "a lit cell wanders less" {
   var lit = Colony(1).cells[0], moves = 0
-  for _ in 0..10 { lit.expose(100) }
+  for _ in 0..5 { lit.expose(100) }
   for minute in 1..=1_000 {
     before = lit.position
     lit.live(minute)
     if lit.position != before { moves += 1 }
   }
 
-  expect 430 <= moves <= 530  // In the dark it would move in about 960 of them.
+  expect 720 <= moves <= 820  // In the dark it would move in about 960 of them.
 }
 
 test "daughters inherit faded dye, but not the dose" {

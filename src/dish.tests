@@ -1,4 +1,5 @@
 import ./label { Label }
+import ./player { mean_score, schedule }
 import ./stage { whole_dish }
 
 fn shot_at(minute: Minute) -> Shot { Shot { minute, area: whole_dish, brightness: 100 } }
@@ -52,4 +53,17 @@ test "submitting early doesn't shorten the tree" (seed: u64) {
   dish.submit([], [])
   expect dish.submission?.marking.score.missed
     == Colony(seed).grown_until(last_minute).cells.size - 6
+}
+
+test "a sparing schedule beats one that's too frequent, too rare, too dim or too bright" {
+  expect mean_score(schedule(180, 80, last_minute)) >= 75
+  for (gap, intensity) in [(30, 80), (720, 80), (180, 45), (180, 500)] {
+    expect mean_score(schedule(gap, intensity, last_minute)) <= 50
+  }
+}
+
+test "it doesn't pay to scorch the dish so that there's less to find" {
+  until = 60 * each(24, 36, 48)
+  scorched = mean_score(schedule(180, 80, until), unread: List.filled(900, shot_at(until)))
+  expect scorched < mean_score(schedule(180, 80, last_minute))
 }
