@@ -1,4 +1,5 @@
-// Runs the built server, on real sockets and files. PROGRAM is its path, and URL its address.
+// Plays the largest round that the limits allow on the built server, with real sockets and files.
+// PROGRAM is the server's path, and URL its address.
 import exec
 import json { Json }
 import settings
@@ -6,25 +7,78 @@ import unix
 import web
 
 data Login is Json { name: Text, password: Text }
-data Joined is Json { token: Text }
-data Dish is Json { id: Text, minute: Int }
+data Session is Json { token: Text }
+data Area { x: Int, y: Int, width: Int, height: Int }
+data Shot { minute: Int, area: Area, brightness: Int }
+data Schedule is Json { shots: List<Shot> }
+data Spot { label: Text }
+data Picture { spots: List<Spot> }
+data Pictures is Json { pictures: List<Picture> }
+data Link { parent: Text, child: Text }
+data Answer is Json { links: List<Link> }
+data Score { correct: Int, wrong: Int, repeats: Int }
+data Scored is Json { score: Score }
+data Dish is Json { id: Text }
+
+const password = "a long password"
+const most_pictures = 1_000
+const most_links = 2_000
 
 // Starts the server, and waits until it says that it's ready.
 fn start() -> exec.Child {
   program = settings.program("PROGRAM") else panic("PROGRAM isn't set")
-  options = exec.Start { output: :pipe, error: :inherit, overrides: exec.any_environment() }
+  options = exec.Start {
+    output: :pipe,
+    error: :inherit,
+    env: [
+      exec.Variable { name: "INSTRUCTOR_NAME", value: "ida" },
+      exec.Variable { name: "INSTRUCTOR_PASSWORD", value: password },
+    ],
+    overrides: exec.any_environment(),
+  }
+
   :started(server) = exec.start(program, options) else panic("the server didn't start")
   if Exec.stream(server, :output)?.next() is none { panic("the server didn't start") }
   server
 }
 
+// Most of the dye is saved for the end, when there are the most cells to see.
+fn longest_schedule() -> Schedule {
+  area = Area { x: 0, y: 0, width: 1_000, height: 1_000 }
+  shots = List.filled_by(most_pictures, i => {
+    if i < 950 {
+      Shot { minute: 4 * i, area: Area { ..area, width: 1 }, brightness: 1 }
+    } else {
+      Shot { minute: 4_320, area, brightness: i - 935 }
+    }
+  })
+
+  Schedule { shots }
+}
+
 fn main() {
   url = settings.url("URL") else panic("URL isn't set")
   var api = web.Client { site: web.site(url) }, server = start()
-  login = Login { name: "ann", password: "a long password" }
-  token = api.post_json<Joined>("/join", json.encode(login)).token
-  api.auth = web.bearer_from_secret(copy token, url)
-  if api.post_json<Dish>("/dishes", `{}`).minute != 0 { panic("a new dish has already aged") }
+  student = api.post_json<Session>("/join", json.encode(Login { name: "ann", password }))
+  instructor = api.post_json<Session>("/login", json.encode(Login { name: "ida", password }))
+
+  api.auth = web.bearer_from_secret(copy student.token, url)
+  id = api.post_json<Dish>("/dishes", `{}`).id
+  taken = api.post_json<Pictures>("/dishes/{id}/pictures", json.encode(longest_schedule()))
+  spots = taken.pictures.flat_map(picture => picture.spots)
+  links = List.filled_by(most_links, i => {
+    Link { parent: spots[i % spots.size].label, child: spots[7 * i % spots.size].label }
+  })
+
+  score = api.post_json<Scored>("/dishes/{id}/submission", json.encode(Answer { links })).score
+  if score.correct + score.wrong + score.repeats != most_links { panic("a link wasn't scored") }
+
+  // The round is really on the disk.
+  _ = exec.stop(server, :kill, 0s)
+  server = start()
+  api.auth = web.bearer_from_secret(copy instructor.token, url)
+  if api.get_json<Scored>("/results/{id}").score != score { panic("the score has changed") }
+  _ = api.request("/results/{id}/tree", web.Request {})
 
   // On Windows, :term is a kill.
   stopped = exec.stop(server, :term, 10s)
