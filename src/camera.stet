@@ -40,8 +40,16 @@ const size_noise = 2
 
 const most_debris = 4
 
+spec fn is_in_view(source: Source, cells: [Cell], area: Area) -> Bool {
+  :cell(id) = source else return true
+  id < cells.size and cells[id].divided_at is none and area.has(cells[id].position)
+}
+
 pub fn photograph(cells: [Cell], shot: Shot, edit rng: random.Rng) -> Picture {
   claim result.shot == shot
+
+  // No cell is seen without being in the light.
+  claim every source in result.sources { is_in_view(source, cells, shot.area) }
 
   var sightings = List<Sighting>()
   for id, target in cells {

@@ -83,6 +83,8 @@ pub proof fn light_never_speeds_a_cell_up(less: Size, more: Size) {
 
 // Wanders and grows through the minute that ends at `minute`.
 pub fn Cell.live(edit self, minute: Minute) {
+  claim @growth == old @growth + pace(@dose)
+
   var rng = random.stream(@seed, minute)
   (right, down) = offset(edit rng, longest_step)
   if rng.below(full_pace) < pace(@dose) { @position = @position.moved(right, down) }

@@ -56,6 +56,7 @@ pub fn mark(cells: [Cell], pairs: [Pair]) -> Marking {
   // No list of claims earns more than the dish had to give.
   claim result.score.correct + result.score.missed == cells.count(child => child.mother is not none)
   claim 0 <= result.score.percent <= 100
+  claim if result.score.percent == 100 { result.score.wrong == 0 and result.score.missed == 0 }
 
   var unclaimed = true_pairs(cells), verdicts = List<Verdict>()
   for at, pair in pairs {

@@ -39,6 +39,7 @@ pub spec fn Submission.is_scored_against(self, cells: [Cell], pictures: [Picture
       identify(pictures, link.parent) == some(@pairs[at].parent)
         and identify(pictures, link.child) == some(@pairs[at].child)
     })
+    and @marking == scoring.mark(cells, @pairs)
     and scoring.is_judged_once(cells, @pairs, @marking.verdicts)
 }
 
