@@ -18,3 +18,17 @@
 4. I can't take anything back: my pictures stay, time runs forward, and my submission is final.
 5. Only I can work on my dish, and no other student can see it.
 6. Only an instructor sees a dish's true tree, and only once it's submitted.
+
+## Other rules
+- An area includes its left and top edges, but not its right and bottom ones. It has to lie within
+  the dish. A cell is inside it if its center is.
+- A picture shows the dye as it was before that picture's own light.
+- At the minute of a division, the daughters are there and the mother is gone.
+- Cells never die, leave the dish or hide each other. Light can't stop them from dividing, so it
+  doesn't pay to scorch a dish and leave less to find.
+- A link that names debris is wrong. One that names a label which the dish's pictures don't have
+  refuses the whole submission, and the round goes on.
+- An empty submission is allowed, and scores 0. Scores are rounded down.
+- A student sees their verdicts and score, but never the true tree.
+- An instructor can play dishes of their own, as any student does.
+- Neither dishes nor accounts can be deleted.
