@@ -72,8 +72,8 @@ the game's own are `in_the_past`, `too_many_pictures`, `unknown_spot`, `already_
 
 **Proved**
 - Taking a picture fades each cell that's inside its area at that minute, adds to the dose that slows
-  it, and leaves every other cell exactly as it was. No cell outside the area is seen. Passing time
-  neither fades a cell nor adds to its dose.
+  it, and leaves every other cell exactly as it was. The camera records no cell outside the area
+  that it's given. Passing time neither fades a cell nor adds to its dose.
 - Spots are listed in order of their visible measurements, and a label is only the picture's number
   and the spot's place in that list.
 - Each submitted link gets one verdict. A pair of cells is judged against the dish's true tree the

@@ -4,7 +4,6 @@ import server/http
 import server/private_rows { Private, Reader }
 import server/saved_state { Tx }
 import ./camera { Picture }
-import ./camera { Picture }
 import ./comparison { compare, Comparison }
 import ./dish { Dish }
 import ./state { State }
