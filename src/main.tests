@@ -223,6 +223,47 @@ test "an instructor can't work on a student's dish" with scenarios {
   })
 }
 
+// The instructor's path for a student's dish.
+fn result_of(dish: Str) -> Text { dish.replace("/dishes/", "/results/") }
+
+test "no two dishes have the same true tree, whoever starts them and when" with scenarios {
+  with_server(() => {
+    (ann, bo, ida) = (sign_up("ann"), sign_up("bo"), log_in("ida"))
+    var trees = Set<Text>()
+    for _ in 0..2 {
+      for student in [ann, ann, bo] {
+        dish = start_dish(student)
+        expect submit(student, dish, []).status() == 201
+        trees.add(ida.get(result_of(dish)).json_at("cells"))
+      }
+
+      kill()
+      start([])
+    }
+
+    expect trees.size == 6
+  })
+}
+
+test "no speck of debris comes back, in a schedule, a later one or another dish" with scenarios {
+  with_server(() => {
+    ann = sign_up("ann")
+    (first, second) = (start_dish(ann), start_dish(ann))
+    var specks = List<(Int, Int)>()
+    for dish in [first, first, second] {
+      // These are too dim to show any cell.
+      taken = take_pictures(ann, dish, List.filled(5, shot(0, brightness: 1)))
+      for picture in json.parse(taken.body).at("pictures").items() {
+        for spot in picture.at("spots").items() {
+          specks.push((spot.at("x").int(), spot.at("y").int()))
+        }
+      }
+    }
+
+    expect specks.size >= 15 and Set.of(specks).size == specks.size
+  })
+}
+
 // The tests below find each route by themselves. If one can't make a request work, send that route
 // one here.
 fn set_up_student(name: Str) -> Customer {

@@ -36,10 +36,16 @@ fn explain(refusal: Refusal) -> error.Error {
 }
 
 // A student who could choose or guess a seed could work out the truth.
-fn fresh_seed() -> u64 { Random.bytes(8).load_le64(0) }
+fn fresh_seed() -> u64 {
+  claim last Random.bytes(8) returned drawn and drawn.le64(0) == result
+
+  Random.bytes(8).load_le64(0)
+}
 
 fn start_dish(caller: SignedIn<Text>, request: Request) -> Response {
   database.write(request, caller, (state, tx) => {
+    claim before Dish.new(seed) { last fresh_seed returned drawn and drawn == seed }
+
     student = access.writer_for(tx)
     (id, dish) = (tx.new_id(), Dish(fresh_seed()))
     state.dishes.insert(student.key(id), Private(student.id(), dish))
@@ -77,6 +83,12 @@ fn take_pictures(
   schedule: Schedule,
 ) -> Response {
   database.write(request, caller, (state, tx) => {
+    // Each picture's noise has a seed of its own.
+    claim before Dish.take_picture(_, _, seed) {
+      (last fresh_seed returned drawn and drawn == seed)
+        and fresh_seed.calls.size > Dish.take_picture.calls.size
+    }
+
     student = access.writer_for(tx)
     var dish = student.dish(state, id), pictures = List<PictureView>()
     for shot in schedule.shots {
