@@ -80,6 +80,7 @@ pub data Truth { cells: List<Cell>, cells_in_the_dark: List<Cell> }
 // This is the only way to a dish's cells, and package.stet limits who may call it.
 pub fn Dish.truth(self) -> Truth? {
   claim (result is none) == (@submission is none)
+  claim if result is some(truth) { truth.cells == @colony.cells }
 
   if @submission is none { return none }
   Truth { cells: @colony.cells, cells_in_the_dark: Colony(@seed).grown_until(last_minute).cells }

@@ -5,6 +5,8 @@ import server/access_test { Customer }
 import server/request_search
 import server/scenarios { Reply, TestClient, anonymous, as_user, kill, start }
 import server/two_worlds
+import ./camera { Spot }
+import ./player
 
 fn with_server(scenario: fn()) {
   instructor = ["INSTRUCTOR_NAME=ida", "INSTRUCTOR_PASSWORD=ida password"]
@@ -124,7 +126,7 @@ test "whatever fails, a picture that was sent is kept, and a retry spends no mor
   })
 }
 
-fn submit(student: TestClient, dish: Str, links: [(Str, Str)]) -> Reply {
+fn submit(student: TestClient, dish: Str, links: [(Text, Text)]) -> Reply {
   items =
     links.map(((parent, child)) => json.object().put("parent", parent).put("child", child).finish())
   student.post("{dish}/submission", "\{\"links\":[{items.join(",")}]}")
@@ -245,6 +247,17 @@ test "no two dishes have the same true tree, whoever starts them and when" with 
   })
 }
 
+fn read_spot(spot: json.Node) -> Spot {
+  (x, y) = (spot.at("x").int(), spot.at("y").int())
+  Spot { x, y, intensity: spot.at("intensity").int(), size: spot.at("size").int() }
+}
+
+// Takes pictures, and returns each one's spots.
+fn look(student: TestClient, dish: Str, shots: [Text]) -> List<List<Spot>> {
+  taken = json.parse(take_pictures(student, dish, shots).body)
+  taken.at("pictures").items().map(picture => picture.at("spots").items().map(read_spot))
+}
+
 test "no speck of debris comes back, in a schedule, a later one or another dish" with scenarios {
   with_server(() => {
     ann = sign_up("ann")
@@ -252,15 +265,73 @@ test "no speck of debris comes back, in a schedule, a later one or another dish"
     var specks = List<(Int, Int)>()
     for dish in [first, first, second] {
       // These are too dim to show any cell.
-      taken = take_pictures(ann, dish, List.filled(5, shot(0, brightness: 1)))
-      for picture in json.parse(taken.body).at("pictures").items() {
-        for spot in picture.at("spots").items() {
-          specks.push((spot.at("x").int(), spot.at("y").int()))
-        }
+      for spots in look(ann, dish, List.filled(5, shot(0, brightness: 1))) {
+        specks += spots.map(spot => (spot.x, spot.y))
       }
     }
 
     expect specks.size >= 15 and Set.of(specks).size == specks.size
+  })
+}
+
+// Plays a dish as a student would, who goes only by where the spots are and how large. Returns
+// the links that they'd claim.
+fn follow_cells(student: TestClient, dish: Str) -> List<(Text, Text)> {
+  shots = player.schedule(180, 80, 4_320).map(planned => shot(planned.minute, planned.brightness))
+  player.track(look(student, dish, shots)).map(link => ("{link.parent}", "{link.child}"))
+}
+
+data Lived is json.Json { name: Text, mother: Text?, spots: List<Text> }
+
+// Marks links by hand, from the true cells that the instructor is shown.
+fn expected_verdicts(cells: [Lived], links: [(Text, Text)]) -> List<Text> {
+  var claimed = Set<(Text, Text)>(), verdicts = List<Text>()
+  for (parent, child) in links {
+    mother = cells.first_where(cell => cell.spots.has(parent))?.name else parent
+    daughter = cells.first_where(cell => cell.spots.has(child))
+    pair = (mother, daughter?.name else child)
+    verdicts.push(
+      if claimed.has(pair) {
+        "repeat"
+      } else if daughter?.mother == mother {
+        "correct"
+      } else {
+        "wrong"
+      }
+    )
+    claimed.add(pair)
+  }
+
+  verdicts
+}
+
+test "a student who follows the spots earns their links, each in their own dish" with scenarios {
+  with_server(() => {
+    (ann, bo, ida) = (sign_up("ann"), sign_up("bo"), log_in("ida"))
+
+    // Every dish has its pictures before any is scored, so a mix-up would have others to find.
+    dishes = [ann, ann, bo].map(student => (student, start_dish(student)))
+    followed = dishes.map(((student, dish)) => follow_cells(student, dish))
+    for at, (student, dish) in dishes {
+      links = followed[at] + followed[at][..1] + [("p2s1", "p1s1")]
+      scored = submit(student, dish, links)
+      expect scored.int_at("score.percent") >= 60
+      expect student.get("{dish}/submission").body == scored.body
+
+      shown = ida.get(result_of(dish))
+      cells = json.decode<List<Lived>>(shown.json_at("cells"))
+      verdicts = expected_verdicts(cells, links)
+      for place, (parent, child) in links {
+        expected =
+          json.object().put("parent", parent).put("child", child).put("verdict", verdicts[place])
+        expect scored.json_at("links.{place}") == expected.finish()
+        expect shown.text_at("links.{place}.verdict") == verdicts[place]
+      }
+
+      correct = verdicts.count(verdict => verdict == "correct")
+      expect scored.int_at("score.correct") == correct
+      expect scored.int_at("score.missed") == cells.count(cell => cell.mother is not none) - correct
+    }
   })
 }
 

@@ -42,10 +42,11 @@ fn find_births(earlier: [Spot], later: [Spot]) -> List<(Int, Int)> {
   births
 }
 
-fn track(pictures: [Picture]) -> List<Link> {
+// `pictures` has each picture's spots, in order.
+pub fn track(pictures: [List<Spot>]) -> List<Link> {
   var links = List<Link>()
   for number in 1..pictures.size {
-    for (from, to) in find_births(pictures[number - 1].spots, pictures[number].spots) {
+    for (from, to) in find_births(pictures[number - 1], pictures[number]) {
       parent = Label { picture: number, spot: from + 1 }
       links.push(Link { parent, child: Label { picture: number + 1, spot: to + 1 } })
     }
@@ -64,7 +65,7 @@ pub fn mean_score(shots: [Shot], unread: [Shot] = []) -> Int {
       pictures.push(dish.take_picture(shot, u64(1_000 * seed + at)))
     }
 
-    dish.submit(pictures, track(pictures[..shots.size]))
+    dish.submit(pictures, track(pictures[..shots.size].map(picture => picture.spots)))
     total += (dish.submission?.marking.score.percent else panic("it's submitted"))
   }
 

@@ -45,6 +45,13 @@ pub fn true_pairs(cells: [Cell]) -> List<Pair> {
   pairs
 }
 
+// The percent is 2 × correct / (2 × correct + wrong + missed), rounded down.
+spec fn is_rounded_f1(score: Score) -> Bool {
+  whole = 2 * score.correct + score.wrong + score.missed
+  if whole == 0 { return score.percent == 0 }
+  score.percent * whole <= 100 * 2 * score.correct < (score.percent + 1) * whole
+}
+
 pub data Marking { verdicts: List<Verdict>, score: Score }
 
 pub fn mark(cells: [Cell], pairs: [Pair]) -> Marking {
@@ -57,6 +64,7 @@ pub fn mark(cells: [Cell], pairs: [Pair]) -> Marking {
   claim result.score.correct + result.score.missed == cells.count(child => child.mother is not none)
   claim 0 <= result.score.percent <= 100
   claim if result.score.percent == 100 { result.score.wrong == 0 and result.score.missed == 0 }
+  claim is_rounded_f1(result.score)
 
   var unclaimed = true_pairs(cells), verdicts = List<Verdict>()
   for at, pair in pairs {

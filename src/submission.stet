@@ -20,10 +20,20 @@ pub spec fn are_known(pictures: [Picture], links: [Link]) -> Bool {
   }
 }
 
+// Whether this is what the camera recorded behind the spot that has this label.
+spec fn is_behind(subject: Subject, label: Label, pictures: [Picture]) -> Bool {
+  is_known(pictures, label) and match subject {
+    :cell(id) => pictures[label.picture - 1].source(label.spot - 1) == some(:cell(id))
+    :debris(speck) =>
+      speck == label and pictures[label.picture - 1].source(label.spot - 1) == some(:debris)
+  }
+}
+
 // `pictures` is all of a dish's pictures, in order.
 fn identify(pictures: [Picture], label: Label) -> Subject? {
   // A student can try labels for free, so whether one is refused mustn't depend on what it shows.
   claim (result is not none) == is_known(pictures, label)
+  claim if result is some(subject) { is_behind(subject, label, pictures) }
 
   picture = try pictures.get(label.picture - 1)
   match try picture.source(label.spot - 1) {
@@ -36,8 +46,8 @@ fn identify(pictures: [Picture], label: Label) -> Subject? {
 pub spec fn Submission.is_scored_against(self, cells: [Cell], pictures: [Picture]) -> Bool {
   @pairs.size == @links.size
     and (every at, link in @links {
-      identify(pictures, link.parent) == some(@pairs[at].parent)
-        and identify(pictures, link.child) == some(@pairs[at].child)
+      is_behind(@pairs[at].parent, link.parent, pictures)
+        and is_behind(@pairs[at].child, link.child, pictures)
     })
     and @marking == scoring.mark(cells, @pairs)
     and scoring.is_judged_once(cells, @pairs, @marking.verdicts)

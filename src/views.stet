@@ -28,6 +28,8 @@ pub data SpotView { label: Label, x: Int, y: Int, intensity: Int, size: Int }
 pub data PictureView { number: Int, shot: Shot, spots: List<SpotView> }
 
 pub fn picture_view(number: Ordinal, picture: Picture) -> PictureView {
+  claim result.number == number and result.shot == picture.shot
+
   // A label is only the picture's number and the spot's place in its list.
   claim result.spots.size == picture.spots.size
   claim every at, shown in result.spots {
@@ -50,6 +52,13 @@ pub data LinkView { parent: Label, child: Label, verdict: Verdict }
 pub data SubmissionView is Json { score: Score, links: List<LinkView> }
 
 pub fn submission_view(submission: Submission) -> SubmissionView {
+  claim result.score == submission.marking.score and result.links.size == submission.links.size
+  claim every at, shown in result.links {
+    shown.parent == submission.links[at].parent
+      and shown.child == submission.links[at].child
+      and shown.verdict == submission.marking.verdicts[at]
+  }
+
   var links = List<LinkView>()
   for at, link in submission.links {
     verdict = submission.marking.verdicts[at]
