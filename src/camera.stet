@@ -40,30 +40,60 @@ const size_noise = 2
 
 const most_debris = 4
 
-spec fn is_in_view(source: Source, cells: [Cell], area: Area) -> Bool {
-  :cell(id) = source else return true
-  id < cells.size and cells[id].divided_at is none and area.has(cells[id].position)
+// The specs below repeat README.md's numbers, so that a slip in a constant can't pass for the rule.
+spec fn is_in_the_light(target: Cell, area: Area) -> Bool {
+  target.divided_at is none and area.has(target.position)
+}
+
+spec fn true_intensity(target: Cell, shot: Shot) -> Int {
+  5 * shot.brightness * target.dye / cell.fresh_dye
+}
+
+spec fn greatest_blur(area: Area, intensity: Int) -> Int {
+  1 + max(area.width, area.height) / 125 + 300 / max(intensity, 1)
+}
+
+// The spot has this cell's place, glow and size, give or take the noise.
+spec fn Spot.resembles(self, target: Cell, shot: Shot) -> Bool {
+  (@x - target.position.x).abs() <= greatest_blur(shot.area, @intensity)
+    and (@y - target.position.y).abs() <= greatest_blur(shot.area, @intensity)
+    and (@intensity - true_intensity(target, shot)).abs() <= 30
+    and (@size - (12 + 12 * target.growth / target.cycle)).abs() <= 2
+}
+
+spec fn Spot.is_visible_in(self, area: Area) -> Bool {
+  @intensity >= 50 and 0 <= @x - area.x < area.width and 0 <= @y - area.y < area.height
+}
+
+spec fn Spot.can_come_from(self, source: Source, cells: [Cell], shot: Shot) -> Bool {
+  @is_visible_in(shot.area) and match source {
+    :cell(id) =>
+      id < cells.size and is_in_the_light(cells[id], shot.area) and @resembles(cells[id], shot)
+    :debris => @intensity <= 80
+  }
+}
+
+// No cell makes two spots, and noise can't hide a bright one that's in the light.
+spec fn is_fair_count(spots: Int, target: Cell, shot: Shot) -> Bool {
+  is_bright = is_in_the_light(target, shot.area) and true_intensity(target, shot) >= 80
+  if is_bright { spots == 1 } else { spots <= 1 }
+}
+
+// Each spot is recorded against what made it, and no cell is wrongly left out.
+pub spec fn Picture.shows(self, cells: [Cell], shot: Shot) -> Bool {
+  @shot == shot
+    and (every at, spot in @spots {
+      @source(at) is some(source) and spot.can_come_from(source, cells, shot)
+    })
+    and every id, target in cells {
+      is_fair_count(@sources.count(source => source == :cell(id)), target, shot)
+    }
 }
 
 pub fn photograph(cells: [Cell], shot: Shot, edit rng: random.Rng) -> Picture {
-  claim result.shot == shot
+  claim result.shows(cells, shot)
 
-  // No cell is seen without being in the light.
-  claim every source in result.sources { is_in_view(source, cells, shot.area) }
-
-  var sightings = List<Sighting>()
-  for id, target in cells {
-    if not (target.is_present() and shot.area.has(target.position)) { continue }
-    if detect(target, shot, edit rng) is some(spot) {
-      sightings.push(Sighting { spot, source: :cell(id) })
-    }
-  }
-
-  for _ in 0..most_debris {
-    if debris(shot.area, edit rng) is some(spot) {
-      sightings.push(Sighting { spot, source: :debris })
-    }
-  }
+  var sightings = sight(cells, shot, edit rng)
 
   // Without the shuffle, the older of two cells that look the same would always come first.
   rng.shuffle(edit sightings)
@@ -75,8 +105,47 @@ pub fn photograph(cells: [Cell], shot: Shot, edit rng: random.Rng) -> Picture {
   }
 }
 
+spec fn count_of(sightings: [Sighting], id: CellId) -> Int {
+  sightings.count(sighting => sighting.source == :cell(id))
+}
+
+// Returns the cells that are seen, oldest first, and then any debris.
+fn sight(cells: [Cell], shot: Shot, edit rng: random.Rng) -> List<Sighting> {
+  claim every seen in result { seen.spot.can_come_from(seen.source, cells, shot) }
+  claim every id, target in cells { is_fair_count(count_of(result, id), target, shot) }
+
+  var sightings = List<Sighting>()
+  for id, target in cells {
+    invariant every seen in sightings { seen.spot.can_come_from(seen.source, cells, shot) }
+    invariant every done in 0..id { is_fair_count(count_of(sightings, done), cells[done], shot) }
+    invariant every later in id..cells.size { count_of(sightings, later) == 0 }
+
+    if not (target.is_present() and shot.area.has(target.position)) { continue }
+    if detect(target, shot, edit rng) is some(spot) {
+      sightings.push(Sighting { spot, source: :cell(id) })
+    }
+  }
+
+  for _ in 0..most_debris {
+    invariant every seen in sightings { seen.spot.can_come_from(seen.source, cells, shot) }
+    invariant every id, target in cells { is_fair_count(count_of(sightings, id), target, shot) }
+
+    if debris(shot.area, edit rng) is some(spot) {
+      sightings.push(Sighting { spot, source: :debris })
+    }
+  }
+
+  sightings
+}
+
 // Returns none if the cell is too faint to see this time.
 fn detect(target: Cell, shot: Shot, edit rng: random.Rng) -> Spot? {
+  require shot.area.has(target.position)
+  claim match result {
+    some(spot) => spot.is_visible_in(shot.area) and spot.resembles(target, shot)
+    none => true_intensity(target, shot) < 80
+  }
+
   intensity = target.dye * shot.brightness / dye_per_intensity + noise(edit rng, intensity_noise)
   if intensity < faintest_spot { return none }
 
@@ -96,6 +165,7 @@ fn detect(target: Cell, shot: Shot, edit rng: random.Rng) -> Spot? {
 // How many micrometers a spot may be from its cell. Wide pictures and faint spots are less sharp.
 fn blur(area: Area, intensity: Int) -> Int {
   require intensity >= faintest_spot
+  claim result == greatest_blur(area, intensity)
 
   1 + max(area.width, area.height) / 125 + 6 * faintest_spot / intensity
 }

@@ -1,5 +1,5 @@
 import ./colony { Colony }
-import ./stage { last_minute, Point, whole_dish }
+import ./stage { last_minute, Length, Point, whole_dish }
 
 fn shot_of(area: Area, brightness: Brightness) -> Shot { Shot { minute: 0, area, brightness } }
 
@@ -67,4 +67,48 @@ test "of two cells that are alike, either is as likely to be listed first" {
   })
 
   expect 450 <= older_first <= 550
+}
+
+// The spots that a fresh cell at (500, 500) makes in 5,000 pictures of an area around it.
+fn spots_of_one_cell(width: Length, height: Length, brightness: Brightness) -> List<Spot> {
+  target = Cell { ..Colony(1).cells[0], position: Point { x: 500, y: 500 }, growth: 0 }
+  area = Area { x: 500 - width / 2, y: 500 - height / 2, width, height }
+  var rng = random.new(7), spots = List<Spot>()
+  for _ in 0..5_000 {
+    if detect(target, shot_of(area, brightness), edit rng) is some(spot) { spots.push(spot) }
+  }
+
+  spots
+}
+
+// The claims only limit the noise. These tests show that it's there.
+test "positions are less exact in wide pictures and for faint spots" {
+  (width, height, brightness, worst) = each(
+    (100, 100, 100, 1),
+    (500, 500, 100, 5),
+    (1_000, 100, 100, 9),
+    (100, 1_000, 100, 9),
+    (100, 100, 25, 4),
+    (100, 100, 11, 6),
+    (1_000, 1_000, 11, 14),
+  )
+
+  spots = spots_of_one_cell(width, height, brightness).filter(spot => spot.intensity > 50)
+  for errors in [spots.map(spot => spot.x - 500), spots.map(spot => spot.y - 500)] {
+    expect errors.min() == -worst and errors.max() == worst
+  }
+}
+
+test "intensities are off by up to 30 either way, and sizes by up to 2" {
+  spots = spots_of_one_cell(100, 100, 100)
+  (intensities, sizes) = (spots.map(spot => spot.intensity), spots.map(spot => spot.size))
+  expect intensities.min() == 470 and intensities.max() == 530
+  expect sizes.min() == 10 and sizes.max() == 14
+}
+
+test "a tenth of the dish has a tenth of the debris" {
+  strip = shot_of(Area { x: 300, y: 0, width: 100, height: 1_000 }, 20)
+  var rng = random.new(7), specks = 0
+  for _ in 0..1_000 { specks += photograph([], strip, edit rng).spots.size }
+  expect 160 <= specks <= 240  // The whole dish has two in a picture, on average.
 }

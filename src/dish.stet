@@ -36,9 +36,10 @@ pub fn Dish.take_picture(edit self, shot: Shot, noise_seed: u64) -> Picture {
     @colony.minute == shot.minute and @picture_count == old @picture_count + 1
   }
 
-  // The light falls once, on the colony as it has grown by then.
+  // The picture shows the colony as it has grown by then, and the light falls on it once.
   claim if succeeds {
-    colony.is_lit((old @colony).grown_until(shot.minute), @colony, shot.area, shot.brightness)
+    grown = (old @colony).grown_until(shot.minute)
+    result.shows(grown.cells, shot) and colony.is_lit(grown, @colony, shot.area, shot.brightness)
   }
 
   if @submission is not none { fail Refusal.already_submitted }
