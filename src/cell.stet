@@ -61,6 +61,18 @@ pub fn Cell.is_present(self) -> Bool { @divided_at is none }
 
 pub fn Cell.is_ready_to_divide(self) -> Bool { @growth >= @cycle }
 
+// Whether this can be the same cell later on. Nothing changes one that has divided.
+pub fn Cell.can_follow(self, earlier: Cell) -> Bool {
+  if not earlier.is_present() { return self == earlier }
+  @seed == earlier.seed
+    and @cycle == earlier.cycle
+    and @mother == earlier.mother
+    and @born_at == earlier.born_at
+    and @growth >= earlier.growth
+    and @dye <= earlier.dye
+    and @dose >= earlier.dose
+}
+
 pub fn Cell.expose(edit self, brightness: Brightness) {
   claim self == Cell { ..old self, dye: @dye, dose: @dose }
 

@@ -21,9 +21,26 @@ pub fn Colony.new(seed: u64) -> Colony {
   Colony { cells }
 }
 
+// Whether this can be the same colony later on, with none of its past or its light taken back.
+pub fn Colony.can_follow(self, earlier: Colony) -> Bool {
+  @minute >= earlier.minute
+    and @cells.size >= earlier.cells.size
+    and (every id, was in earlier.cells { @cells[id].can_follow(was) })
+    and every id in earlier.cells.size..@cells.size {
+      @cells[id].born_at > earlier.minute and is_daughter(@cells[id], @cells)
+    }
+}
+
+// Whether a cell came from its mother's division, with no more dye than she had.
+fn is_daughter(child: Cell, cells: [Cell]) -> Bool {
+  mother = cells.get(child.mother else return false) else return false
+  mother.divided_at == child.born_at and child.dye <= mother.dye
+}
+
 // Lights an area for a moment.
 pub fn Colony.light(edit self, area: Area, brightness: Brightness) {
   claim is_lit(old self, self, area, brightness)
+  claim @can_follow(old self)
 
   for edit target in @cells {
     if target.is_present() and area.has(target.position) { target.expose(brightness) }
@@ -59,6 +76,7 @@ pub fn Colony.grow_until(edit self, minute: Minute) {
   require minute >= @minute
   claim @minute == minute
   claim is_unharmed(old @cells, @cells)
+  claim @can_follow(old self)
 
   while @minute < minute { @pass_minute() }
 }
@@ -74,6 +92,7 @@ fn Colony.pass_minute(edit self) {
   require @minute < last_minute
   claim @minute == old @minute + 1
   claim is_unharmed(old @cells, @cells)
+  claim @can_follow(old self)
 
   @minute += 1
   for id in 0..@cells.size {

@@ -120,3 +120,40 @@ test "daughters inherit faded dye, but not the dose" {
     expect child.dye == fresh_dye * 4 / 5 and child.dose == 0
   }
 }
+
+test "a colony can't get back any of its light or its past" {
+  var earlier = Colony(1).grown_until(1_000)
+  earlier.light(whole_dish, 50)
+  later = earlier.grown_until(2_000)
+  expect later.can_follow(earlier) and not earlier.can_follow(later)
+
+  // These had divided, were alive, and had yet to be born.
+  gone = earlier.cells.find_where(was => not was.is_present()) else panic("none has divided")
+  (alive, new) = (earlier.cells.size - 1, later.cells.size - 1)
+  (was, cells) = (earlier.cells[alive], later.cells)
+  (id, forged) = each(
+    (gone, Cell { ..cells[gone], divided_at: none }),
+    (gone, Cell { ..cells[gone], dose: 1 }),
+    (alive, Cell { ..cells[alive], dye: was.dye + 1 }),
+    (alive, Cell { ..cells[alive], dose: was.dose - 1 }),
+    (alive, Cell { ..cells[alive], growth: was.growth - 1 }),
+    (alive, Cell { ..cells[alive], seed: 0 }),
+    (alive, Cell { ..cells[alive], cycle: was.cycle + 1 }),
+    (alive, Cell { ..cells[alive], born_at: 0 }),
+    (alive, Cell { ..cells[alive], mother: none }),
+    (new, Cell { ..cells[new], dye: fresh_dye }),
+    (new, Cell { ..cells[new], mother: none }),
+    (new, Cell { ..cells[new], mother: alive }),
+    (new, Cell { ..cells[new], mother: gone, born_at: cells[gone].divided_at else 0 }),
+  )
+
+  var forged_cells = copy cells
+  forged_cells[id] = forged
+  expect not Colony { ..later, cells: forged_cells }.can_follow(earlier)
+}
+
+test "a colony can't lose a cell, or turn its clock back" {
+  colony = Colony(1).grown_until(60)
+  expect not Colony { ..colony, cells: colony.cells[..5] }.can_follow(colony)
+  expect not Colony { ..colony, minute: 59 }.can_follow(colony)
+}

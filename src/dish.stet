@@ -36,6 +36,8 @@ pub fn Dish.take_picture(edit self, shot: Shot, noise_seed: u64) -> Picture {
     @colony.minute == shot.minute and @picture_count == old @picture_count + 1
   }
 
+  claim @can_follow(old self)
+
   // The picture shows the colony as it has grown by then, and the light falls on it once.
   claim if succeeds {
     grown = (old @colony).grown_until(shot.minute)
@@ -60,6 +62,7 @@ pub fn Dish.submit(edit self, pictures: [Picture], links: [Link]) {
   require pictures.size == @picture_count
   claim succeeds == (old @submission is none and submission.are_known(pictures, links))
   claim if fails { identical(self, old self) }
+  claim @can_follow(old self)
   claim if succeeds {
     @colony == (old @colony).grown_until(last_minute)
       and @submission is some(scored)
@@ -90,5 +93,7 @@ pub fn Dish.truth(self) -> Truth? {
 // Whether a dish can get from `earlier` to this without anything being taken back.
 pub fn Dish.can_follow(self, earlier: Dish) -> Bool {
   if earlier.submission is not none { return self == earlier }
-  @minute() >= earlier.minute() and @picture_count >= earlier.picture_count
+  @seed == earlier.seed
+    and @colony.can_follow(earlier.colony)
+    and @picture_count >= earlier.picture_count
 }

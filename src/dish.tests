@@ -67,3 +67,10 @@ test "it doesn't pay to scorch the dish so that there's less to find" {
   scorched = mean_score(schedule(180, 80, until), unread: List.filled(900, shot_at(until)))
   expect scorched < mean_score(schedule(180, 80, last_minute))
 }
+
+test "a dish can't change its seed, or forget a picture that lit nothing" {
+  dish = Dish { ..Dish(1), picture_count: 1 }
+  expect dish.can_follow(dish)
+  expect not Dish { ..dish, seed: 2 }.can_follow(dish)
+  expect not Dish(1).can_follow(dish)
+}

@@ -67,3 +67,13 @@ test "a dish is never rewound, removed or changed once submitted" {
   expect not is_allowed(with_anns(submitted), "ann", state => state.put_dish("ann", 0, other))
   expect not is_allowed(with_anns(submitted), "ann", state => state.dishes.remove(("ann", "0")))
 }
+
+test "a dish in play isn't swapped for another, and doesn't get its dye back" {
+  var lit = Dish(1), dimmer = Dish(1), other = Dish(2)
+  _ = lit.take_picture(shot_at(60), 1)
+  _ = dimmer.take_picture(Shot { ..shot_at(60), brightness: 19 }, 1)
+  _ = other.take_picture(shot_at(60), 1)
+  expect not is_allowed(with_anns(lit), "ann", state => state.put_dish("ann", 0, dimmer))
+  expect not is_allowed(with_anns(lit), "ann", state => state.put_dish("ann", 0, other))
+  expect not is_allowed(with_anns(Dish(1)), "ann", state => state.put_dish("ann", 0, Dish(2)))
+}
