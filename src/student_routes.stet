@@ -1,17 +1,15 @@
-// The routes by which a student plays.
-import error
+// The routes by which a student plays. Each only passes its inputs to replies.stet, which the
+// proofs cover, so put any new logic there.
 import json { Json }
 import server/http { Created, Reply, Request, Response, SignedIn }
-import server/private_rows { Private }
 import server/verbs { Verbs }
-import ./access
+import ./access { viewer_for, writer_for }
 import ./camera { Shot }
-import ./dish { Dish, max_pictures, Refusal }
+import ./dish { max_pictures }
+import ./replies { DishPage, PicturePage }
 import ./state { database }
 import ./submission { Link }
-import ./views {
-  dish_view, DishView, picture_view, PictureView, submission_view, SubmissionView, WantedPage,
-}
+import ./views { DishView, SubmissionView, WantedPage }
 
 pub fn add_routes(edit router: http.Router<Text>) {
   router.write("POST /dishes", start_dish)
@@ -23,59 +21,37 @@ pub fn add_routes(edit router: http.Router<Text>) {
   router.read("GET /dishes/:id/submission", show_submission)
 }
 
-fn explain(refusal: Refusal) -> error.Error {
-  match refusal {
-    :in_the_past => error.conflict("a shot is earlier than the one before it", code: "in_the_past")
-    :too_many_pictures => error.conflict("the dish has no pictures left", code: "too_many_pictures")
-    :unknown_spot => error.bad_request(
-      "a link names a spot that this dish's pictures don't have",
-      code: "unknown_spot",
-    )
-    :already_submitted => error.conflict("the dish has been submitted", code: "already_submitted")
-  }
-}
-
 // A student who could choose or guess a seed could work out the truth.
-fn fresh_seed() -> u64 {
-  claim last Random.bytes(8) returned drawn and drawn.le64(0) == result
+fn fresh_seeds(count: Size) -> List<u64> {
+  claim result.size == count
+  claim last Random.bytes returned drawn and every at, seed in result { drawn.le64(8 * at) == seed }
 
-  Random.bytes(8).load_le64(0)
+  bytes = Random.bytes(8 * count)
+  List.filled_by(count, at => bytes.load_le64(8 * at))
 }
 
 fn start_dish(caller: SignedIn<Text>, request: Request) -> Response {
   database.write(request, caller, (state, tx) => {
-    claim before Dish.new(seed) { last fresh_seed returned drawn and drawn == seed }
+    claim before replies.start_dish(_, _, _, seed) {
+      last fresh_seeds returned drawn and drawn == [seed]
+    }
 
-    student = access.writer_for(tx)
-    (id, dish) = (tx.new_id(), Dish(fresh_seed()))
-    state.dishes.insert(student.key(id), Private(student.id(), dish))
-    Created(dish_view(id, dish)).respond()
+    id = tx.new_id()
+    Created(replies.start_dish(edit state, writer_for(tx), id, fresh_seeds(1)[0])).respond()
   })
 }
 
-data DishPage is Json { dishes: List<DishView>, next: Text? }
-
 fn list_dishes(caller: SignedIn<Text>, request: Request, wanted: WantedPage) -> DishPage {
-  database.read(request, state => {
-    student = access.viewer_for(caller)
-    rows = state.dishes.all().under(student.id())
-    page = rows.page(wanted.from, wanted.limit, ((_, id), stored) => {
-      dish_view(id, try student.read(stored))
-    })
-
-    DishPage { dishes: page.items, next: page.next }
-  })
+  database.read(request, state => replies.list_dishes(state, viewer_for(caller), wanted))
 }
 
 fn show_dish(caller: SignedIn<Text>, request: Request, id: Str) -> DishView {
-  database.read(request, state => dish_view(id, access.viewer_for(caller).dish(state, id)))
+  database.read(request, state => replies.show_dish(state, viewer_for(caller), id))
 }
 
 type Shots = List<Shot> where 1 <= it.size <= max_pictures
 data Schedule is Json { shots: Shots }
-data TakenPictures is Json { pictures: List<PictureView> }
 
-// A schedule is one change, so if any of its shots is refused, none is taken.
 fn take_pictures(
   caller: SignedIn<Text>,
   request: Request,
@@ -83,26 +59,14 @@ fn take_pictures(
   schedule: Schedule,
 ) -> Response {
   database.write(request, caller, (state, tx) => {
-    // Each picture's noise has a seed of its own.
-    claim before Dish.take_picture(_, _, seed) {
-      (last fresh_seed returned drawn and drawn == seed)
-        and fresh_seed.calls.size > Dish.take_picture.calls.size
+    claim before replies.take_pictures(_, _, _, _, seeds) {
+      last fresh_seeds returned drawn and drawn == seeds
     }
 
-    student = access.writer_for(tx)
-    var dish = student.dish(state, id), pictures = List<PictureView>()
-    for shot in schedule.shots {
-      picture = dish.take_picture(shot, fresh_seed()) catch refusal { fail explain(refusal) }
-      pictures.push(picture_view(dish.picture_count, picture))
-      state.pictures.insert((student.id(), id, dish.picture_count), Private(student.id(), picture))
-    }
-
-    state.dishes.put(student.key(id), Private(student.id(), dish))
-    Created(TakenPictures { pictures }).respond()
+    seeds = fresh_seeds(schedule.shots.size)
+    Created(replies.take_pictures(edit state, writer_for(tx), id, schedule.shots, seeds)).respond()
   })
 }
-
-data PicturePage is Json { pictures: List<PictureView>, next: Text? }
 
 fn list_pictures(
   caller: SignedIn<Text>,
@@ -110,16 +74,7 @@ fn list_pictures(
   id: Str,
   wanted: WantedPage,
 ) -> PicturePage {
-  database.read(request, state => {
-    student = access.viewer_for(caller)
-    _ = student.dish(state, id)  // This fails unless they have such a dish.
-    rows = state.pictures.all().under(student.key(id))
-    page = rows.page(wanted.from, wanted.limit, ((_, _, number), stored) => {
-      picture_view(number, try student.read(stored))
-    })
-
-    PicturePage { pictures: page.items, next: page.next }
-  })
+  database.read(request, state => replies.list_pictures(state, viewer_for(caller), id, wanted))
 }
 
 // The largest true tree has under 400 links.
@@ -128,17 +83,10 @@ data Answer is Json { links: Links }
 
 fn submit(caller: SignedIn<Text>, request: Request, id: Str, answer: Answer) -> Response {
   database.write(request, caller, (state, tx) => {
-    student = access.writer_for(tx)
-    var dish = student.dish(state, id)
-    pictures = student.pictures(state, id)
-    dish.submit(pictures, answer.links) catch refusal { fail explain(refusal) }
-    state.dishes.put(student.key(id), Private(student.id(), dish))
-    Created(submission_view(dish.submission else panic("it was just submitted"))).respond()
+    Created(replies.submit(edit state, writer_for(tx), id, answer.links)).respond()
   })
 }
 
 fn show_submission(caller: SignedIn<Text>, request: Request, id: Str) -> SubmissionView {
-  database.read(request, state => {
-    submission_view(error.found(access.viewer_for(caller).dish(state, id).submission))
-  })
+  database.read(request, state => replies.show_submission(state, viewer_for(caller), id))
 }

@@ -1,0 +1,101 @@
+// What each of a student's requests does and is sent, as a function of the stored data. Nothing
+// here uses a port, so claims can say what a reply depends on.
+import error
+import json { Json }
+import server/private_rows { Private }
+import ./access { Student }
+import ./camera { Shot }
+import ./dish { Dish, Refusal }
+import ./state { State }
+import ./submission { Link }
+import ./views {
+  dish_view, DishView, picture_view, PictureView, submission_view, SubmissionView, WantedPage,
+}
+
+fn explain(refusal: Refusal) -> error.Error {
+  match refusal {
+    :in_the_past => error.conflict("a shot is earlier than the one before it", code: "in_the_past")
+    :too_many_pictures => error.conflict("the dish has no pictures left", code: "too_many_pictures")
+    :unknown_spot => error.bad_request(
+      "a link names a spot that this dish's pictures don't have",
+      code: "unknown_spot",
+    )
+    :already_submitted => error.conflict("the dish has been submitted", code: "already_submitted")
+  }
+}
+
+pub fn start_dish(edit state: State, student: Student, id: Str, seed: u64) -> DishView {
+  claim before Dish.new(given) { given == seed }
+
+  dish = Dish(seed)
+  state.dishes.insert(student.key(id), Private(student.id(), dish))
+  dish_view(id, dish)
+}
+
+pub data DishPage is Json { dishes: List<DishView>, next: Text? }
+
+pub fn list_dishes(state: State, student: Student, wanted: WantedPage) -> DishPage {
+  rows = state.dishes.all().under(student.id())
+  page = rows.page(wanted.from, wanted.limit, ((_, id), stored) => {
+    dish_view(id, try student.read(stored))
+  })
+
+  DishPage { dishes: page.items, next: page.next }
+}
+
+pub fn show_dish(state: State, student: Student, id: Str) -> DishView {
+  dish_view(id, student.dish(state, id))
+}
+
+pub data TakenPictures is Json { pictures: List<PictureView> }
+
+// A schedule is one change, so if any of its shots is refused, none is taken.
+pub fn take_pictures(
+  edit state: State,
+  student: Student,
+  id: Str,
+  shots: [Shot],
+  seeds: [u64],
+) -> TakenPictures {
+  require seeds.size == shots.size
+
+  // The shots are taken in order, and each one's noise has a seed of its own.
+  claim before Dish.take_picture(_, shot, seed) {
+    at = Dish.take_picture.calls.size
+    at < shots.size and shot == shots[at] and seed == seeds[at]
+  }
+
+  var dish = student.dish(state, id), pictures = List<PictureView>()
+  for at, shot in shots {
+    picture = dish.take_picture(shot, seeds[at]) catch refusal { fail explain(refusal) }
+    pictures.push(picture_view(dish.picture_count, picture))
+    state.pictures.insert((student.id(), id, dish.picture_count), Private(student.id(), picture))
+  }
+
+  state.dishes.put(student.key(id), Private(student.id(), dish))
+  TakenPictures { pictures }
+}
+
+pub data PicturePage is Json { pictures: List<PictureView>, next: Text? }
+
+pub fn list_pictures(state: State, student: Student, id: Str, wanted: WantedPage) -> PicturePage {
+  _ = student.dish(state, id)  // This fails unless they have such a dish.
+  rows = state.pictures.all().under(student.key(id))
+  page = rows.page(wanted.from, wanted.limit, ((_, _, number), stored) => {
+    picture_view(number, try student.read(stored))
+  })
+
+  PicturePage { pictures: page.items, next: page.next }
+}
+
+pub fn submit(edit state: State, student: Student, id: Str, links: [Link]) -> SubmissionView {
+  var dish = student.dish(state, id)
+  pictures = student.pictures(state, id)
+  dish.submit(pictures, links) catch refusal { fail explain(refusal) }
+  state.dishes.put(student.key(id), Private(student.id(), dish))
+  submission_view(dish.submission else panic("it was just submitted"))
+}
+
+pub fn show_submission(state: State, student: Student, id: Str) -> SubmissionView {
+  submission_view(error.found(student.dish(state, id).submission))
+}
