@@ -3,7 +3,7 @@
 import server/private_rows { Private }
 import server/saved_state { Tx }
 import server/store
-import ./access
+import ./access { Student }
 import ./camera { Picture }
 import ./dish { Dish }
 
@@ -26,6 +26,12 @@ pub type State {
 pub State is store.Tables
 
 pub const database = saved_state.Database<State>.new()
+
+// It's 0 if the student has no such dish.
+fn State.picture_count(self, student: Student, owner: Str, dish_id: Str) -> Size {
+  stored = @dishes.get((owner, dish_id)) else return 0
+  student.read(stored)?.picture_count else 0
+}
 
 pub State is saved_state.Stored {
   keeps_members = true
@@ -56,6 +62,22 @@ pub State is saved_state.Stored {
     })
 
     tx.guard_rule("a dish is never rewound, removed or changed once submitted", dishes_move_forward)
+
+    // So a dish's pictures are numbered from 1 to its count, and a submitted one gets no more.
+    are_counted = pictures.all_changes(before.pictures, ((owner, id, number), _, _) => {
+      before.picture_count(student, owner, id) < number <= after.picture_count(student, owner, id)
+    })
+
+    tx.guard_rule("a picture is saved only as its dish counts it", are_counted)
+
+    are_saved = dishes.all_changes(before.dishes, ((owner, id), _, _) => {
+      had = before.picture_count(student, owner, id)
+      every number in had + 1..=after.picture_count(student, owner, id) {
+        pictures.has((owner, id, number))
+      }
+    })
+
+    tx.guard_rule("each picture that a dish counts is saved", are_saved)
 
     tx.guard_rule(
       "a student's dishes are within the quota",
