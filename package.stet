@@ -10,3 +10,5 @@ limits src/main.stet
   only src/submission, src/comparison may use src/camera.Picture.source
   only src/comparison may use src/dish.Dish.truth
   only src/access may use src/comparison.compare
+  // Every change is covered by the proofs of `State.rules`.
+  nobody may use saved_state.Tx.skip_proof

@@ -56,6 +56,30 @@ pub fn Dish.take_picture(edit self, shot: Shot, noise_seed: u64) -> Picture {
   picture
 }
 
+// Takes the shots in order, each with noise from a seed of its own. If one is refused, those before
+// it have been taken, so don't save the dish.
+pub fn Dish.take_pictures(edit self, shots: [Shot], seeds: [u64]) -> List<Picture> {
+  require seeds.size == shots.size
+  claim before Dish.take_picture(_, shot, seed) {
+    at = Dish.take_picture.calls.size
+    at < shots.size and shot == shots[at] and seed == seeds[at]
+  }
+
+  claim @can_follow(old self)
+  claim if succeeds {
+    result.size == shots.size and @picture_count == old @picture_count + shots.size
+  }
+
+  var pictures = List<Picture>()
+  for at, shot in shots {
+    invariant @can_follow(old self)
+
+    pictures.push(@take_picture(shot, seeds[at]))
+  }
+
+  pictures
+}
+
 // Ends the round. The colony first grows to its last minute, or a student could stop after one
 // division and score full marks.
 pub fn Dish.submit(edit self, pictures: [Picture], links: [Link]) {

@@ -57,23 +57,26 @@ pub fn take_pictures(
   shots: [Shot],
   seeds: [u64],
 ) -> TakenPictures {
-  require seeds.size == shots.size
-
-  // The shots are taken in order, and each one's noise has a seed of its own.
-  claim before Dish.take_picture(_, shot, seed) {
-    at = Dish.take_picture.calls.size
-    at < shots.size and shot == shots[at] and seed == seeds[at]
-  }
-
-  var dish = student.dish(state, id), pictures = List<PictureView>()
-  for at, shot in shots {
-    picture = dish.take_picture(shot, seeds[at]) catch refusal { fail explain(refusal) }
-    pictures.push(picture_view(dish.picture_count, picture))
-    state.pictures.insert((student.id(), id, dish.picture_count), Private(student.id(), picture))
-  }
-
+  var dish = student.dish(state, id)
+  first = dish.picture_count + 1
+  pictures = dish.take_pictures(shots, seeds) catch refusal { fail explain(refusal) }
   state.dishes.put(student.key(id), Private(student.id(), dish))
-  TakenPictures { pictures }
+  for at, picture in pictures {
+    invariant every number in first..first + at {
+      state.pictures.row((student.id(), id, number)) is not none
+    }
+
+    invariant every key: (Text, Text, Int) {
+      is_new = key.0 == student.id() and key.1 == id and first <= key.2 < first + at
+      is_new or identical(state.pictures.row(key), (old state).pictures.row(key))
+    }
+
+    state.pictures.insert((student.id(), id, first + at), Private(student.id(), picture))
+  }
+
+  TakenPictures {
+    pictures: List.filled_by(pictures.size, at => picture_view(first + at, pictures[at])),
+  }
 }
 
 pub data PicturePage is Json { pictures: List<PictureView>, next: Text? }

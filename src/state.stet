@@ -36,23 +36,29 @@ fn State.picture_count(self, student: Student, owner: Str, dish_id: Str) -> Size
 pub State is saved_state.Stored {
   keeps_members = true
 
-  // This runs after every change. If a rule is broken, nothing is saved.
+  // This runs after every change. If a rule is broken, nothing is saved. Each
+  // `proved require` shows that no route can break that rule.
   fn rules(before: State, after: State, edit tx: Tx) {
     // A new table won't compile until it's listed here.
     State { dishes, pictures } = after
 
     only_own_dishes = dishes.all_changes(before.dishes, ((owner, _), _, _) => owner == tx.user_id)
       and dishes.all_new_values(before.dishes, row => row.owner, id => id == tx.user_id)
-    tx.guard_rule("a student can change only their own dishes", only_own_dishes)
+    kept_only_own_dishes =
+      tx.keeps_rule("a student can change only their own dishes", only_own_dishes)
+    proved require kept_only_own_dishes
 
     only_own_pictures = pictures.all_changes(
       before.pictures,
       ((owner, _, _), _, _) => owner == tx.user_id,
     ) and pictures.all_new_values(before.pictures, row => row.owner, id => id == tx.user_id)
-    tx.guard_rule("a student can add only their own pictures", only_own_pictures)
+    kept_only_own_pictures =
+      tx.keeps_rule("a student can add only their own pictures", only_own_pictures)
+    proved require kept_only_own_pictures
 
     pictures_stay = pictures.all_old_rows(before.pictures, _ => false)
-    tx.guard_rule("a picture is never changed or removed", pictures_stay)
+    kept_pictures_stay = tx.keeps_rule("a picture is never changed or removed", pictures_stay)
+    proved require kept_pictures_stay
 
     student = access.writer_for(tx)
     dishes_move_forward = dishes.all_changes(before.dishes, (_, old_row, new_row) => {
@@ -61,23 +67,27 @@ pub State is saved_state.Stored {
       later.can_follow(earlier)
     })
 
-    tx.guard_rule("a dish is never rewound, removed or changed once submitted", dishes_move_forward)
+    kept_dishes_move_forward = tx.keeps_rule(
+      "a dish is never rewound, removed or changed once submitted",
+      dishes_move_forward,
+    )
+    proved require kept_dishes_move_forward
 
     // So a dish's pictures are numbered from 1 to its count, and a submitted one gets no more.
     are_counted = pictures.all_changes(before.pictures, ((owner, id, number), _, _) => {
       before.picture_count(student, owner, id) < number <= after.picture_count(student, owner, id)
     })
 
-    tx.guard_rule("a picture is saved only as its dish counts it", are_counted)
+    kept_are_counted = tx.keeps_rule("a picture is saved only as its dish counts it", are_counted)
+    proved require kept_are_counted
 
     are_saved = dishes.all_changes(before.dishes, ((owner, id), _, _) => {
       had = before.picture_count(student, owner, id)
-      every number in had + 1..=after.picture_count(student, owner, id) {
-        pictures.has((owner, id, number))
-      }
+      every at in had..after.picture_count(student, owner, id) { pictures.has((owner, id, at + 1)) }
     })
 
-    tx.guard_rule("each picture that a dish counts is saved", are_saved)
+    kept_are_saved = tx.keeps_rule("each picture that a dish counts is saved", are_saved)
+    proved require kept_are_saved
 
     tx.guard_rule(
       "a student's dishes are within the quota",
