@@ -35,16 +35,36 @@ pub fn Student.key(self, dish_id: Str) -> (Text, Text) { (@id(), dish_id) }
 // Returns none for someone else's row.
 pub fn Student.read<T: Copy>(self, stored: Private<T>) -> T? { stored.read(@reader) }
 
+// What's saved under the student's own name, for claims.
+pub spec fn Student.saved_dish(self, state: State, dish_id: Str) -> Dish? {
+  (try state.dishes.row((@reader.owner, dish_id))).read(@reader)
+}
+
+pub spec fn Student.saved_picture(self, state: State, dish_id: Str, number: Int) -> Picture? {
+  (try state.pictures.row((@reader.owner, dish_id, number))).read(@reader)
+}
+
 // Someone else's dish gets 404, as if it didn't exist.
 pub fn Student.dish(self, state: State, dish_id: Str) -> Dish {
+  claim succeeds == (@saved_dish(state, dish_id) is not none)
+  claim if succeeds { @saved_dish(state, dish_id) == result }
+
   stored = error.found(state.dishes.get(@key(dish_id)))
   error.found(@read(stored))
 }
 
-// All of a dish's pictures, in order.
-pub fn Student.pictures(self, state: State, dish_id: Str) -> List<Picture> {
-  rows = state.pictures.all().under(@key(dish_id)).values()
-  rows.map(stored => @read(stored) else panic("a picture is stored under its owner"))
+// The number has to be within the dish's count.
+pub fn Student.picture(self, state: State, dish_id: Str, number: Int) -> Picture {
+  stored = state.pictures.get((@id(), dish_id, number)) else panic("a counted picture is saved")
+  @read(stored) else panic("a picture is stored under its owner")
+}
+
+// All of a dish's pictures, in order, given its count.
+pub fn Student.pictures(self, state: State, dish_id: Str, count: Size) -> List<Picture> {
+  claim result.size == count
+  claim every at, picture in result { @saved_picture(state, dish_id, at + 1) == picture }
+
+  List.filled_by(count, at => @picture(state, dish_id, at + 1))
 }
 
 // An instructor may read any student's rows. This is private, so they get only what's below.
@@ -62,6 +82,7 @@ pub fn progress(instructor: http.Staff<Text>, dish_id: Str, stored: Private<Dish
 pub fn comparison(instructor: http.Staff<Text>, state: State, dish_id: Str) -> Comparison {
   ((student_id, _), _) = error.found(state.dishes.find(it => it.id, dish_id))
   student = look_over(instructor, student_id)
-  compare(student.dish(state, dish_id), student.pictures(state, dish_id))
+  dish = student.dish(state, dish_id)
+  compare(dish, student.pictures(state, dish_id, dish.picture_count))
     else fail error.conflict("the dish hasn't been submitted", code: "not_submitted")
 }

@@ -80,18 +80,22 @@ pub fn Dish.take_pictures(edit self, shots: [Shot], seeds: [u64]) -> List<Pictur
   pictures
 }
 
+// The dish's submission is these links, traced through these pictures to its own cells.
+pub spec fn Dish.has_scored(self, pictures: [Picture], links: [Link]) -> Bool {
+  @submission is some(scored)
+    and scored.links == links
+    and scored.is_scored_against(@colony.cells, pictures)
+}
+
 // Ends the round. The colony first grows to its last minute, or a student could stop after one
 // division and score full marks.
 pub fn Dish.submit(edit self, pictures: [Picture], links: [Link]) {
   require pictures.size == @picture_count
   claim succeeds == (old @submission is none and submission.are_known(pictures, links))
   claim if fails { identical(self, old self) }
-  claim @can_follow(old self)
+  claim @can_follow(old self) and @picture_count == old @picture_count
   claim if succeeds {
-    @colony == (old @colony).grown_until(last_minute)
-      and @submission is some(scored)
-      and scored.links == links
-      and scored.is_scored_against(@colony.cells, pictures)
+    @colony == (old @colony).grown_until(last_minute) and @has_scored(pictures, links)
   }
 
   if @submission is not none { fail Refusal.already_submitted }

@@ -57,6 +57,15 @@ pub fn take_pictures(
   shots: [Shot],
   seeds: [u64],
 ) -> TakenPictures {
+  // Each picture that's sent is saved under the number that its labels have.
+  claim if succeeds {
+    result.pictures.size == shots.size and every shown in result.pictures {
+      student.saved_picture(state, id, shown.number) is some(saved)
+        and shown.number >= 1
+        and shown == picture_view(shown.number, saved)
+    }
+  }
+
   var dish = student.dish(state, id)
   first = dish.picture_count + 1
   pictures = dish.take_pictures(shots, seeds) catch refusal { fail explain(refusal) }
@@ -64,6 +73,7 @@ pub fn take_pictures(
   for at, picture in pictures {
     invariant every number in first..first + at {
       state.pictures.row((student.id(), id, number)) is not none
+        and student.saved_picture(state, id, number) == pictures[number - first]
     }
 
     invariant every key: (Text, Text, Int) {
@@ -92,8 +102,22 @@ pub fn list_pictures(state: State, student: Student, id: Str, wanted: WantedPage
 }
 
 pub fn submit(edit state: State, student: Student, id: Str, links: [Link]) -> SubmissionView {
+  // Any links between the dish's own spots are accepted, once.
+  claim succeeds
+    == (student.saved_dish(old state, id) is some(was)
+      and was.submission is none
+      and submission.are_known(student.pictures(old state, id, was.picture_count), links))
+
+  // They're scored by this dish's pictures and cells, and what's sent is what's saved.
+  claim if succeeds {
+    student.saved_dish(state, id) is some(saved)
+      and saved.has_scored(student.pictures(old state, id, saved.picture_count), links)
+      and saved.submission is some(scored)
+      and result == submission_view(scored)
+  }
+
   var dish = student.dish(state, id)
-  pictures = student.pictures(state, id)
+  pictures = student.pictures(state, id, dish.picture_count)
   dish.submit(pictures, links) catch refusal { fail explain(refusal) }
   state.dishes.put(student.key(id), Private(student.id(), dish))
   submission_view(dish.submission else panic("it was just submitted"))

@@ -81,10 +81,15 @@ pub State is saved_state.Stored {
     kept_are_counted = tx.keeps_rule("a picture is saved only as its dish counts it", are_counted)
     proved require kept_are_counted
 
+    // The last that it counts is there, and the new ones have no gap.
     are_saved = dishes.all_changes(before.dishes, ((owner, id), _, _) => {
-      had = before.picture_count(student, owner, id)
-      every at in had..after.picture_count(student, owner, id) { pictures.has((owner, id, at + 1)) }
+      count = after.picture_count(student, owner, id)
+      count == before.picture_count(student, owner, id) or pictures.has((owner, id, count))
     })
+      and pictures.all_changes(before.pictures, ((owner, id, number), _, _) => {
+        number == before.picture_count(student, owner, id) + 1
+          or pictures.has((owner, id, number - 1))
+      })
 
     kept_are_saved = tx.keeps_rule("each picture that a dish counts is saved", are_saved)
     proved require kept_are_saved
