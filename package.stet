@@ -8,7 +8,13 @@ limits src/main.stet
   may edit ($DATA or data) including $MORE_DATA
   // The truth is looked up only to score a final answer, and to compare it for an instructor.
   only src/submission, src/comparison may use src/camera.Picture.source
+  only src/dish may use src/submission.score
   only src/comparison may use src/dish.Dish.truth
   only src/access may use src/comparison.compare
+  // A picture or a score from a dish that isn't then saved would be a free look at it.
+  only src/dish may use src/camera.photograph
+  only src/replies may use src/dish.Dish.take_picture, src/dish.Dish.take_pictures, src/dish.Dish.submit
+  only src/student_routes, src/privacy may use src/replies.stet
+  nobody may use src/privacy.stet
   // Every change is covered by the proofs of `State.rules`.
   nobody may use saved_state.Tx.skip_proof

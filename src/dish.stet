@@ -92,6 +92,10 @@ pub spec fn Dish.has_scored(self, pictures: [Picture], links: [Link]) -> Bool {
 pub fn Dish.submit(edit self, pictures: [Picture], links: [Link]) {
   require pictures.size == @picture_count
   claim succeeds == (old @submission is none and submission.are_known(pictures, links))
+  claim if fails {
+    if old @submission is none { fails :unknown_spot } else { fails :already_submitted }
+  }
+
   claim if fails { identical(self, old self) }
   claim @can_follow(old self) and @picture_count == old @picture_count
   claim if succeeds {

@@ -20,6 +20,7 @@ import server/saved_state
 import ./access
 import ./accounts
 import ./instructor_routes
+import ./privacy
 import ./state { database }
 import ./student_routes
 

@@ -96,6 +96,40 @@ test "dishes and pictures can be read again after a crash, a page at a time" wit
   })
 }
 
+// Follows `next` to the end of a list, and returns each item's JSON.
+fn read_pages(client: TestClient, path: Str, list: Str, limit: Int) -> List<Text> {
+  var items = List<Text>(), from = ""
+  loop {
+    page = client.get("{path}?limit={limit}&from={from}")
+    size = page.int_at("{list}.size")
+    for at in 0..size { items.push(page.json_at("{list}.{at}")) }
+    from = json.parse(page.body).at("next").opt_text() else return items
+    expect size == limit and items.size < 10
+  }
+}
+
+test "a list's pages have each item once, whatever their size" with scenarios {
+  with_server(() => {
+    (ann, bo, ida) = (sign_up("ann"), sign_up("bo"), log_in("ida"))
+    (dish, _, _, _) = (start_dish(ann), start_dish(bo), start_dish(ann), start_dish(ann))
+    expect ann.get("{dish}/pictures").body == `{"pictures":[]}`
+    taken = take_pictures(ann, dish, [shot(0), shot(60), shot(120)])
+    pictures = List.filled_by(3, at => taken.json_at("pictures.{at}"))
+
+    for limit in 1..=4 {
+      expect read_pages(ann, "{dish}/pictures", "pictures", limit) == pictures
+      dishes = read_pages(ann, "/dishes", "dishes", limit)
+      results = read_pages(ida, "/results", "results", limit)
+      expect (dishes.size, Set.of(dishes).size, results.size, Set.of(results).size) == (3, 3, 4, 4)
+    }
+
+    expect ann.get("{dish}/pictures?limit=3").body == taken.body
+    for from in ["0", "-1", "4", "p1", "9223372036854775807"] {
+      expect ann.get("{dish}/pictures?from={from}").body == taken.body
+    }
+  })
+}
+
 test "schedules that are sent together are taken whole, one after the other" with scenarios {
   with_server(() => {
     ann = sign_up("ann")

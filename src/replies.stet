@@ -72,8 +72,8 @@ pub fn take_pictures(
   state.dishes.put(student.key(id), Private(student.id(), dish))
   for at, picture in pictures {
     invariant every number in first..first + at {
-      state.pictures.row((student.id(), id, number)) is not none
-        and student.saved_picture(state, id, number) == pictures[number - first]
+      state.pictures.row((student.id(), id, number)) is some(stored)
+        and identical(stored, Private(student.id(), pictures[number - first]))
     }
 
     invariant every key: (Text, Text, Int) {
@@ -91,14 +91,19 @@ pub fn take_pictures(
 
 pub data PicturePage is Json { pictures: List<PictureView>, next: Text? }
 
+// This goes by number, since a proof can't tell that a walk of the table ignores what the rows
+// hide. As in the other lists, a `from` that isn't a page's `next` gets the first page.
 pub fn list_pictures(state: State, student: Student, id: Str, wanted: WantedPage) -> PicturePage {
-  _ = student.dish(state, id)  // This fails unless they have such a dish.
-  rows = state.pictures.all().under(student.key(id))
-  page = rows.page(wanted.from, wanted.limit, ((_, _, number), stored) => {
-    picture_view(number, try student.read(stored))
-  })
-
-  PicturePage { pictures: page.items, next: page.next }
+  count = student.dish(state, id).picture_count
+  first = if wanted.from.to_int() is some(number) and 1 <= number <= count { number } else { 1 }
+  size = min(wanted.limit, count + 1 - first)
+  PicturePage {
+    pictures: List.filled_by(
+      size,
+      at => picture_view(first + at, student.picture(state, id, first + at)),
+    ),
+    next: if first + size <= count { "{first + size}" } else { none },
+  }
 }
 
 pub fn submit(edit state: State, student: Student, id: Str, links: [Link]) -> SubmissionView {
