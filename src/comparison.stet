@@ -5,6 +5,7 @@ import ./cell { Cell, fresh_dye }
 import ./dish { Dish }
 import ./label { Label }
 import ./scoring { Pair, Score, Subject, Verdict }
+import ./submission { Submission }
 
 // What became of the link from a cell's mother to it. It's `unseen` if one of the two is in no
 // picture, so the fault was in the schedule. It's `missed` if it could have been claimed.
@@ -38,9 +39,39 @@ pub data Comparison {
 
 pub Comparison is json.Json
 
+// The instructor sees the links, verdicts and score that the student did.
+spec fn Comparison.shows_answer(self, submitted: Submission) -> Bool {
+  @score == submitted.marking.score
+    and @links.size == submitted.links.size
+    and every at, shown in @links {
+      shown.parent.label == submitted.links[at].parent
+        and shown.child.label == submitted.links[at].child
+        and submitted.marking.verdicts.get(at) == shown.verdict
+    }
+}
+
+// Every cell is listed, with its real lifetime and its real mother's name.
+spec fn Comparison.shows_tree(self, cells: [Cell]) -> Bool {
+  @cells.size == cells.size and every id, shown in @cells {
+    shown.born_at == cells[id].born_at
+      and shown.divided_at == cells[id].divided_at
+      and match cells[id].mother {
+        some(mother) => mother < @cells.size and shown.mother == @cells[mother].name
+        none => shown.mother is none
+      }
+  }
+}
+
 // Returns none until the dish is submitted. `pictures` is all of its pictures, in order.
 pub fn compare(dish: Dish, pictures: [Picture]) -> Comparison? {
   claim (result is none) == (dish.submission is none)
+  claim if result is some(compared) {
+    dish.submission is some(submitted)
+      and dish.truth() is some(happened)
+      and compared.shows_answer(submitted)
+      and compared.shows_tree(happened.cells)
+      and compared.shots == pictures.map(picture => picture.shot)
+  }
 
   (submission, truth) = (try dish.submission, try dish.truth())
   names = name_cells(truth.cells)

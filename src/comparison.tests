@@ -1,5 +1,6 @@
 import ./camera { Shot }
-import ./stage { Minute, whole_dish }
+import ./colony { Colony }
+import ./stage { last_minute, Minute, whole_dish }
 import ./submission { Link }
 
 fn play(minutes: [Minute], links: [Link]) -> Comparison {
@@ -40,4 +41,29 @@ test "it shows how many divisions the light cost" {
   expect unlit.divisions == unlit.divisions_in_the_dark
   expect scorched.divisions_in_the_dark == unlit.divisions and scorched.divisions < unlit.divisions
   expect scorched.named("A").dose == 2_000 and scorched.named("A").dye_percent == 1
+}
+
+test "a link is unseen if either the mother or the daughter is in no picture" {
+  (minute, unseen) = each((0, "A1"), (1_500, "A"))
+  compared = play([minute], [])
+  seen = if unseen == "A" { "A1" } else { "A" }
+  expect compared.named(unseen).spots.is_empty() and compared.named(seen).spots.size == 1
+  expect compared.named("A1").outcome is :unseen
+}
+
+test "no two cells have the same name" (seed: u64) {
+  names = name_cells(Colony(seed).grown_until(last_minute).cells)
+  expect Set.of(names + [debris_name]).size == names.size + 1
+}
+
+test "a spot that no cell lists is named as debris" {
+  rehearsal = play([0; 3], [])
+  listed = rehearsal.cells.flat_map(cell => cell.spots)
+  labels = List.filled_by(7, at => Label { picture: 2, spot: at + 1 })
+  compared = play([0; 3], labels.map(label => Link { parent: label, child: label }))
+  expect labels.any(label => not listed.has(label))
+  for link in compared.links {
+    expect link.child.was
+      == (compared.cells.first_where(cell => cell.spots.has(link.child.label))?.name else "debris")
+  }
 }
