@@ -83,7 +83,7 @@ pub fn Cell.expose(edit self, brightness: Brightness) {
 // How fast a cell grows and wanders, out of `full_pace`.
 fn pace(dose: Size) -> Int {
   claim (result == full_pace) == (dose == 0)
-  claim full_pace / 2 < result <= full_pace
+  claim 60 * full_pace <= 100 * result <= 100 * full_pace  // It slows by 40% at most.
 
   full_pace - (most_slowing * dose).ceil_div(half_slowing_dose + dose)
 }

@@ -47,8 +47,8 @@ pub fn Colony.light(edit self, area: Area, brightness: Brightness) {
   }
 }
 
-// Each cell that was in the area has lost dye, if it had any, and taken the dose that slows it.
-// Nothing else is different.
+// Each cell that was in the area has lost 0.2% of its dye for each unit of brightness, and taken
+// the dose that slows it. Nothing else is different.
 pub spec fn is_lit(before: Colony, after: Colony, area: Area, brightness: Int) -> Bool {
   after.minute == before.minute
     and after.cells.size == before.cells.size
@@ -56,6 +56,7 @@ pub spec fn is_lit(before: Colony, after: Colony, area: Area, brightness: Int) -
       now = after.cells[id]
       if was.divided_at is none and area.has(was.position) {
         (now.dye < was.dye or now.dye == 0)
+          and now.dye == was.dye * (1_000 - 2 * brightness) / 1_000
           and now.dose == was.dose + brightness
           and now == Cell { ..was, dye: now.dye, dose: now.dose }
       } else {

@@ -42,6 +42,38 @@ test "cells wander, by at most two micrometers a minute each way" {
   for id, first in Colony(1).cells { expect colony.cells[id].position != first.position }
 }
 
+test "in the dark a cell wanders about 15 micrometers in an hour, and goes its own way" {
+  var moves = List<(Int, Int)>()
+  for seed in 0..50 {
+    start = Colony(u64(seed))
+    later = start.grown_until(60)
+    for id, was in start.cells {
+      now = later.cells[id].position
+      moves.push((now.x - was.position.x, now.y - was.position.y))
+    }
+  }
+
+  expect 12
+    <= moves.sum(((right, down)) => (right * right + down * down).isqrt()) / moves.size
+    <= 16
+  expect Set.of(moves).size >= 250  // of 300
+}
+
+test "daughters start on opposite sides of their mother, within 8 micrometers each way" (
+  seed: u64,
+) {
+  var mother = Colony(seed).cells[0]
+  (first, second) = mother.divide(0, 60)
+  (right, down) = (first.position.x - mother.position.x, first.position.y - mother.position.y)
+  expect right.abs() <= 8 and down.abs() <= 8
+  expect second.position == mother.position.moved(-right, -down)
+}
+
+test "no two cells share their luck" {
+  cells = grown_in_the_dark(1).cells
+  expect Set.of(cells.map(each_cell => each_cell.seed)).size == cells.size
+}
+
 test "a pause on the way changes nothing" (seed: u64, pause: Minute) {
   var colony = Colony(seed)
   colony.grow_until(pause)
