@@ -265,6 +265,73 @@ test "an instructor can't work on a student's dish" with scenarios {
   })
 }
 
+test "a picture that races a submission is either saved before it or refused" with scenarios {
+  with_server(() => {
+    ann = sign_up("ann")
+    dish = start_dish(ann)
+    replies = simulate(only: [], () => {
+      tasks.map_index(2, i => {
+        if i == 0 { take_pictures(ann, dish, [shot(0)]) } else { submit(ann, dish, []) }
+      })
+    })
+
+    expect replies[1].status() == 201
+    kept = ann.get("{dish}/pictures").int_at("pictures.size")
+    expect [(201, 1), (409, 0)].has((replies[0].status(), kept))
+    expect ann.get(dish).int_at("pictures") == kept
+  })
+}
+
+test "a dish may have 1,000 pictures and 2,000 links, and no more" with scenarios {
+  with_server(() => {
+    ann = sign_up("ann")
+    dish = pictured_dish(ann)
+    expect take_pictures(ann, dish, List.filled(999, shot(1_500))).text_at("error")
+      == "too_many_pictures"
+    expect take_pictures(ann, dish, List.filled(998, shot(1_500))).status() == 201
+
+    link: (Text, Text) = ("p1s1", "p2s1")
+    expect submit(ann, dish, List.filled(2_001, link)).status() == 400
+    expect submit(ann, dish, List.filled(2_000, link)).int_at("score.repeats") == 1_999
+  })
+}
+
+test "even once a dish is submitted, its student is sent no more than a score and verdicts"
+    with scenarios {
+  with_server(() => {
+    ann = sign_up("ann")
+    dish = pictured_dish(ann)
+    pictures = ann.get("{dish}/pictures").body
+    scored = submit(ann, dish, [("p2s1", "p1s1")])
+
+    missed = scored.int_at("score.missed")
+    score = "\{\"correct\":0,\"wrong\":1,\"repeats\":0,\"missed\":{missed},\"percent\":0}"
+    links = `[{"parent":"p2s1","child":"p1s1","verdict":"wrong"}]`
+    expect scored.body == "\{\"score\":{score},\"links\":{links}}"
+
+    id = dish.trim_prefix("/dishes/")
+    shown = "\{\"id\":\"{id}\",\"minute\":4320,\"pictures\":2,\"score\":{score}}"
+    expect ann.get(dish).body == shown and ann.get("/dishes").json_at("dishes") == "[{shown}]"
+    expect ann.get("{dish}/pictures").body == pictures
+  })
+}
+
+test "each result has the name of whoever played it, even an instructor" with scenarios {
+  with_server(() => {
+    ida = log_in("ida")
+    players = [("ann", sign_up("ann")), ("bo", sign_up("bo")), ("ida", ida)]
+    started = players.map(((name, client)) => ("{name}", pictured_dish(client)))
+
+    listed = ida.get("/results")
+    results = List.filled_by(listed.int_at("results.size"), at => {
+      (listed.text_at("results.{at}.student"), "/dishes/{listed.text_at("results.{at}.dish.id")}")
+    })
+
+    expect results.sorted() == started
+    expect ida.get(result_of(started[2].1)).text_at("error") == "not_submitted"
+  })
+}
+
 // The instructor's path for a student's dish.
 fn result_of(dish: Str) -> Text { dish.replace("/dishes/", "/results/") }
 
