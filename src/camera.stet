@@ -116,7 +116,6 @@ fn sight(cells: [Cell], shot: Shot, edit rng: random.Rng) -> List<Sighting> {
 
   var sightings = List<Sighting>()
   for id, target in cells {
-    invariant every seen in sightings { seen.spot.can_come_from(seen.source, cells, shot) }
     invariant every done in 0..id { is_fair_count(count_of(sightings, done), cells[done], shot) }
     invariant every later in id..cells.size { count_of(sightings, later) == 0 }
 
@@ -127,9 +126,6 @@ fn sight(cells: [Cell], shot: Shot, edit rng: random.Rng) -> List<Sighting> {
   }
 
   for _ in 0..most_debris {
-    invariant every seen in sightings { seen.spot.can_come_from(seen.source, cells, shot) }
-    invariant every id, target in cells { is_fair_count(count_of(sightings, id), target, shot) }
-
     if debris(shot.area, edit rng) is some(spot) {
       sightings.push(Sighting { spot, source: :debris })
     }

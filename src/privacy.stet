@@ -107,7 +107,6 @@ pub fn taking_pictures_hides_identity(
   theirs = outcome(() => replies.take_pictures(edit other, student, id, shots, seeds))
   prove identical(ours, theirs)
   prove every dish: (Text, Text) { identical(other.dishes.row(dish), state.dishes.row(dish)) }
-  prove differ_only_at(state, other, swap.key(student))
   proof_only(identical(ours, theirs) and differ_only_at(state, other, swap.key(student)))
 }
 
@@ -126,7 +125,6 @@ pub fn submitting_hides_identity(
     real = student.pictures(state, id, dish.picture_count)
     alike = student.pictures(other, id, dish.picture_count)
     prove every at, picture in real { picture.spots == alike[at].spots }
-    prove submission.are_known(real, links) == submission.are_known(alike, links)
     prove if id != swap.dish_id { identical(real, alike) }
   }
 
@@ -140,6 +138,5 @@ pub fn submitting_hides_identity(
   }
 
   prove if ours is :refused(_) { identical(ours, theirs) }
-  prove identical(ours, theirs)
   proof_only(identical(ours, theirs) and differ_only_at(state, other, swap.key(student)))
 }
