@@ -13,11 +13,14 @@
 
 ## Rules that must always hold
 1. My picture fades and slows the cells that were inside its area at that moment, and no others.
-2. A spot's label never tells me which cell it is.
+2. A spot's label never tells me which cell it is, and until I submit, nor does anything else that
+   I'm sent beyond the spot's own measurements.
 3. Each parent and child that I claim is scored exactly once, against what happened in my own dish.
-4. I can't take anything back: my pictures stay, time runs forward, and my submission is final.
+4. I can't take anything back: my pictures stay, my dish keeps its cells and the light that they
+   took, time runs forward, and my submission is final.
 5. Only I can work on my dish, and no other student can see it.
 6. Only an instructor sees a dish's true tree, and only once it's submitted.
+7. Nobody can choose or predict my dish, or the noise in my pictures.
 
 ## Other rules
 - An area includes its left and top edges, but not its right and bottom ones. It has to lie within
@@ -31,4 +34,5 @@
 - An empty submission is allowed, and scores 0. Scores are rounded down.
 - A student sees their verdicts and score, but never the true tree.
 - An instructor can play dishes of their own, as any student does.
+- A list's `from` that names no page gets the first one.
 - Neither dishes nor accounts can be deleted.

@@ -37,7 +37,9 @@ in order of time. Several may share a minute. Each returns spots such as
 `{"label": "p2s5", "x": 412, "y": 630, "intensity": 84, "size": 13}`, which is picture 2's fifth spot
 from the top.
 - A fresh cell's intensity is 5 times the brightness, give or take 30. Under 50, it's missed.
-- Positions are less exact in wide pictures and for faint spots. A few faint spots are just debris.
+- Positions are less exact in wide pictures and for faint spots. Each way, they're off by up to
+  1 + the area's longer side / 125 + 300 / intensity µm. Sizes are off by up to 2 µm.
+- A few spots are just debris, with an intensity of 80 at most.
 - Each cell in the area, seen or not, loses 0.2% of its dye for each unit of brightness. It also
   grows and wanders more slowly: by 20% once its pictures' brightness adds up to 500, and 40% at most.
 
@@ -71,24 +73,43 @@ the game's own are `in_the_past`, `too_many_pictures`, `unknown_spot`, `already_
 ## How sure it is
 
 **Proved**
-- Taking a picture fades each cell that's inside its area at that minute, adds to the dose that slows
-  it, and leaves every other cell exactly as it was. The camera records no cell outside the area
-  that it's given. Passing time neither fades a cell nor adds to its dose.
-- Spots are listed in order of their visible measurements, and a label is only the picture's number
-  and the spot's place in that list.
-- Each submitted link gets one verdict. A pair of cells is judged against the dish's true tree the
-  first time that it's named, and is a repeat after that. Correct and missed links add up to the true
-  ones, and 100% needs none wrong and none missed.
-- A dish refuses a picture in its past, and any picture or submission once it's submitted. It gives
-  out its true tree only then.
+- **Light.** A picture fades each cell that's inside its area at that minute by the amount above,
+  adds to its dose, and leaves every other cell exactly as it was. A dose slows growth, by 40% at
+  most. Passing time neither fades a cell nor adds to its dose, and no daughter has more dye than her
+  mother. That an unlit family then lives just as it would have in the dark is only tested.
+- **Spots.** Each is recorded as faint debris, or against a cell that was in the area at that minute
+  and has its place, intensity and size, within the noise. No cell makes two spots, and none is missed
+  if its intensity before noise is 80 or more. The proof can't tell apart two cells that both fit.
+- **Labels.** Spots are listed in order of their visible measurements, and a label is only the
+  picture's number and the spot's place in that list. That ties fall at random is only tested.
+- **Identity stays hidden.** Changing what's behind a picture's spots changes nothing that its
+  student is sent by any `/dishes` route, refusals included, until that dish's submission is accepted.
+  This covers the replies that src/privacy.stet lists, and says nothing of timing or panics. That the
+  handlers send those replies and no more is only tested.
+- **Scores.** Each picture that a schedule returns is saved under the number in its labels. Links
+  between a dish's own spots are accepted once, and traced through its saved pictures to its own
+  cells. Each gets one verdict: a pair of cells is judged against the true tree the first time that
+  it's named, and is a repeat after that. Correct and missed links add up to the true ones, and the
+  score follows the formula above. The student and the instructor are shown those verdicts and that
+  score, and the instructor is shown each cell's real lifetime and mother.
+- **Nothing is taken back,** by any route. Students change only their own dishes. A dish is never
+  removed, rewound, given another colony, given back its dye, or changed once submitted. Its pictures
+  are just those that it counts, and are never changed or removed. These are also checked at every
+  save. A dish refuses a picture in its past, and gives out its true tree only once it's submitted.
+- **Seeds.** The routes give each new dish, and each picture's noise, a fresh seed from the system's
+  random bytes. That dishes and pictures then differ is only tested.
 
-**Checked by the compiler:** only the code that scores and compares can look up what a spot was, and
-stored rows are read only through src/access.stet.
+The proofs take the server library's word for how it stores rows, and are about calls that don't
+panic. They stop at the values that a handler gives it, so signing in and JSON are only tested.
 
-**Checked at every save:** students change only their own dishes, pictures are never changed or
-removed, and a dish is never rewound, removed, or changed once submitted.
+**Checked by the compiler:** only the code that scores and compares can look up what a spot was, only
+src/replies.stet can photograph or submit a dish, and stored rows are read only through
+src/access.stet.
 
-**Only tested:** that each spot is recorded against the cell that made it, and traced back through
-that dish's own pictures; the amounts of fading, slowing and noise; wandering and division; who may
-use each route; the instructor's comparison and drawing; crashes, retries and simultaneous requests;
-and that sparing schedules score best.
+**Checked at every save:** a student's quota of dishes.
+
+**Only tested,** besides those above: that there's as much noise and debris as described; how cells
+wander and when they divide, and how much a given dose slows them; who may use each route, and that
+students can't see each other's dishes; that a valid schedule is accepted, and a refused one saves
+nothing; paging and the limits on pictures and links; the rest of the instructor's comparison, and
+the drawing; crashes, retries and simultaneous requests; and that sparing schedules score best.

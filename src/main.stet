@@ -2,9 +2,13 @@
 //
 // What must never happen, and what stops it. NOTES.md has the rules in a student's words.
 // - Light touches a cell outside its area: the claims on `Dish.take_picture` and in colony.stet.
+// - A spot is recorded against the wrong cell: the claims on `photograph` and `Dish.take_picture`.
 // - A label gives a cell away: the claims on `Picture` and `picture_view`.
-// - A link is scored twice or not at all: the claims on `Dish.submit` and `scoring.mark`.
-// - A picture or a submission is taken back: `State.rules`.
+// - Any other reply or refusal gives one away: privacy.stet.
+// - A link is scored twice, not at all or in another dish: the claims on `replies.submit`,
+//   `Dish.submit` and `scoring.mark`.
+// - A picture, its light or a submission is taken back: `State.rules`.
+// - One dish gives away another, or its own noise: the claims on seeds in student_routes.stet.
 // - A student sees or changes another's dish: `Private` rows, access.stet and `State.rules`.
 // - The truth reaches a student, or anyone too early: `Dish.truth` and the limits in package.stet.
 
