@@ -86,7 +86,7 @@ the game's own are `in_the_past`, `too_many_pictures`, `unknown_spot`, `already_
   student is sent by any `/dishes` route, refusals included, until that dish's submission is accepted.
   This covers the replies that src/privacy.stet lists, and says nothing of timing or panics. That the
   handlers send those replies and no more is only tested.
-- **Scores.** Each picture that a schedule returns is saved under the number in its labels. Links
+- **Scores.** Each picture that a student is sent is saved under the number in its labels. Links
   between a dish's own spots are accepted once, and traced through its saved pictures to its own
   cells. Each gets one verdict: a pair of cells is judged against the true tree the first time that
   it's named, and is a repeat after that. Correct and missed links add up to the true ones, and the
@@ -111,5 +111,6 @@ src/access.stet.
 **Only tested,** besides those above: that there's as much noise and debris as described; how cells
 wander and when they divide, and how much a given dose slows them; who may use each route, and that
 students can't see each other's dishes; that a valid schedule is accepted, and a refused one saves
-nothing; paging and the limits on pictures and links; the rest of the instructor's comparison, and
-the drawing; crashes, retries and simultaneous requests; and that sparing schedules score best.
+nothing; paging and the limits on pictures and links; finding the dish that an instructor asks for,
+the rest of their comparison, and the drawing; crashes, retries and simultaneous requests; and that
+sparing schedules score best.

@@ -95,6 +95,14 @@ fn Colony.pass_minute(edit self) {
   claim is_unharmed(old @cells, @cells)
   claim @can_follow(old self)
 
+  // Only a cell that has been lit grows slowly, and never by less than 60% of the usual amount.
+  claim every id, was in old @cells {
+    gain = @cells[id].growth - was.growth
+    if was.divided_at is none {
+      if was.dose == 0 { gain == 1_000 } else { 600 <= gain < 1_000 }
+    }
+  }
+
   @minute += 1
   for id in 0..@cells.size {
     if not @cells[id].is_present() { continue }

@@ -70,6 +70,10 @@ pub fn Dish.take_pictures(edit self, shots: [Shot], seeds: [u64]) -> List<Pictur
     result.size == shots.size and @picture_count == old @picture_count + shots.size
   }
 
+  claim if succeeds {
+    every at, picture in result { picture.shot == shots[at] }
+  }
+
   var pictures = List<Picture>()
   for at, shot in shots {
     invariant @can_follow(old self)

@@ -23,6 +23,9 @@ import server/private_rows
 import server/saved_state
 import ./access
 import ./accounts
+import ./camera
+import ./colony
+import ./dish
 import ./instructor_routes
 import ./privacy
 import ./state { database }
@@ -35,6 +38,10 @@ claim never uses private_rows.read_as except [
   access.progress,
   access.comparison,
 ]
+
+// Light falls only as a picture is taken, and no picture is taken without it.
+claim never uses colony.Colony.light except [dish.Dish.take_picture]
+claim never uses camera.photograph except [dish.Dish.take_picture]
 
 fn add_routes(edit router: http.Router<Text>) {
   accounts.add_routes(edit router)

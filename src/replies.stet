@@ -47,6 +47,13 @@ pub fn show_dish(state: State, student: Student, id: Str) -> DishView {
   dish_view(id, student.dish(state, id))
 }
 
+// A picture that's sent is the one that's saved under the number in its labels.
+spec fn is_saved(shown: PictureView, state: State, student: Student, id: Str) -> Bool {
+  student.saved_picture(state, id, shown.number) is some(saved)
+    and shown.number >= 1
+    and shown == picture_view(shown.number, saved)
+}
+
 pub data TakenPictures is Json { pictures: List<PictureView> }
 
 // A schedule is one change, so if any of its shots is refused, none is taken.
@@ -57,13 +64,9 @@ pub fn take_pictures(
   shots: [Shot],
   seeds: [u64],
 ) -> TakenPictures {
-  // Each picture that's sent is saved under the number that its labels have.
+  claim if succeeds { result.pictures.size == shots.size }
   claim if succeeds {
-    result.pictures.size == shots.size and every shown in result.pictures {
-      student.saved_picture(state, id, shown.number) is some(saved)
-        and shown.number >= 1
-        and shown == picture_view(shown.number, saved)
-    }
+    every shown in result.pictures { is_saved(shown, state, student, id) }
   }
 
   var dish = student.dish(state, id)
@@ -94,6 +97,10 @@ pub data PicturePage is Json { pictures: List<PictureView>, next: Text? }
 // This goes by number, since a proof can't tell that a walk of the table ignores what the rows
 // hide. As in the other lists, a `from` that isn't a page's `next` gets the first page.
 pub fn list_pictures(state: State, student: Student, id: Str, wanted: WantedPage) -> PicturePage {
+  claim if succeeds {
+    every shown in result.pictures { is_saved(shown, state, student, id) }
+  }
+
   count = student.dish(state, id).picture_count
   first = if wanted.from.to_int() is some(number) and 1 <= number <= count { number } else { 1 }
   size = min(wanted.limit, count + 1 - first)
@@ -129,5 +136,10 @@ pub fn submit(edit state: State, student: Student, id: Str, links: [Link]) -> Su
 }
 
 pub fn show_submission(state: State, student: Student, id: Str) -> SubmissionView {
+  claim succeeds == (student.saved_dish(state, id)?.submission is not none)
+  claim if succeeds {
+    student.saved_dish(state, id)?.submission is some(scored) and result == submission_view(scored)
+  }
+
   submission_view(error.found(student.dish(state, id).submission))
 }
