@@ -7,6 +7,7 @@ import error
 import server/private_rows { Private }
 import ./access { Student }
 import ./camera { Picture, Shot }
+import ./label { Ordinal }
 import ./replies { DishPage, PicturePage }
 import ./state { State }
 import ./submission { Link }
@@ -61,6 +62,22 @@ pub fn reading_hides_identity(
 
   other = swapped(state, student, swap) else return proof_only(true)
   (ours, theirs) = (read_all(state, student, id, wanted), read_all(other, student, id, wanted))
+
+  // Only the list of pictures reads the one that differs. These steps keep the search short.
+  prove every number: Ordinal {
+    if student.saved_picture(state, id, number) is some(real) {
+      student.saved_picture(other, id, number) is some(alike)
+        and real.shot == alike.shot
+        and real.spots == alike.spots
+    }
+  }
+
+  prove if ours.pictures is :replied(page) and theirs.pictures is :replied(other_page) {
+    page.pictures.size == other_page.pictures.size
+      and every at, shown in page.pictures { shown == other_page.pictures[at] }
+  }
+
+  prove identical(ours.pictures, theirs.pictures)
   proof_only(identical(ours, theirs))
 }
 
