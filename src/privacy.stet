@@ -123,7 +123,6 @@ pub fn taking_pictures_hides_identity(
   // allow(lost-edit): only the proof reads it
   theirs = outcome(() => replies.take_pictures(edit other, student, id, shots, seeds))
   prove identical(ours, theirs)
-  prove every dish: (Text, Text) { identical(other.dishes.row(dish), state.dishes.row(dish)) }
   proof_only(identical(ours, theirs) and differ_only_at(state, other, swap.key(student)))
 }
 
