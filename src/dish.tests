@@ -1,6 +1,7 @@
+import sim
 import ./label { Label }
 import ./player { mean_score, schedule }
-import ./stage { whole_dish }
+import ./stage { Area, whole_dish }
 
 fn shot_at(minute: Minute) -> Shot { Shot { minute, area: whole_dish, brightness: 100 } }
 
@@ -22,6 +23,32 @@ test "a dish has at most 1,000 pictures" {
   var dish = Dish(1)
   for _ in 0..1_000 { _ = dish.take_picture(shot_at(0), 1) }
   expect dish.take_picture(shot_at(0), 1) fails :too_many_pictures
+}
+
+// A student can time a refusal, and have as many as they like. Here memory stands in for time.
+fn cost_of_refusal(take dish: Dish, request: fn(edit Dish) fails Refusal) -> Int {
+  sim.bytes_allocated(() => { expect request(edit dish) fails _ })
+}
+
+test "refusing a schedule takes the same work, whether or not its area has cells" {
+  empty_corner = Area { x: 0, y: 0, width: 10, height: 10 }
+  place = Colony(1).cells[0].position
+  costs = [empty_corner, Area { ..empty_corner, x: place.x - 5, y: place.y - 5 }].map(area => {
+    shots = [Shot { ..shot_at(1), area }, shot_at(0)]
+    cost_of_refusal(Dish(1), dish => { _ = dish.take_pictures(shots, [1, 2]) })
+  })
+
+  expect costs[0] == costs[1]
+}
+
+test "refusing a submission takes the same work, however large the true tree would be" {
+  unknown = Label { picture: 1, spot: 1 }
+  costs = List.filled_by(20, seed => {
+    links = [Link { parent: unknown, child: unknown }]
+    cost_of_refusal(Dish(u64(seed)), dish => dish.submit([], links))
+  })
+
+  expect Set.of(costs).size == 1
 }
 
 // The label that a cell has in one of the pictures.
