@@ -5,6 +5,7 @@
 // - A spot is recorded against the wrong cell: the claims on `photograph` and `Dish.take_picture`.
 // - A label gives a cell away: the claims on `Picture` and `picture_view`.
 // - Any other reply or refusal gives one away: privacy.stet.
+// - A refusal's timing gives a look that costs no light: `replies.has_not_looked`.
 // - A link is scored twice, not at all or in another dish: the claims on `replies.submit`,
 //   `Dish.submit` and `scoring.mark`.
 // - A picture, its light or a submission is taken back: `State.rules`.
@@ -28,6 +29,7 @@ import ./colony
 import ./dish
 import ./instructor_routes
 import ./privacy
+import ./replies
 import ./state { database }
 import ./student_routes
 
@@ -42,6 +44,15 @@ claim never uses private_rows.read_as except [
 // Light falls only as a picture is taken, and no picture is taken without it.
 claim never uses colony.Colony.light except [dish.Dish.take_picture]
 claim never uses camera.photograph except [dish.Dish.take_picture]
+
+// No other request of a student's works on the cells, so none gives a free look at them.
+claim never uses colony.Colony.grow_until except [
+  replies.take_pictures,
+  replies.submit,
+  access.comparison,
+]
+
+claim never uses camera.Picture.source except [replies.submit, access.comparison]
 
 fn add_routes(edit router: http.Router<Text>) {
   accounts.add_routes(edit router)

@@ -5,7 +5,9 @@ import json { Json }
 import server/private_rows { Private }
 import ./access { Student }
 import ./camera { Shot }
+import ./colony
 import ./dish { Dish, Refusal }
+import ./scoring
 import ./state { State }
 import ./submission { Link }
 import ./views {
@@ -54,6 +56,16 @@ spec fn is_saved(shown: PictureView, state: State, student: Student, id: Str) ->
     and shown == picture_view(shown.number, saved)
 }
 
+// A refusal costs no light, so a student can time as many as they like. It mustn't follow any work
+// whose length depends on where the cells are, how they'll grow or what's behind a spot.
+spec fn has_not_looked() -> Bool {
+  colony.Colony.grow_until never called
+    and colony.Colony.light never called
+    and camera.photograph never called
+    and camera.Picture.source never called
+    and scoring.mark never called
+}
+
 pub data TakenPictures is Json { pictures: List<PictureView> }
 
 // A schedule is one change, so if any of its shots is refused, none is taken.
@@ -64,6 +76,7 @@ pub fn take_pictures(
   shots: [Shot],
   seeds: [u64],
 ) -> TakenPictures {
+  claim if fails { has_not_looked() }
   claim if succeeds { result.pictures.size == shots.size }
   claim if succeeds {
     every shown in result.pictures { is_saved(shown, state, student, id) }
@@ -114,6 +127,8 @@ pub fn list_pictures(state: State, student: Student, id: Str, wanted: WantedPage
 }
 
 pub fn submit(edit state: State, student: Student, id: Str, links: [Link]) -> SubmissionView {
+  claim if fails { has_not_looked() }
+
   // Any links between the dish's own spots are accepted, once.
   claim succeeds
     == (student.saved_dish(old state, id) is some(was)
