@@ -24,6 +24,26 @@ pub fn Dish.new(seed: u64) -> Dish { Dish { seed, colony: Colony(seed) } }
 
 pub fn Dish.minute(self) -> Minute { @colony.minute }
 
+spec fn Dish.can_take(self, shots: [Shot]) -> Bool {
+  @submission is none and every at, shot in shots {
+    @picture_count + at < max_pictures
+      and @colony.minute <= shot.minute
+      and every earlier in 0..at { shots[earlier].minute <= shot.minute }
+  }
+}
+
+// Fails for the first of the shots that couldn't be taken. It doesn't look at the cells.
+fn Dish.check_schedule(self, shots: [Shot]) {
+  claim succeeds == @can_take(shots)
+
+  if @submission is not none { fail Refusal.already_submitted }
+  for at, shot in shots {
+    earliest = if at == 0 { @minute() } else { shots[at - 1].minute }
+    if shot.minute < earliest { fail Refusal.in_the_past }
+    if at >= max_pictures - @picture_count { fail Refusal.too_many_pictures }
+  }
+}
+
 // Waits for the shot's minute and takes it. The picture shows the dye as it was before its own
 // light faded it.
 pub fn Dish.take_picture(edit self, shot: Shot, noise_seed: u64) -> Picture {
@@ -44,9 +64,7 @@ pub fn Dish.take_picture(edit self, shot: Shot, noise_seed: u64) -> Picture {
     result.shows(grown.cells, shot) and colony.is_lit(grown, @colony, shot.area, shot.brightness)
   }
 
-  if @submission is not none { fail Refusal.already_submitted }
-  if shot.minute < @colony.minute { fail Refusal.in_the_past }
-  if @picture_count >= max_pictures { fail Refusal.too_many_pictures }
+  @check_schedule([shot])
 
   var rng = random.new(noise_seed)
   @colony = @colony.grown_until(shot.minute)
@@ -56,8 +74,8 @@ pub fn Dish.take_picture(edit self, shot: Shot, noise_seed: u64) -> Picture {
   picture
 }
 
-// Takes the shots in order, each with noise from a seed of its own. If one is refused, those before
-// it have been taken, so don't save the dish.
+// Takes the shots in order, each with noise from a seed of its own. If one is refused, none is
+// taken.
 pub fn Dish.take_pictures(edit self, shots: [Shot], seeds: [u64]) -> List<Picture> {
   require seeds.size == shots.size
   claim before Dish.take_picture(_, shot, seed) {
@@ -65,6 +83,8 @@ pub fn Dish.take_pictures(edit self, shots: [Shot], seeds: [u64]) -> List<Pictur
     at < shots.size and shot == shots[at] and seed == seeds[at]
   }
 
+  claim succeeds == (old self).can_take(shots)
+  claim if fails { identical(self, old self) }
   claim @can_follow(old self)
   claim if succeeds {
     result.size == shots.size and @picture_count == old @picture_count + shots.size
@@ -73,6 +93,8 @@ pub fn Dish.take_pictures(edit self, shots: [Shot], seeds: [u64]) -> List<Pictur
   claim if succeeds {
     every at, picture in result { picture.shot == shots[at] }
   }
+
+  @check_schedule(shots)
 
   var pictures = List<Picture>()
   for at, shot in shots {
@@ -107,11 +129,10 @@ pub fn Dish.submit(edit self, pictures: [Picture], links: [Link]) {
   }
 
   if @submission is not none { fail Refusal.already_submitted }
+  if not submission.has_every_spot(pictures, links) { fail Refusal.unknown_spot }
 
-  grown = @colony.grown_until(last_minute)
-  scored = submission.score(grown.cells, pictures, links) else fail Refusal.unknown_spot
-  @colony = grown
-  @submission = scored
+  @colony = @colony.grown_until(last_minute)
+  @submission = submission.score(@colony.cells, pictures, links)
 }
 
 // What happened in a dish, and what would have if it had never been lit.

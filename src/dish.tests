@@ -25,9 +25,19 @@ test "a dish has at most 1,000 pictures" {
   expect dish.take_picture(shot_at(0), 1) fails :too_many_pictures
 }
 
+test "a schedule is refused for the first of its shots that can't be taken" {
+  var dish = Dish { ..Dish(1), picture_count: 998 }
+  expect dish.take_pictures([5, 4, 6, 7].map(shot_at), [1; 4]) fails :in_the_past
+  expect dish.take_pictures([5, 6, 7, 4].map(shot_at), [1; 4]) fails :too_many_pictures
+  expect dish.take_pictures([4, 4].map(shot_at), [1; 2]).size == 2
+}
+
 // A student can time a refusal, and have as many as they like. Here memory stands in for time.
 fn cost_of_refusal(take dish: Dish, request: fn(edit Dish) fails Refusal) -> Int {
-  sim.bytes_allocated(() => { expect request(edit dish) fails _ })
+  var is_refused = false
+  cost = sim.bytes_allocated(() => request(edit dish) catch _ { is_refused = true })
+  expect is_refused
+  cost
 }
 
 test "refusing a schedule takes the same work, whether or not its area has cells" {
@@ -41,11 +51,12 @@ test "refusing a schedule takes the same work, whether or not its area has cells
   expect costs[0] == costs[1]
 }
 
-test "refusing a submission takes the same work, however large the true tree would be" {
+test "refusing a submission takes the same work, however many cells there are or will be" {
   unknown = Label { picture: 1, spot: 1 }
-  costs = List.filled_by(20, seed => {
-    links = [Link { parent: unknown, child: unknown }]
-    cost_of_refusal(Dish(u64(seed)), dish => dish.submit([], links))
+  links = [Link { parent: unknown, child: unknown }]
+  costs = [0, 2_000, last_minute].map(minute => {
+    grown = Dish { ..Dish(1), colony: Colony(1).grown_until(minute) }
+    cost_of_refusal(grown, dish => dish.submit([], links))
   })
 
   expect Set.of(costs).size == 1

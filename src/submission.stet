@@ -20,6 +20,17 @@ pub spec fn are_known(pictures: [Picture], links: [Link]) -> Bool {
   }
 }
 
+fn has_spot(pictures: [Picture], label: Label) -> Bool {
+  pictures.get(label.picture - 1) is some(picture) and label.spot <= picture.spots.size
+}
+
+// A student can try labels for free, so this goes only by what they've been shown.
+pub fn has_every_spot(pictures: [Picture], links: [Link]) -> Bool {
+  claim result == are_known(pictures, links)
+
+  links.all(link => has_spot(pictures, link.parent) and has_spot(pictures, link.child))
+}
+
 // Whether this is what the camera recorded behind the spot that has this label.
 spec fn is_behind(subject: Subject, label: Label, pictures: [Picture]) -> Bool {
   is_known(pictures, label) and match subject {
@@ -30,13 +41,12 @@ spec fn is_behind(subject: Subject, label: Label, pictures: [Picture]) -> Bool {
 }
 
 // `pictures` is all of a dish's pictures, in order.
-fn identify(pictures: [Picture], label: Label) -> Subject? {
-  // A student can try labels for free, so whether one is refused mustn't depend on what it shows.
-  claim (result is not none) == is_known(pictures, label)
-  claim if result is some(subject) { is_behind(subject, label, pictures) }
+fn identify(pictures: [Picture], label: Label) -> Subject {
+  proved require is_known(pictures, label)
+  claim is_behind(result, label, pictures)
 
-  picture = try pictures.get(label.picture - 1)
-  match try picture.source(label.spot - 1) {
+  source = pictures[label.picture - 1].source(label.spot - 1) else panic("each spot has a source")
+  match source {
     :cell(id) => :cell(id)
     :debris => :debris(label)
   }
@@ -53,20 +63,13 @@ pub spec fn Submission.is_scored_against(self, cells: [Cell], pictures: [Picture
     and scoring.is_judged_once(cells, @pairs, @marking.verdicts)
 }
 
-// Returns none if a link names a spot that isn't in the pictures.
-pub fn score(cells: [Cell], pictures: [Picture], links: [Link]) -> Submission? {
-  claim (result is not none) == are_known(pictures, links)
-  claim if result is some(scored) {
-    scored.links == links and scored.is_scored_against(cells, pictures)
-  }
+pub fn score(cells: [Cell], pictures: [Picture], links: [Link]) -> Submission {
+  proved require are_known(pictures, links)
+  claim result.links == links and result.is_scored_against(cells, pictures)
 
-  var pairs = List<Pair>()
-  for link in links {
-    pairs.push(Pair {
-      parent: try identify(pictures, link.parent),
-      child: try identify(pictures, link.child),
-    })
-  }
+  pairs = links.map(link => {
+    Pair { parent: identify(pictures, link.parent), child: identify(pictures, link.child) }
+  })
 
   marking = scoring.mark(cells, pairs)
   Submission { links, pairs, marking }
