@@ -69,6 +69,37 @@ test "of two cells that are alike, either is as likely to be listed first" {
   expect 450 <= older_first <= 550
 }
 
+// Nothing can blur two cells apart in a picture of just the point that they're at.
+fn pinpoint(target: Cell) -> Shot {
+  shot_of(Area { x: target.position.x, y: target.position.y, width: 1, height: 1 }, 100)
+}
+
+test "of two spots that tie in every measurement, either is as likely to be listed first" {
+  twin = Colony(1).cells[0]
+  var rng = random.new(7), ties = 0, older_first = 0
+  while ties < 200 {
+    picture = photograph([twin, twin], pinpoint(twin), edit rng)
+    if picture.spots[0] != picture.spots[1] { continue }
+    ties += 1
+    if picture.sources[0] == :cell(0) { older_first += 1 }
+  }
+
+  expect 80 <= older_first <= 120
+}
+
+// The claims would let two cells swap spots that fit them both.
+test "two cells that look nearly alike are each recorded behind their own spots" {
+  bright = Colony(1).cells[0]
+  faded = Cell { ..bright, dye: bright.dye * 49 / 50 }  // Their intensities are 500 and 490.
+  var rng = random.new(7), faded_is_dimmer = 0
+  for _ in 0..5_000 {
+    picture = photograph([bright, faded], pinpoint(bright), edit rng)
+    if picture.sources[0] == :cell(1) { faded_is_dimmer += 1 }
+  }
+
+  expect 3_440 <= faded_is_dimmer <= 3_640  // Noise leaves them in order 71% of the time.
+}
+
 // The spots that a fresh cell at (500, 500) makes in 5,000 pictures of an area around it.
 fn spots_of_one_cell(width: Length, height: Length, brightness: Brightness) -> List<Spot> {
   target = Cell { ..Colony(1).cells[0], position: Point { x: 500, y: 500 }, growth: 0 }
