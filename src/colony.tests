@@ -123,6 +123,23 @@ test "a family that light missed lives just as it would have in the dark" (seed:
   }
 }
 
+test "light on her sisters and cousins, at any time, leaves a cell as she'd be in the dark" (
+  seed: u64,
+) {
+  var colony = Colony(seed), rng = random.new(seed)
+  for minute in 400..last_minute by 400 {
+    colony.grow_until(minute)
+    target = rng.choice(colony.cells.filter(it => it.is_present())) else panic("cells never die")
+    colony.light(pinpoint(target.position), 100)
+  }
+
+  colony.grow_until(last_minute)
+  dark = grown_in_the_dark(seed).cells.map(it => Cell { ..it, mother: none })
+  unlit = colony.cells.filter(it => it.dye == fresh_dye)
+  expect 0 < unlit.size < colony.cells.size
+  expect unlit.all(it => dark.has(Cell { ..it, mother: none }))
+}
+
 test "after five pictures at full brightness, a cell grows at four fifths of its pace" (seed: u64) {
   var colony = Colony(seed)
   growth_left = colony.cells[0].cycle - colony.cells[0].growth
