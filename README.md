@@ -10,7 +10,9 @@ picture fades the dye that they need. An instructor sees each answer beside the 
     INSTRUCTOR_NAME=ida INSTRUCTOR_PASSWORD='choose a long one' tmp/main
 
 It listens on `HOST` and `PORT` (127.0.0.1:8080), and keeps its data in the folder `DATA` (data).
-To add another instructor, start it again with a name that nobody has taken.
+To add another instructor, start it again with a name that nobody has taken. Earlier instructors keep
+their access and their passwords. Anyone who can reach it can join, and enough accounts can fill its
+memory, so keep it on a network that you trust.
 
 ## A round
 
@@ -66,9 +68,10 @@ to its last minute, and each true link that's left unclaimed is `missed`. The sc
 | `GET /results/:id/tree` | an instructor | A page that draws the true tree with the claims on it |
 
 Lists take `limit`, and `from`, which is the `next` of the page before. Send an `Idempotency-Key`
-header with a schedule, so that a retry spends no more light. An error is `{"error", "message"}`, and
-the game's own are `in_the_past`, `too_many_pictures`, `unknown_spot`, `already_submitted` and
-`not_submitted`. A student may have 200 dishes, each with 1,000 pictures and 2,000 links.
+header with a schedule, so that a retry within a day spends no more light. An error is
+`{"error", "message"}`, and the game's own are `in_the_past`, `too_many_pictures`, `unknown_spot`,
+`already_submitted` and `not_submitted`. A student may have 200 dishes, each with 1,000 pictures and
+2,000 links.
 
 ## How sure it is
 
@@ -79,19 +82,24 @@ the game's own are `in_the_past`, `too_many_pictures`, `unknown_spot`, `already_
   mother. That an unlit family then lives just as it would have in the dark is only tested.
 - **Spots.** Each is recorded as faint debris, or against a cell that was in the area at that minute
   and has its place, intensity and size, within the noise. No cell makes two spots, and none is missed
-  if its intensity before noise is 80 or more. The proof can't tell apart two cells that both fit.
+  if its intensity before noise is 80 or more. Where two cells both fit a spot, that it's recorded
+  against the right one is only tested.
 - **Labels.** Spots are listed in order of their visible measurements, and a label is only the
   picture's number and the spot's place in that list. That ties fall at random is only tested.
 - **Identity stays hidden.** Changing what's behind a picture's spots changes nothing that its
   student is sent by any `/dishes` route, refusals included, until that dish's submission is accepted.
-  This covers the replies that src/privacy.stet lists, and says nothing of timing or panics. That the
-  handlers send those replies and no more is only tested.
+  That the routes send nothing more, such as the cells' true places, is only tested.
+- **No free looks.** A dish in play takes any schedule that runs forward in time and is within its
+  limit of pictures. When it refuses a schedule or a submission, it hasn't grown, lit, pictured or
+  scored any cell, or looked behind any spot, so a student can't time that work for free. Nothing
+  else about timing is proved.
 - **Scores.** Each picture that a student is sent is saved under the number in its labels. Links
   between a dish's own spots are accepted once, and traced through its saved pictures to its own
   cells. Each gets one verdict: a pair of cells is judged against the true tree the first time that
   it's named, and is a repeat after that. Correct and missed links add up to the true ones, and the
   score follows the formula above. The student and the instructor are shown those verdicts and that
-  score, and the instructor is shown each cell's real lifetime and mother.
+  score, and the instructor is shown each cell's real lifetime and its mother's name. That no two
+  cells share a name is only tested.
 - **Nothing is taken back,** by any route. Students change only their own dishes. A dish is never
   removed, rewound, given another colony, given back its dye, or changed once submitted. Its pictures
   are just those that it counts, and are never changed or removed. These are also checked at every
@@ -110,7 +118,7 @@ src/access.stet.
 
 **Only tested,** besides those above: that there's as much noise and debris as described; how cells
 wander and when they divide, and how much a given dose slows them; who may use each route, and that
-students can't see each other's dishes; that a valid schedule is accepted, and a refused one saves
-nothing; paging and the limits on pictures and links; finding the dish that an instructor asks for,
-the rest of their comparison, and the drawing; crashes, retries and simultaneous requests; and that
-sparing schedules score best.
+students can't see each other's dishes; that the route accepts a valid schedule, and saves nothing
+of a refused one; paging and the limits on pictures and links; finding the dish that an instructor
+asks for, the rest of their comparison, and the drawing; crashes, retries and simultaneous requests;
+and that sparing schedules score best.
