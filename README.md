@@ -88,7 +88,8 @@ header with a schedule, so that a retry within a day spends no more light. An er
   picture's number and the spot's place in that list. That ties fall at random is only tested.
 - **Identity stays hidden.** Changing what's behind a picture's spots changes nothing that its
   student is sent by any `/dishes` route, refusals included, until that dish's submission is accepted.
-  That the routes send nothing more, such as the cells' true places, is only tested.
+  That the handlers add nothing to those replies is only tested. No reply gives the cells' true
+  places either, but that isn't proved.
 - **No free looks.** A dish in play takes any schedule that runs forward in time and is within its
   limit of pictures. When it refuses a schedule or a submission, it hasn't grown, lit, pictured or
   scored any cell, or looked behind any spot, so a student can't time that work for free. Nothing
