@@ -31,7 +31,7 @@
 5. Only I can work on my dish, and no other student can see it.
 6. Only an instructor sees a dish's true tree, and only once it's submitted.
 7. Nobody can choose or predict my dish, or the noise in my pictures.
-8. A request that's refused gives me no look at my cells, even if I time it.
+8. A request that my dish refuses gives me no look at my cells, even if I time it.
 
 ## Other rules
 - An area includes its left and top edges, but not its right and bottom ones. It has to lie within

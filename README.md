@@ -93,7 +93,7 @@ header with a schedule, so that a retry within a day spends no more light. An er
 - **No free looks.** A dish in play takes any schedule that runs forward in time and is within its
   limit of pictures. When it refuses a schedule or a submission, it hasn't grown, lit, pictured or
   scored any cell, or looked behind any spot, so a student can't time that work for free. Nothing
-  else about timing is proved.
+  else about timing is proved, and a server with no room to save may refuse after doing the work.
 - **Scores.** Each picture that a student is sent is saved under the number in its labels. Links
   between a dish's own spots are accepted once, and traced through its saved pictures to its own
   cells. Each gets one verdict: a pair of cells is judged against the true tree the first time that
