@@ -1,25 +1,9 @@
 # Notes
 
 ## Open questions
-- **How does a student name a cell, when labels hide identity?** By any spot that showed it. A link
-  says that one spot's cell is the mother of another's. A grandmother, or the same cell, is wrong.
-- **What is "exactly once" when many spots show one cell?** A pair of cells is scored the first time
-  that it's claimed. Claiming it again, by any spots, neither earns nor costs anything.
-- **Does light reach a lit cell's daughters?** They get their mother's dye, faded as it is, since
-  nothing makes more. They don't inherit her slowness.
-- **Are the days real?** No. Each dish has its own clock, which jumps forward to each picture.
-- **Who is the facility's instructor?** One server is one facility. Whoever runs it names the
-  instructors, and anyone who can reach it may join as a student.
-- **Should joining need a code from the instructor?** It doesn't. An account can store about 25 MB in
-  4 seconds, and nothing can be deleted, so seven of them fill a 256 MB server, and other students'
-  writes are then refused. A name can also imitate another with a letter from a different alphabet.
-- **Should a password be changeable, or an instructor removable?** Neither is. An instructor who has
-  left, or whoever learns their password, can go on reading every result.
-- **Should labels be shuffled?** They count from the top of the picture, so they tell no more than
-  the positions do. But cells move slowly, so over a dish's first three hours about a third of them
-  keep their number, where an eighth would by chance.
-- **Should a score count the divisions that light prevented?** It counts only those that happened. So
-  a student who has used up their dye can gain about two points by scorching the dish.
+- **Should wrong joining codes be slowed down?** They aren't, since each has to get `bad_code`, and a
+  limit would let a stranger hold up a class that shares their address. So a code that's a word or
+  two can be guessed by a script.
 
 ## Rules that must always hold
 1. My picture fades and slows the cells that were inside its area at that moment, and no others.
@@ -32,8 +16,21 @@
 6. Only an instructor sees a dish's true tree, and only once it's submitted.
 7. Nobody can choose or predict my dish, or the noise in my pictures.
 8. A request that my dish refuses gives me no look at my cells, even if I time it.
+9. While a code is set, nobody joins without it.
+10. Once my password is changed or my account is shut out, no earlier token of mine works again, and
+    while I'm shut out I can't get a new one.
+11. No code, change of password, shutting out or letting in changes anyone's dishes, pictures or
+    scores, or makes anyone an instructor.
 
 ## Other rules
+- A student names a cell by any spot that showed it. A link to a grandmother, or to the same cell, is
+  wrong.
+- A pair of cells is scored the first time that it's claimed. Claiming it again, by any spots, neither
+  earns nor costs anything.
+- Daughters get their mother's dye, faded as it is, but not her slowness.
+- Each dish has its own clock, which jumps forward to each picture.
+- Labels count from the top of the picture, since that tells nothing that the positions don't.
+- A score counts only the divisions that happened, and not those that light prevented.
 - An area includes its left and top edges, but not its right and bottom ones. It has to lie within
   the dish. A cell is inside it if its center is.
 - A picture shows the dye as it was before that picture's own light.
@@ -47,3 +44,13 @@
 - An instructor can play dishes of their own, as any student does.
 - A list's `from` that names no page gets the first one.
 - Neither dishes nor accounts can be deleted.
+- One server is one facility, and whoever runs it names the instructors.
+- Names may be in any alphabet, even if two look alike.
+- A joining code has 8 characters or more, and has to match exactly. It's checked before the name and
+  the password, and a `code` that isn't text is a wrong one.
+- A new password follows the rules for joining, so it can't be short, common or the account's name.
+  It may be the same as the old one, which still ends the earlier tokens.
+- Someone who's shut out is told so only if they give their right password.
+- `SHUT_OUT` and `LET_IN` name accounts that were there before the start, so not an instructor whom
+  the same start adds. An empty one names no account. A start that they stop adds no instructor.
+- One start can shut out one account and let in another. Even the last instructor can be shut out.
