@@ -11,8 +11,7 @@ picture fades the dye that they need. An instructor sees each answer beside the 
 
 It listens on `HOST` and `PORT` (127.0.0.1:8080), and keeps its data in the folder `DATA` (data).
 To add another instructor, start it again with a name that nobody has taken. Earlier instructors keep
-their access and their passwords. Anyone who can reach it can join, and enough accounts can fill its
-memory, so keep it on a network that you trust.
+their access and their passwords.
 
 ## A round
 
@@ -50,11 +49,23 @@ or `repeat` if an earlier link named the same two cells. Submitting ends the rou
 to its last minute, and each true link that's left unclaimed is `missed`. The score is
 2 × correct / (2 × correct + wrong + missed). A dim picture every three hours is a good start.
 
+## Who gets in
+
+**A code for joining.** Anyone who can reach the server may join, unless you set a code:
+
+    JOIN_CODE=spring-class tmp/main
+    curl -s $api/join --json '{"name": "bo", "password": "a long password", "code": "spring-class"}'
+
+A missing or wrong code gets 403 `bad_code`. One of under 8 characters, even an empty one, stops the
+start. Guesses aren't slowed down, so choose a long, random one. It isn't saved, so give it at every
+start. Changing it affects only those who haven't joined yet.
+
 ## Routes
 
 | Route | For | What it does |
 |-|-|-|
-| `POST /join`, `POST /login` | anyone | Takes `name` and `password`, and returns a bearer `token` |
+| `POST /join` | anyone | Takes `name`, `password` and any `code`, and returns a bearer `token` |
+| `POST /login` | anyone | Takes `name` and `password`, and returns a bearer `token` |
 | `GET /healthz` | anyone | Says whether the server is up |
 | `POST /logout` | anyone signed in | Ends the session |
 | `POST /dishes` | a student | Starts a new dish |

@@ -28,6 +28,7 @@ import ./camera
 import ./colony
 import ./dish
 import ./instructor_routes
+import ./join_code
 import ./privacy
 import ./replies
 import ./state { database }
@@ -79,7 +80,8 @@ fn main() {
 
   // Check the settings first, since opening the data may upgrade it, and that can't be undone.
   http_config.validate(host)
-  with saved_state.Store = database.open() {
+  code = join_code.from_settings()
+  with saved_state.Store = database.open(), settings.Given = settings.give(code) {
     members.add_admin_from_env(
       "INSTRUCTOR_NAME",
       "INSTRUCTOR_PASSWORD",

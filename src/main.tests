@@ -5,7 +5,10 @@ import tasks
 import server/access_test { Customer }
 import server/private_rows { Private }
 import server/request_search
-import server/scenarios { Reply, TestClient, anonymous, as_user, kill, start }
+import server/scenarios {
+  Reply, TestClient, anonymous, as_user, becomes_true, checkpoint, count_writes_containing, kill,
+  start, start_command, wait,
+}
 import server/two_worlds
 import server/verbs { Verbs }
 import ./camera { Shot, Spot }
@@ -514,7 +517,8 @@ fn peek(_: http.Staff<Text>, request: http.Request) -> http.Response {
 // The real routes, and those two.
 fn serve_with_forgery() {
   config = http.Config { staff_role: access.instructor_role }
-  with saved_state.Store = database.open() {
+  code = join_code.from_settings()
+  with saved_state.Store = database.open(), settings.Given = settings.give(code) {
     members.add_admin_from_env("NAME", "PASSWORD", database, access.instructor_role)
     http.serve("127.0.0.1", 8090, config, sign_in, http.coded_errors, router => {
       add_routes(edit router)
@@ -557,4 +561,139 @@ test "until she submits, Ann can't tell what's behind her spots" with scenarios 
     },
     except: ["POST /dishes/:id/submission", "POST /forge/:id/:shift"],
   )
+}
+
+// Who gets in. These scenes give each start its own settings, which `start` would carry over.
+fn with_machine(scenario: fn()) {
+  usual = ["PORT=8090", "DATA=data", "INSTRUCTOR_NAME=ida", "INSTRUCTOR_PASSWORD=ida password"]
+  scenarios.run(main, autostart: false, settings: usual, scenario)
+}
+
+// Starts the server with these settings too, takes some steps and kills it.
+fn serving<T: Owned>(variables: Str, steps: fn() -> T) -> T {
+  server = start_command(variables)
+  expect becomes_true(10s, () => server.stderr().contains("listening on"))
+  outcome = steps()
+  server.signal(:kill)
+  _ = server.wait_for_exit(10s)
+  outcome
+}
+
+// Returns the message of a start that these settings have to stop.
+fn stopped_start(variables: Str) -> Text {
+  server = start_command(variables)
+  expect server.wait_for_exit(10s) == 2 and not server.stderr().contains("listening on")
+  server.stderr()
+}
+
+// A status, with the error's code if there is one, as in "409 taken".
+fn outcome_of(reply: Reply) -> Text {
+  if reply.status() < 400 {
+    "{reply.status()}"
+  } else {
+    "{reply.status()} {reply.text_at("error")}"
+  }
+}
+
+// `code` is JSON, so it needn't be a text.
+fn join_with(name: Str, code: Str) -> Reply {
+  anonymous()
+    .post("/join", "\{\"name\":\"{name}\",\"password\":\"{name} password\",\"code\":{code}}")
+}
+
+fn try_login(name: Str, password: Str) -> Reply {
+  anonymous().post("/login", json.object().put("name", name).put("password", password).finish())
+}
+
+const spring = `"spring-class"`
+
+test "while a code is set, joining needs it, and it's never shown" with scenarios {
+  with_machine(() => {
+    since = checkpoint()
+    serving("JOIN_CODE=spring-class", () => {
+      missing = anonymous().post("/join", `{"name":"ann","password":"ann password"}`)
+      wrong = join_with("ann", `"Spring-class"`)
+      expect outcome_of(missing) == "403 bad_code" and wrong.body == missing.body
+      expect try_login("ann", "ann password").status() == 401
+
+      joined = join_with("ann", spring)
+      expect joined.status() == 200 and joined.int_at("role") == 0
+      expect as_user("ann").with_login(joined).get("/dishes").status() == 200
+
+      (hidden, taken) = (join_with("ann", `"Spring-class"`), join_with("ann", spring))
+      expect hidden.status() == 403 and hidden.body == wrong.body
+      expect outcome_of(taken) == "409 taken"
+      expect not [missing, wrong, joined, hidden, taken].any(
+        reply => reply.contains("spring-class")
+      )
+
+      by_form = anonymous().post("/join", "name=bo&password=bo+password&code=spring-class", :form)
+      expect by_form.status() == 200
+      wait(10s)  // The log of writes is written a little later.
+    })
+
+    expect since.was_logged("POST /join") and since.places_reached("spring-class") == []
+    expect count_writes_containing("spring-class") == 0
+  })
+}
+
+const near_misses: List<Text> = [
+  `""`,
+  `"spring-clas"`,
+  `"spring-classs"`,
+  `" spring-class"`,
+  `"spring-class\n"`,
+  `"spring-class\u0000"`,
+  `["spring-class"]`,
+  "null",
+  "true",
+  "12345678",
+]
+
+test "only the exact code will do, and without the setting any is ignored" with scenarios {
+  with_machine(() => {
+    serving("JOIN_CODE=spring-class", () => {
+      for code in near_misses { expect outcome_of(join_with("ann", code)) == "403 bad_code" }
+    })
+
+    serving("", () => {
+      for at, code in near_misses { expect join_with("ann{at}", code).status() == 200 }
+    })
+  })
+}
+
+test "changing the code affects only those who haven't joined" with scenarios {
+  with_machine(() => {
+    ann = serving(
+      "JOIN_CODE=spring-class",
+      () => as_user("ann").with_login(join_with("ann", spring)),
+    )
+    serving("JOIN_CODE=autumn-class", () => {
+      expect ann.get("/dishes").status() == 200 and log_in("ann").get("/dishes").status() == 200
+      expect outcome_of(join_with("bo", spring)) == "403 bad_code"
+      expect join_with("bo", `"autumn-class"`).status() == 200
+    })
+
+    serving("", () => {
+      expect sign_up("cy").get("/dishes").status() == 200
+      expect join_with("di", `"a wrong one"`).status() == 200
+    })
+  })
+}
+
+test "a code of under 8 characters stops the start" with scenarios {
+  with_machine(() => {
+    ann = serving("", () => sign_up("ann"))
+    for code in ["seven77", "", "семьсот"] {
+      message = stopped_start("JOIN_CODE={code}")
+      expect message.contains("JOIN_CODE") and (code == "" or not message.contains(code))
+    }
+
+    for at, code in ["eight888", "восемь88", " spaces "] {
+      serving("JOIN_CODE='{code}'", () => {
+        expect ann.get("/dishes").status() == 200
+        expect join_with("bo{at}", json.quote(code)).status() == 200
+      })
+    }
+  })
 }
