@@ -60,6 +60,14 @@ A missing or wrong code gets 403 `bad_code`. One of under 8 characters, even an 
 start. Guesses aren't slowed down, so choose a long, random one. It isn't saved, so give it at every
 start. Changing it affects only those who haven't joined yet.
 
+**Changing a password** ends the old one and all of the account's tokens, and returns a new `token`:
+
+    curl -s $api/password --oauth2-bearer "$ida" \
+      --json '{"old_password": "choose a long one", "new_password": "a still longer one"}'
+
+A wrong old password gets 403 `bad_password`, and a new one that joining would refuse gets 400
+`bad_password`. Starting again with `INSTRUCTOR_PASSWORD` doesn't undo a change.
+
 ## Routes
 
 | Route | For | What it does |
@@ -68,6 +76,7 @@ start. Changing it affects only those who haven't joined yet.
 | `POST /login` | anyone | Takes `name` and `password`, and returns a bearer `token` |
 | `GET /healthz` | anyone | Says whether the server is up |
 | `POST /logout` | anyone signed in | Ends the session |
+| `POST /password` | anyone signed in | Takes `old_password` and `new_password`, and returns a new `token` |
 | `POST /dishes` | a student | Starts a new dish |
 | `GET /dishes`, `GET /dishes/:id` | its student | The dish's minute, its count of pictures, and any score |
 | `POST /dishes/:id/pictures` | its student | Takes all of the `shots`, or none if one is refused |

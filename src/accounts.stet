@@ -1,5 +1,8 @@
-// Signing up, and logging in and out.
+// Signing up, logging in and out, and changing a password.
+import error
 import settings
+import unicode
+import server/account
 import server/http { Anyone, NoLimit, Request, Response, SignedIn }
 import server/members
 import server/verbs { Verbs }
@@ -13,6 +16,7 @@ pub fn add_routes(edit router: http.Router<Text>) {
   router.with(members.slow, group => {
     group.write("POST /join", join)
     group.write("POST /login", log_in)
+    group.write("POST /password", change_password)
   })
 }
 
@@ -29,4 +33,24 @@ fn log_in(_: Anyone<NoLimit>, request: Request) -> Response {
 
 fn log_out(caller: SignedIn<Text>, request: Request) -> Response {
   members.log_out(request, caller, database)
+}
+
+// Ends all of the caller's sessions, and begins a new one.
+fn change_password(caller: SignedIn<Text>, request: Request) -> Response {
+  old_password = account.password_in(request, "old_password")
+  new_password = account.password_in(request, "new_password")
+  members.new_password(request, caller, old_password, new_password, database, (_, member) => {
+    if is_new_password_the_name(request, member.name) {
+      fail error.bad_request("the password can't be your name", code: "bad_password")
+    }
+
+    member.to_response()
+  })
+}
+
+// Joining refuses a password that's the account's name, but `members.new_password` doesn't.
+fn is_new_password_the_name(request: Request, name: Str) -> Bool {
+  // This fails for a password with a NUL, which no name has.
+  password = account.text_in(request, "new_password") catch _ { return false }
+  unicode.name_key(password) == unicode.name_key(name)
 }
