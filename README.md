@@ -11,7 +11,7 @@ picture fades the dye that they need. An instructor sees each answer beside the 
 
 It listens on `HOST` and `PORT` (127.0.0.1:8080), and keeps its data in the folder `DATA` (data).
 To add another instructor, start it again with a name that nobody has taken. Earlier instructors keep
-their access and their passwords.
+their passwords, and their access until they're shut out.
 
 ## A round
 
@@ -67,6 +67,16 @@ start. Changing it affects only those who haven't joined yet.
 
 A wrong old password gets 403 `bad_password`, and a new one that joining would refuse gets 400
 `bad_password`. Starting again with `INSTRUCTOR_PASSWORD` doesn't undo a change.
+
+**Shutting an account out** takes a restart, for a student or an instructor:
+
+    SHUT_OUT=bo tmp/main
+    LET_IN=bo tmp/main
+
+Its tokens stop working for good, and its login gets 403 `shut_out` until a start lets it in. Its name
+stays taken, its dishes stay as they were, and instructors still see its results. Names match as they
+do at login. A name that no account has, or one account in both settings, stops the start, with
+nobody shut out or let in.
 
 ## Routes
 

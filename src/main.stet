@@ -31,6 +31,7 @@ import ./instructor_routes
 import ./join_code
 import ./privacy
 import ./replies
+import ./shut_out
 import ./state { database }
 import ./student_routes
 
@@ -82,6 +83,8 @@ fn main() {
   http_config.validate(host)
   code = join_code.from_settings()
   with saved_state.Store = database.open(), settings.Given = settings.give(code) {
+    // This comes first, so that a start which it stops adds no instructor.
+    shut_out.apply_settings()
     members.add_admin_from_env(
       "INSTRUCTOR_NAME",
       "INSTRUCTOR_PASSWORD",
