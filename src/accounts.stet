@@ -23,6 +23,8 @@ pub fn add_routes(edit router: http.Router<Text>) {
 // server/members limits these two itself. Give any other route that lets anyone write a rate limit.
 fn join(_: Anyone<NoLimit>, request: Request) -> Response {
   // The code comes first, or a 409 would tell a stranger which names are taken.
+  claim before members.sign_up_by_name(sent, _) { JoinCode.check(_, sent) returned _ }
+
   settings.Given<JoinCode>.get().check(request)
   members.sign_up_by_name(request, database)
 }

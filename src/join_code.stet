@@ -23,6 +23,13 @@ pub fn from_settings() -> JoinCode {
 }
 
 pub fn JoinCode.check(self, request: Request) {
+  claim if @hash is none { succeeds }
+  claim if @hash is some(expected) {
+    succeeds == (any account.text_in(_, field) returned sent {
+      field == "code" and sha256.sha256(sent) == expected
+    })
+  }
+
   hash = @hash else return
 
   // A code that's missing, or isn't text, is a wrong one.

@@ -12,10 +12,15 @@
 // - One dish gives away another, or its own noise: the claims on seeds in student_routes.stet.
 // - A student sees or changes another's dish: `Private` rows, access.stet and `State.rules`.
 // - The truth reaches a student, or anyone too early: `Dish.truth` and the limits in package.stet.
+// - Someone joins without the code: the claims on `accounts.join` and `JoinCode.check`, and below.
+// - A token outlives a new password or a shutting out: server/members ends them in the same change.
+// - Someone is served, or let back in, against the operator's settings: the claims below.
+// - Managing an account changes a dish or a role: `State.rules` and the limits in package.stet.
 
 import cores
 import settings
 import system
+import server/account
 import server/auth
 import server/config
 import server/http
@@ -55,6 +60,13 @@ claim never uses colony.Colony.grow_until except [
 ]
 
 claim never uses camera.Picture.source except [replies.submit, access.comparison]
+
+// No other route signs anyone up, and so none gets around the code.
+claim never uses account.sign_up_with_rules except [accounts.join]
+
+// Only a start lets someone back in, and nothing is served until it has shut out whom it should.
+claim never uses members.enable except [shut_out.apply_settings]
+claim before http.serve { shut_out.apply_settings returned _ }
 
 fn add_routes(edit router: http.Router<Text>) {
   accounts.add_routes(edit router)
