@@ -19,7 +19,8 @@ limits src/main.stet
   // Every change is covered by the proofs of `State.rules`.
   nobody may use saved_state.Tx.skip_proof
   // Accounts come only from joining and from the instructor's settings, and roles never change.
-  nobody may use members.add_account, members.set_role
+  nobody may use members.sign_up, members.sign_up_and_log_in, members.add_account
+  nobody may use members.sign_up_as_guest, members.sign_up_with_identity, members.set_role
   only src/main may use members.add_admin_from_env
   only src/shut_out may use members.allowed_by_app
   only src/join_code may use settings.Secret.expose
