@@ -4,6 +4,8 @@
 - **Should wrong joining codes be slowed down?** They aren't, since each has to get `bad_code`, and a
   limit would let a stranger hold up a class that shares their address. So a code that's a word or
   two can be guessed by a script.
+- **Should one account be allowed less memory?** Its limits are as they were, so it can fill a 256 MB
+  server alone. Two thirds of that is replies kept for retries, of which it may have 100,000.
 
 ## Rules that must always hold
 1. My picture fades and slows the cells that were inside its area at that moment, and no others.
@@ -46,8 +48,8 @@
 - Neither dishes nor accounts can be deleted.
 - One server is one facility, and whoever runs it names the instructors.
 - Names may be in any alphabet, even if two look alike.
-- A joining code has 8 characters or more, and has to match exactly. It's checked before the name and
-  the password, and a `code` that isn't text is a wrong one.
+- A joining code has to match exactly, spaces included. It's checked before the name and the password,
+  and a `code` that isn't text is a wrong one.
 - A new password follows the rules for joining, so it can't be short, common or the account's name.
   It may be the same as the old one, which still ends the earlier tokens.
 - Someone who's shut out is told so only if they give their right password.

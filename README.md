@@ -78,6 +78,12 @@ stays taken, its dishes stay as they were, and instructors still see its results
 do at login. A name that no account has, or one account in both settings, stops the start, with
 nobody shut out or let in.
 
+**One account can take about 60 MB of memory,** if it fills its 200 dishes with pictures and links.
+If it also sends an `Idempotency-Key` with each request, the replies that are kept for a day bring
+that to about 190 MB. Those are measurements, and not limits. Saving stops for everyone when three
+quarters of the memory is in use, so one such account can fill a 256 MB server. Anyone who has the
+code can make several, and shutting them out frees nothing.
+
 ## Routes
 
 | Route | For | What it does |
@@ -137,13 +143,17 @@ header with a schedule, so that a retry within a day spends no more light. An er
   save. A dish refuses a picture in its past, and gives out its true tree only once it's submitted.
 - **Seeds.** The routes give each new dish, and each picture's noise, a fresh seed from the system's
   random bytes. That dishes and pictures then differ is only tested.
+- **Getting in.** No route but `POST /join` makes an account, and only after the code's check. While
+  the server holds a code's SHA-256, that check passes only a `code` with the same hash. Nothing is
+  served until the step that applies `SHUT_OUT` and `LET_IN` has succeeded, and no other lets an
+  account back in. Reading those three settings, and what that step does with them, are only tested.
 
 The proofs take the server library's word for how it stores rows, and are about calls that don't
 panic. They stop at the values that a handler gives it, so signing in and JSON are only tested.
 
 **Checked by the compiler:** only the code that scores and compares can look up what a spot was, only
 src/replies.stet can photograph or submit a dish, and stored rows are read only through
-src/access.stet.
+src/access.stet. No code changes an account's role.
 
 **Checked at every save:** a student's quota of dishes.
 
@@ -152,4 +162,6 @@ wander and when they divide, and how much a given dose slows them; who may use e
 students can't see each other's dishes; that the route accepts a valid schedule, and saves nothing
 of a refused one; paging and the limits on pictures and links; finding the dish that an instructor
 asks for, the rest of their comparison, and the drawing; crashes, retries and simultaneous requests;
+that the right code gets in and is never shown; that a new password or a shutting out ends every
+earlier token, and leaves dishes and scores as they were; that someone who's shut out can't log in;
 and that sparing schedules score best.
