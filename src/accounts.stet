@@ -20,7 +20,8 @@ pub fn add_routes(edit router: http.Router<Text>) {
   })
 }
 
-// server/members limits these two itself. Give any other route that lets anyone write a rate limit.
+// server/members limits these two itself, apart from wrong codes (see NOTES.md). Give any other
+// route that lets anyone write a rate limit.
 fn join(_: Anyone<NoLimit>, request: Request) -> Response {
   // The code comes first, or a 409 would tell a stranger which names are taken.
   claim before members.sign_up_by_name(sent, _) { JoinCode.check(_, sent) returned _ }
