@@ -1,11 +1,7 @@
 # Notes
 
 ## Open questions
-- **Should wrong joining codes be slowed down?** They aren't, since each has to get `bad_code`, and a
-  limit would let a stranger hold up a class that shares their address. So a code that's a word or
-  two can be guessed by a script.
-- **Should one account be allowed less memory?** Its limits are as they were, so it can fill a 256 MB
-  server alone. Two thirds of that is replies kept for retries, of which it may have 100,000.
+None.
 
 ## Rules that must always hold
 1. My picture fades and slows the cells that were inside its area at that moment, and no others.
@@ -23,6 +19,10 @@
     while I'm shut out I can't get a new one.
 11. No code, change of password, shutting out or letting in changes anyone's dishes, pictures or
     scores, or makes anyone an instructor.
+12. On the page, a double click, or trying again after a lost reply, never spends my light twice.
+13. What's submitted is exactly the links that the page listed when I confirmed.
+14. The page tells me nothing about my cells that the routes wouldn't, and shows my work to no other
+    student, even one who uses the same browser after me.
 
 ## Other rules
 - A student names a cell by any spot that showed it. A link to a grandmother, or to the same cell, is
@@ -56,3 +56,19 @@
 - `SHUT_OUT` and `LET_IN` name accounts that were there before the start, so not an instructor whom
   the same start adds. An empty one names no account. A start that they stop adds no instructor.
 - One start can shut out one account and let in another. Even the last instructor can be shut out.
+- Wrong joining codes aren't slowed down, so that a stranger can't hold up a class that shares their
+  address.
+- An account's limits stay as they are, although one account can fill a 256 MB server.
+
+## Other rules of the page
+- Choosing a spot only shows it. It becomes a mother or a daughter by a button or a key, so looking
+  never adds a link. The mother stays chosen for her second daughter.
+- A spot can't be linked to itself, and a 2,001st link is refused as it's added.
+- Unsubmitted links are the same in each tab of a browser. If another tab changes them during the
+  question about submitting, the question's number and the list change too.
+- While it isn't known whether a series was taken, that dish takes no other from that browser. Trying
+  again sends the same series, even after a reload or a new login.
+- Both pictures step only while both can, so they stay the same distance apart. New pictures bring
+  back the latest two.
+- Logging out logs out every tab of the browser.
+- A dish is named by the last six characters of its id.
