@@ -24,3 +24,9 @@ limits src/main.stet
   only src/main may use members.add_admin_from_env
   only src/shut_out may use members.allowed_by_app
   only src/join_code may use settings.Secret.expose
+
+// The sites that the page may load from or send to. It checks each address against this as it runs (stet doc NEEDS, Pages).
+limits site
+  may connect to self
+
+ui site/

@@ -22,6 +22,7 @@ import settings
 import system
 import server/account
 import server/auth
+import server/built_page
 import server/config
 import server/http
 import server/members
@@ -34,6 +35,7 @@ import ./colony
 import ./dish
 import ./instructor_routes
 import ./join_code
+import ./page_routes
 import ./privacy
 import ./replies
 import ./shut_out
@@ -94,6 +96,7 @@ fn main() {
   // Check the settings first, since opening the data may upgrade it, and that can't be undone.
   http_config.validate(host)
   code = join_code.from_settings()
+  page = built_page.load()
   with saved_state.Store = database.open(), settings.Given = settings.give(code) {
     // This comes first, so that a start which it stops adds no instructor.
     shut_out.apply_settings()
@@ -107,15 +110,10 @@ fn main() {
     // Up to four cores serve requests. They share what's provided above, and each has its own
     // copy of anything that's created inside this call.
     cores.each(config.core_count(port), _ => {
-      http.serve(
-        host,
-        port,
-        http_config,
-        sign_in,
-        http.coded_errors,
-        add_routes,
-        store: database.upkeep(),
-      )
+      http.serve(host, port, http_config, sign_in, http.coded_errors, router => {
+        add_routes(edit router)
+        page_routes.add_routes(edit router, page)
+      }, store: database.upkeep())
     })
   }
 }

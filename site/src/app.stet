@@ -1,0 +1,20 @@
+// The page on which a whole round is played. Its tests are scenes with the real server, in src/.
+import calls { CallError }
+import ./getting_in { GettingIn }
+import ./layout { Frame, Layout }
+
+view Home() at "/" in Layout {
+  <title>"My dishes"</title>
+  <main><h1>"My dishes"</h1></main>
+}
+
+view Refused(error: CallError) at else in Layout {
+  if error.kind is :signed_out {
+    <GettingIn/>
+  } else {
+    <title>"Cells Under Scarce Light"</title>
+    <main>
+      <p class="refusal" role="alert">{error.message}</p>
+    </main>
+  }
+}

@@ -1,0 +1,45 @@
+// All that the page asks of the server. This runs in the browser, and uses only the routes that a
+// script would, so the page can't show anything that they don't.
+import calls { CallError }
+import json { Json }
+import ../refusals { explained }
+
+const instructor_role = 1
+
+// No route says whose a token is, so all of this is kept from the login, as the session's secret.
+data Login is Json { id: Text, name: Text, role: Int, token: Text }
+
+fn current_login() -> Login? { json.try_decode<Login>(try Call.secret()) }
+
+fn token() -> Text? { current_login()?.token }
+
+// These don't send the token, which may be a dead one.
+port Public at "/" {
+  join(name: Str, password: Str, code: Str) -> Login at "POST /join"
+  log_in(name: Str, password: Str) -> Login at "POST /login"
+}
+
+port Routes at "/" {
+  header "authorization: Bearer {token()}"
+
+  log_out() at "POST /logout"
+}
+
+export mutation join(name: Text, password: Text, code: Text) by anyone {
+  login = await Public.join(name, password, code) catch error { fail explained(error) }
+  Call.sign_in(login.id, secret: json.encode(login))
+}
+
+export mutation log_in(name: Text, password: Text) by anyone {
+  login = await Public.log_in(name, password) catch error { fail explained(error) }
+  Call.sign_in(login.id, secret: json.encode(login))
+}
+
+export mutation log_out() { await Routes.log_out() }
+
+pub data Account { name: Text, is_instructor: Bool }
+
+export query account() -> Account {
+  login = current_login() else fail calls.refusal(:signed_out)
+  Account { name: login.name, is_instructor: login.role == instructor_role }
+}

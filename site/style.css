@@ -1,0 +1,42 @@
+:root {
+  font: 15px/1.45 system-ui, sans-serif;
+  color: #1d2529;
+  background: #f4f6f5;
+  --muted: #566266;
+  --line: #ccd4d3;
+  --accent: #0b6b57;
+  --bad: #b0123a;
+}
+
+* { box-sizing: border-box; }
+body { margin: 0; }
+main { max-width: 84rem; margin: 0 auto; padding: 1rem 1.5rem 3rem; }
+h1 { margin: 0; font-size: 1.5rem; overflow-wrap: anywhere; }
+h2 { margin: 0; font-size: 1.1rem; }
+p { margin: 0.5rem 0; }
+a { color: var(--accent); }
+:focus-visible { outline: 2px solid #1769e0; outline-offset: 2px; }
+
+label { display: grid; gap: 0.15rem; }
+input, select, button {
+  min-width: 0;
+  padding: 0.35rem 0.7rem;
+  font: inherit;
+  color: inherit;
+  background: white;
+  border: 1px solid #8d9998;
+  border-radius: 6px;
+}
+button { cursor: pointer; }
+button:disabled, button[aria-disabled=true] { cursor: default; opacity: 0.5; }
+button.primary { color: white; background: var(--accent); border-color: var(--accent); font-weight: 600; }
+button.quiet { padding: 0 0.3rem; color: var(--accent); background: none; border: none; text-decoration: underline; }
+
+.card { display: grid; gap: 0.6rem; padding: 1rem; background: white; border: 1px solid var(--line); border-radius: 10px; }
+.card p { margin: 0; }
+.refusal { padding: 0.5rem 0.75rem; color: var(--bad); background: #fdeef1; border-left: 4px solid; }
+
+header { display: flex; flex-wrap: wrap; align-items: center; gap: 1.5rem; padding: 0.5rem 1.5rem; background: white; border-bottom: 1px solid var(--line); }
+header nav { display: flex; gap: 1rem; margin-right: auto; }
+
+.getting-in { display: grid; gap: 0.6rem; max-width: 27rem; padding-top: 10vh; }

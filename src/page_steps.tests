@@ -1,0 +1,39 @@
+// Steps that the page's scenes share. A scene runs the real page against the real server.
+import json
+import test_tabs { BrowserTab, open_tab, role }
+import server/scenarios { TestClient, anonymous, as_user }
+import ./main
+
+pub const join_code = "spring-class"
+
+pub fn play(scene: fn()) {
+  settings = [
+    "JOIN_CODE=spring-class",
+    "INSTRUCTOR_NAME=ida",
+    "INSTRUCTOR_PASSWORD=a long password",
+  ]
+  scenarios.run(main.main, settings: settings, scene)
+}
+
+pub const password = "a long password"
+
+// Makes an account through the routes.
+pub fn joined(name: Str) -> TestClient {
+  body = json.object().put("name", name).put("password", password).put("code", join_code)
+  as_user(name).with_login(anonymous().post("/join", body.finish()))
+}
+
+pub fn log_in(tab: BrowserTab, name: Str, secret: Str = password) {
+  tab.type("Name", name)
+  tab.type("Password", secret)
+  tab.click("Log in")
+}
+
+// Logs in at this address, in a browser of the person's own.
+pub fn visit_as(name: Str, address: Str) -> BrowserTab {
+  tab = open_tab(address, browser: name)
+  log_in(tab, name)
+  tab
+}
+
+pub fn refusals(tab: BrowserTab) -> List<Text> { tab.texts(role(:alert)) }
