@@ -25,8 +25,11 @@ limits src/main.stet
   only src/shut_out may use members.allowed_by_app
   only src/join_code may use settings.Secret.expose
 
-// The sites that the page may load from or send to. It checks each address against this as it runs (stet doc NEEDS, Pages).
+// The page needs nothing from another host.
 limits site
   may connect to self
 
 ui site/
+
+// The page and the server both use these files, so anyone can read them.
+shared share/

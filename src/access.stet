@@ -7,7 +7,8 @@ import ./camera { Picture }
 import ./comparison { compare, Comparison }
 import ./dish { Dish }
 import ./state { State }
-import ./views { dish_view, DishView }
+import ./views { dish_view }
+import ../share/wire { DishView }
 
 pub const instructor_role = 1
 

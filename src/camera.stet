@@ -1,11 +1,9 @@
 // What the microscope sees: a noisy spot for each cell that glows enough, and some debris.
 import random
 import server/store
-import ./cell { Brightness, Cell, CellId }
-import ./stage { Area, dish_side, Minute }
-
-// When, where and how brightly to take a picture.
-pub data Shot { minute: Minute, area: Area, brightness: Brightness }
+import ./cell { Cell, CellId }
+import ../share/stage { Area, dish_side, Minute }
+import ../share/wire { Shot }
 
 // All that a student learns about one thing in a picture. `size` is its width in micrometers.
 pub data Spot { x: Int, y: Int, intensity: Int, size: Int }

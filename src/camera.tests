@@ -1,5 +1,6 @@
 import ./colony { Colony }
-import ./stage { last_minute, Length, Point, whole_dish }
+import ../share/stage { last_minute, Length, Point, whole_dish }
+import ../share/wire { Brightness, Shot }
 
 fn shot_of(area: Area, brightness: Brightness) -> Shot { Shot { minute: 0, area, brightness } }
 

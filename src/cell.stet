@@ -1,6 +1,7 @@
 // One cell, from its birth until it divides.
 import random
-import ./stage { Coordinate, dish_side, Minute, Point }
+import ../share/stage { Coordinate, dish_side, Minute, Point }
+import ../share/wire { Brightness, fading_divisor }
 
 // A cell's place in its colony's list. Students are never sent one.
 pub type CellId = Size
@@ -16,9 +17,6 @@ const longest_parting = 8
 
 pub const fresh_dye = 1_000_000
 
-// Each percent of brightness fades this fraction of the dye, so full brightness takes a fifth.
-const fading_divisor = 500
-
 // Light can take only this much of a cell's pace. If it could stop cells from dividing, a student
 // could scorch the dish after the first easy divisions, and have nothing left to miss.
 const most_slowing = full_pace * 2 / 5
@@ -26,7 +24,6 @@ const most_slowing = full_pace * 2 / 5
 // This dose does half of that.
 const half_slowing_dose = 500
 
-pub type Brightness = Int where 1 <= it <= 100
 pub type Dye = Int where 0 <= it <= fresh_dye
 pub type Cycle = Int where shortest_cycle <= it <= longest_cycle
 

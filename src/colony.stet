@@ -1,8 +1,9 @@
 // The truth about a dish: every cell that has lived in it so far.
 import random
 import server/store
-import ./cell { Brightness, Cell }
-import ./stage { Area, last_minute, Minute }
+import ./cell { Cell }
+import ../share/stage { Area, last_minute, Minute }
+import ../share/wire { Brightness }
 
 const founder_count = 6
 

@@ -1,5 +1,5 @@
 import ./cell { fresh_dye }
-import ./stage { Point, whole_dish }
+import ../share/stage { Point, whole_dish }
 
 fn grown_in_the_dark(seed: u64) -> Colony {
   var colony = Colony(seed)

@@ -1,11 +1,12 @@
 // A submitted tree beside the true one, for the instructor.
 import json
-import ./camera { Picture, Shot }
+import ./camera { Picture }
 import ./cell { Cell, fresh_dye }
 import ./dish { Dish }
-import ./label { Label }
-import ./scoring { Pair, Score, Subject, Verdict }
+import ./scoring { Pair, Subject }
 import ./submission { Submission }
+import ../share/label { Label }
+import ../share/wire { Score, Shot, Verdict }
 
 // What became of the link from a cell's mother to it. It's `unseen` if one of the two is in no
 // picture, so the fault was in the schedule. It's `missed` if it could have been claimed.

@@ -1,7 +1,6 @@
-import ./camera { Shot }
 import ./colony { Colony }
-import ./stage { last_minute, Minute, whole_dish }
-import ./submission { Link }
+import ../share/stage { last_minute, Minute, whole_dish }
+import ../share/wire { Link, Shot }
 
 fn play(minutes: [Minute], links: [Link]) -> Comparison {
   var dish = Dish(1)

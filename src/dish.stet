@@ -1,13 +1,12 @@
 // One round of the game, which a student plays on a colony of their own.
 import random
 import server/store
-import ./camera { Picture, Shot }
+import ./camera { Picture }
 import ./cell { Cell }
 import ./colony { Colony }
-import ./stage { last_minute, Minute }
-import ./submission { Link, Submission }
-
-pub const max_pictures = 1_000
+import ./submission { Submission }
+import ../share/stage { last_minute, Minute }
+import ../share/wire { Link, max_pictures, Shot }
 
 pub type Dish {
   seed: u64,

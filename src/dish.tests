@@ -1,7 +1,8 @@
 import sim
-import ./label { Label }
 import ./player { mean_score, schedule }
-import ./stage { Area, whole_dish }
+import ../share/label { Label }
+import ../share/stage { Area, whole_dish }
+import ../share/wire { Link, Shot }
 
 fn shot_at(minute: Minute) -> Shot { Shot { minute, area: whole_dish, brightness: 100 } }
 

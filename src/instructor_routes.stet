@@ -1,5 +1,4 @@
 // The routes by which an instructor follows the students.
-import json { Json }
 import server/http { Request, Response, Staff }
 import server/page
 import server/verbs { Verbs }
@@ -7,16 +6,14 @@ import ./access
 import ./comparison { Comparison }
 import ./state { database }
 import ./tree_page
-import ./views { DishView, WantedPage }
+import ./views { WantedPage }
+import ../share/wire { ResultPage, ResultView }
 
 pub fn add_routes(edit router: http.Router<Text>) {
   router.read("GET /results", list_results)
   router.read("GET /results/:id", show_comparison)
   router.read("GET /results/:id/tree", show_tree)
 }
-
-data ResultView { student: Text, dish: DishView }
-data ResultPage is Json { results: List<ResultView>, next: Text? }
 
 fn student_name(id: Str) -> Text {
   database.members().get(id)?.name else panic("accounts are never removed")

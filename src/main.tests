@@ -11,11 +11,12 @@ import server/scenarios {
 }
 import server/two_worlds
 import server/verbs { Verbs }
-import ./camera { Shot, Spot }
+import ./camera { Spot }
 import ./cell { Cell }
 import ./colony { Colony }
 import ./player
-import ./stage
+import ../share/stage
+import ../share/wire { Shot }
 
 fn with_server(scenario: fn()) {
   instructor = ["INSTRUCTOR_NAME=ida", "INSTRUCTOR_PASSWORD=ida password"]

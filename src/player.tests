@@ -1,9 +1,9 @@
 // A simple student, who sees only spots, for tests of whether the game rewards good imaging.
-import ./camera { Picture, Shot, Spot }
+import ./camera { Picture, Spot }
 import ./dish { Dish }
-import ./label { Label }
-import ./stage { Minute, whole_dish }
-import ./submission { Link }
+import ../share/label { Label }
+import ../share/stage { Minute, whole_dish }
+import ../share/wire { Link, Shot }
 
 // Pictures of the whole dish, each just bright enough to give the fading cells this intensity.
 pub fn schedule(gap: Minute, intensity: Int, until: Minute) -> List<Shot> {

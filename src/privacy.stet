@@ -6,12 +6,12 @@
 import error
 import server/private_rows { Private }
 import ./access { Student }
-import ./camera { Picture, Shot }
-import ./label { Ordinal }
-import ./replies { DishPage, PicturePage }
+import ./camera { Picture }
+import ./replies
 import ./state { State }
-import ./submission { Link }
-import ./views { DishView, SubmissionView, WantedPage }
+import ./views { WantedPage }
+import ../share/label { Ordinal }
+import ../share/wire { DishPage, DishView, Link, PicturePage, Shot, SubmissionView }
 
 // One of the student's pictures, and another to put in its place.
 pub data Swap { dish_id: Text, number: Int, lookalike: Picture }

@@ -4,15 +4,14 @@ import error
 import json { Json }
 import server/private_rows { Private }
 import ./access { Student }
-import ./camera { Shot }
+import ./camera
 import ./colony
 import ./dish { Dish, Refusal }
 import ./scoring
 import ./state { State }
-import ./submission { Link }
-import ./views {
-  dish_view, DishView, picture_view, PictureView, submission_view, SubmissionView, WantedPage,
-}
+import ./submission
+import ./views { dish_view, picture_view, submission_view, WantedPage }
+import ../share/wire { DishPage, DishView, Link, PicturePage, PictureView, Shot, SubmissionView }
 
 fn explain(refusal: Refusal) -> error.Error {
   match refusal {
@@ -33,8 +32,6 @@ pub fn start_dish(edit state: State, student: Student, id: Str, seed: u64) -> Di
   state.dishes.insert(student.key(id), Private(student.id(), dish))
   dish_view(id, dish)
 }
-
-pub data DishPage is Json { dishes: List<DishView>, next: Text? }
 
 pub fn list_dishes(state: State, student: Student, wanted: WantedPage) -> DishPage {
   rows = state.dishes.all().under(student.id())
@@ -104,8 +101,6 @@ pub fn take_pictures(
     pictures: List.filled_by(pictures.size, at => picture_view(first + at, pictures[at])),
   }
 }
-
-pub data PicturePage is Json { pictures: List<PictureView>, next: Text? }
 
 // This goes by number, since a proof can't tell that a walk of the table ignores what the rows
 // hide. As in the other lists, a `from` that isn't a page's `next` gets the first page.

@@ -1,17 +1,12 @@
 // Scores claimed parents and children against the cells that really lived.
 import ./cell { Cell, CellId }
-import ./label { Label }
+import ../share/label { Label }
+import ../share/wire { Score, Verdict }
 
 // What a student pointed at. Many spots may show one cell, but each speck is seen only once.
 pub type Subject = cell(CellId) | debris(Label)
 
 pub data Pair { parent: Subject, child: Subject }
-
-// A repeat names the same two subjects as an earlier pair. It neither earns nor costs anything.
-pub type Verdict = correct | wrong | repeat
-
-// `missed` counts the true mothers and daughters that weren't claimed.
-pub data Score { correct: Size, wrong: Size, repeats: Size, missed: Size, percent: Int }
 
 spec fn happened(cells: [Cell], pair: Pair) -> Bool {
   pair.parent is :cell(parent)

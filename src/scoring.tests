@@ -1,4 +1,5 @@
 import ./colony { Colony }
+import ../share/wire { Score }
 
 // Cells 0 and 1 are founders, 2 and 3 are 0's daughters, and 4 and 5 are 2's.
 fn family() -> List<Cell> {

@@ -1,7 +1,7 @@
 // These tests break each rule in `State.rules` on purpose. The routes never do, so nothing else
 // would notice if a rule were weakened or removed.
-import ./camera { Shot }
-import ./stage { Minute, whole_dish }
+import ../share/stage { Minute, whole_dish }
+import ../share/wire { Shot }
 
 // Names the first rule that refuses a change, so that one rule can't cover for another.
 fn broken_rule(before: State, user_id: Str, make_edit: fn(edit State)) -> Text? {

@@ -4,12 +4,12 @@ import json { Json }
 import server/http { Created, Reply, Request, Response, SignedIn }
 import server/verbs { Verbs }
 import ./access { viewer_for, writer_for }
-import ./camera { Shot }
-import ./dish { max_pictures }
-import ./replies { DishPage, PicturePage }
+import ./replies
 import ./state { database }
-import ./submission { Link }
-import ./views { DishView, SubmissionView, WantedPage }
+import ./views { WantedPage }
+import ../share/wire {
+  DishPage, DishView, Link, max_links, max_pictures, PicturePage, Shot, SubmissionView,
+}
 
 pub fn add_routes(edit router: http.Router<Text>) {
   router.write("POST /dishes", start_dish)
@@ -77,8 +77,7 @@ fn list_pictures(
   database.read(request, state => replies.list_pictures(state, viewer_for(caller), id, wanted))
 }
 
-// The largest true tree has under 400 links.
-type Links = List<Link> where it.size <= 2_000
+type Links = List<Link> where it.size <= max_links
 data Answer is Json { links: Links }
 
 fn submit(caller: SignedIn<Text>, request: Request, id: Str, answer: Answer) -> Response {

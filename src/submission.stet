@@ -1,11 +1,9 @@
 // A student's final answer. It names cells by their spots, and is scored by what those really were.
 import ./camera { Picture }
 import ./cell { Cell }
-import ./label { Label }
 import ./scoring { Marking, Pair, Subject }
-
-// Says that the cell at one spot is the mother of the cell at another.
-pub data Link { parent: Label, child: Label }
+import ../share/label { Label }
+import ../share/wire { Link }
 
 // `pairs` has what each link's spots really were.
 pub data Submission { links: List<Link>, pairs: List<Pair>, marking: Marking }

@@ -2,7 +2,7 @@
 // claims on top of them.
 import markup
 import ./comparison { Comparison, NamedSpot, TrueCell }
-import ./stage { last_minute }
+import ../share/stage { last_minute }
 
 const style: Html = embed "tree_style.html"
 

@@ -1,9 +1,8 @@
-import ./camera { Shot }
 import ./comparison { ClaimedLink }
 import ./dish { Dish }
-import ./label { Label }
-import ./scoring { Score }
-import ./stage { whole_dish }
+import ../share/label { Label }
+import ../share/stage { whole_dish }
+import ../share/wire { Score, Shot }
 
 test "no two last cells share a row, and each mother lies between her daughters" (seed: u64) {
   var dish = Dish(seed)

@@ -1,19 +1,16 @@
 // What a student is shown. Replies have their own types, so that nothing stored is sent by
 // accident.
-import json { Json }
 import server/http
-import ./camera { Picture, Shot, Spot }
+import ./camera { Picture, Spot }
 import ./dish { Dish }
-import ./label { Label, Ordinal }
-import ./scoring { Score, Verdict }
 import ./submission { Submission }
+import ../share/label { Label, Ordinal }
+import ../share/wire { DishView, LinkView, PictureView, SpotView, SubmissionView }
 
 pub type PageSize = Int where 1 <= it <= 200
 
 // `from` is the `next` of the page before.
 pub data WantedPage is http.Query { from: Text = "", limit: PageSize = 50 }
-
-pub data DishView is Json { id: Text, minute: Int, pictures: Int, score: Score? }
 
 pub fn dish_view(id: Str, dish: Dish) -> DishView {
   DishView {
@@ -23,9 +20,6 @@ pub fn dish_view(id: Str, dish: Dish) -> DishView {
     score: dish.submission?.marking.score,
   }
 }
-
-pub data SpotView { label: Label, x: Int, y: Int, intensity: Int, size: Int }
-pub data PictureView { number: Int, shot: Shot, spots: List<SpotView> }
 
 pub fn picture_view(number: Ordinal, picture: Picture) -> PictureView {
   claim result.number == number and result.shot == picture.shot
@@ -47,9 +41,6 @@ pub fn picture_view(number: Ordinal, picture: Picture) -> PictureView {
 
   PictureView { number, shot: picture.shot, spots }
 }
-
-pub data LinkView { parent: Label, child: Label, verdict: Verdict }
-pub data SubmissionView is Json { score: Score, links: List<LinkView> }
 
 pub fn submission_view(submission: Submission) -> SubmissionView {
   claim result.score == submission.marking.score and result.links.size == submission.links.size

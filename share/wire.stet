@@ -1,0 +1,39 @@
+// What the routes take and send, which the server and the page have to agree on.
+import json { Json }
+import ./label { Label }
+import ./stage { Area, Minute }
+
+pub const max_pictures = 1_000
+
+// The largest true tree has under 400 links.
+pub const max_links = 2_000
+
+pub type Brightness = Int where 1 <= it <= 100
+
+// Each percent of brightness fades this fraction of the dye, so full brightness takes a fifth.
+pub const fading_divisor = 500
+
+// When, where and how brightly to take a picture.
+pub data Shot { minute: Minute, area: Area, brightness: Brightness }
+
+// Says that the cell at one spot is the mother of the cell at another.
+pub data Link { parent: Label, child: Label }
+
+// A repeat names the same two subjects as an earlier pair. It neither earns nor costs anything.
+pub type Verdict = correct | wrong | repeat
+
+// `missed` counts the true mothers and daughters that weren't claimed.
+pub data Score { correct: Size, wrong: Size, repeats: Size, missed: Size, percent: Int }
+
+pub data DishView is Json { id: Text, minute: Int, pictures: Int, score: Score? }
+pub data DishPage is Json { dishes: List<DishView>, next: Text? }
+
+pub data SpotView { label: Label, x: Int, y: Int, intensity: Int, size: Int }
+pub data PictureView { number: Int, shot: Shot, spots: List<SpotView> }
+pub data PicturePage is Json { pictures: List<PictureView>, next: Text? }
+
+pub data LinkView { parent: Label, child: Label, verdict: Verdict }
+pub data SubmissionView is Json { score: Score, links: List<LinkView> }
+
+pub data ResultView { student: Text, dish: DishView }
+pub data ResultPage is Json { results: List<ResultView>, next: Text? }
