@@ -34,9 +34,16 @@ button.quiet { padding: 0 0.3rem; color: var(--accent); background: none; border
 
 .card { display: grid; gap: 0.6rem; padding: 1rem; background: white; border: 1px solid var(--line); border-radius: 10px; }
 .card p { margin: 0; }
-.refusal { padding: 0.5rem 0.75rem; color: var(--bad); background: #fdeef1; border-left: 4px solid; }
+.refusal, .form-error { padding: 0.5rem 0.75rem; color: var(--bad); background: #fdeef1; border-left: 4px solid; }
 
 header { display: flex; flex-wrap: wrap; align-items: center; gap: 1.5rem; padding: 0.5rem 1.5rem; background: white; border-bottom: 1px solid var(--line); }
 header nav { display: flex; gap: 1rem; margin-right: auto; }
 
 .getting-in { display: grid; gap: 0.6rem; max-width: 27rem; padding-top: 10vh; }
+
+table { width: 100%; max-width: 52rem; margin-top: 1rem; background: white; border-collapse: collapse; }
+th, td { padding: 0.4rem 0.8rem; text-align: left; border-bottom: 1px solid var(--line); overflow-wrap: anywhere; }
+summary { width: fit-content; color: var(--accent); cursor: pointer; }
+.primer { display: grid; grid-template-columns: repeat(auto-fit, minmax(16rem, 1fr)); gap: 0 2rem; margin: 0.5rem 0; }
+.heading { display: flex; flex-wrap: wrap; align-items: baseline; gap: 0 1rem; }
+.heading p { margin: 0; color: var(--muted); }

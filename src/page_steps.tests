@@ -37,3 +37,9 @@ pub fn visit_as(name: Str, address: Str) -> BrowserTab {
 }
 
 pub fn refusals(tab: BrowserTab) -> List<Text> { tab.texts(role(:alert)) }
+
+// Starts a dish through the routes, and returns its id.
+pub fn new_dish(student: TestClient) -> Text { student.post("/dishes", "").text_at("id") }
+
+// What the page calls the dish.
+pub fn name_of(id: Str) -> Text { "Dish {id.last_bytes(6)}" }

@@ -1,12 +1,9 @@
 // The page on which a whole round is played. Its tests are scenes with the real server, in src/.
 import calls { CallError }
+import ./dish_screen
+import ./dishes_screen
 import ./getting_in { GettingIn }
-import ./layout { Frame, Layout }
-
-view Home() at "/" in Layout {
-  <title>"My dishes"</title>
-  <main><h1>"My dishes"</h1></main>
-}
+import ./layout { Layout }
 
 view Refused(error: CallError) at else in Layout {
   if error.kind is :signed_out {

@@ -9,6 +9,7 @@ fn sentence(problem: Problem) -> Text {
   match problem.error {
     "bad_code" => "That joining code is wrong. Ask your instructor for the right one."
     "taken" => "That name is taken. If it's yours, log in."
+    "not_found" => "That dish wasn't found."
     else => {
       message = problem.message.trim_suffix(".")
       first = message.first_bytes(1)

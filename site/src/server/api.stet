@@ -3,6 +3,7 @@
 import calls { CallError }
 import json { Json }
 import ../refusals { explained }
+import /share/wire { DishPage, DishView }
 
 const instructor_role = 1
 
@@ -23,6 +24,9 @@ port Routes at "/" {
   header "authorization: Bearer {token()}"
 
   log_out() at "POST /logout"
+  dishes(from: Str) -> DishPage at "GET /dishes?limit=200"
+  start_dish(header idempotency_key: Str) -> DishView at "POST /dishes"
+  dish(id: Str) -> DishView at "GET /dishes/{id}"
 }
 
 export mutation join(name: Text, password: Text, code: Text) by anyone {
@@ -42,4 +46,27 @@ pub data Account { name: Text, is_instructor: Bool }
 export query account() -> Account {
   login = current_login() else fail calls.refusal(:signed_out)
   Account { name: login.name, is_instructor: login.role == instructor_role }
+}
+
+export query dishes() -> List<DishView> {
+  var dishes = List<DishView>(), from = ""
+  loop {
+    listed = await Routes.dishes(from) catch error { fail explained(error) }
+    dishes += listed.dishes
+    from = listed.next else return dishes
+  }
+}
+
+export mutation start_dish() -> DishView {
+  safe to repeat
+
+  await Routes.start_dish(Call.idempotency_key()) catch error { fail explained(error) }
+}
+
+// All that a student may know about one dish.
+pub data Round { dish: DishView }
+
+export query round(id: Text) -> Round {
+  dish = await Routes.dish(id) catch error { fail explained(error) }
+  Round { dish }
 }

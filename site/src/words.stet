@@ -1,0 +1,18 @@
+// How the page words things that several screens show.
+import /share/wire { DishView }
+
+// The end of an id is random, so it tells dishes apart.
+pub fn dish_name(id: Str) -> Text { "Dish {id.last_bytes(6)}" }
+
+pub fn score_of(dish: DishView) -> Text {
+  if dish.score is some(score) { "{score.percent}%" } else { "Not submitted" }
+}
+
+// As in "no links", "1 link" or "2,000 links".
+pub fn counted(count: Int, noun: Str) -> Text {
+  match count {
+    0 => "no {noun}s"
+    1 => "1 {noun}"
+    else => "{count.with_commas()} {noun}s"
+  }
+}

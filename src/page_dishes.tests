@@ -1,0 +1,66 @@
+// Listing and starting dishes on the page.
+import test_tabs { css, wait }
+import server/scenarios
+import ./page_steps { joined, log_in, name_of, new_dish, password, play, refusals, visit_as }
+
+with scenarios, test_tabs
+
+test "a newcomer starts a dish, which has its own address" {
+  play(() => {
+    ann = joined("ann")
+    tab = visit_as("ann", "/")
+    expect tab.has_text(css("main"), "You have no dishes yet. Press “Start a new dish”")
+
+    tab.double_click("Start a new dish")
+    listed = ann.get("/dishes")
+    id = listed.text_at("dishes.0.id")
+    expect listed.int_at("dishes.size") == 1 and tab.address() == "/dish/{id}"
+
+    tab.reload()
+    expect tab.texts(css(".heading")) == ["{name_of(id)} At minute 0, with no pictures"]
+    expect ann.with_header("accept", "text/html").get("/dish/{id}").contains("<title>Cells")
+  })
+}
+
+test "a lost reply starts just one dish" {
+  play(() => {
+    ann = joined("ann")
+    tab = visit_as("ann", "/")
+    tab.set_network(:lost_reply(1))
+    tab.click("Start a new dish")
+    wait(1m)
+    expect ann.get("/dishes").int_at("dishes.size") == 1 and tab.address().starts_with("/dish/")
+  })
+}
+
+test "the list has each dish's minute, pictures and score, and nobody else's" {
+  play(() => {
+    (ann, bo) = (joined("ann"), joined("bo"))
+    (first, second, his) = (new_dish(ann), new_dish(ann), new_dish(bo))
+    shot = `{"minute":1500,"brightness":9,"area":{"x":0,"y":0,"width":9,"height":9}}`
+    _ = ann.post("/dishes/{first}/pictures", "\{\"shots\":[{shot},{shot}]}")
+    _ = ann.post("/dishes/{second}/submission", `{"links":[]}`)
+
+    tab = visit_as("ann", "/")
+    expect tab.texts(css("tbody tr"))
+      == ["{name_of(first)} 1,500 2 Not submitted", "{name_of(second)} 4,320 0 0%"]
+
+    tab.visit("/dish/{his}")
+    expect refusals(tab) == ["That dish wasn't found."]
+  })
+}
+
+test "a dead token leads to logging in, and then back to the same address" {
+  play(() => {
+    ann = joined("ann")
+    id = new_dish(ann)
+    tab = visit_as("ann", "/")
+    _ = ann.post("/password", "old_password={password}&new_password=a newer password", :form)
+
+    control = each("Start a new dish", name_of(id))
+    tab.click(control)
+    expect tab.is_visible("Log in") and not tab.is_visible("Log out")
+    log_in(tab, "ann", "a newer password")
+    expect tab.texts(css("h1")) == [if control == name_of(id) { name_of(id) } else { "My dishes" }]
+  })
+}
