@@ -47,3 +47,16 @@ summary { width: fit-content; color: var(--accent); cursor: pointer; }
 .primer { display: grid; grid-template-columns: repeat(auto-fit, minmax(16rem, 1fr)); gap: 0 2rem; margin: 0.5rem 0; }
 .heading { display: flex; flex-wrap: wrap; align-items: baseline; gap: 0 1rem; }
 .heading p { margin: 0; color: var(--muted); }
+
+.tools { display: flex; flex-wrap: wrap; align-items: center; gap: 0.4rem; }
+
+/* A drawing has to fill its element exactly, so it has a width and no height, border or padding. */
+.pair { display: grid; grid-template-columns: repeat(2, minmax(0, max(20rem, 100vh - 20rem))); grid-template-rows: auto auto auto; gap: 0.3rem 1rem; }
+figure { display: grid; grid-row: span 3; grid-template-rows: subgrid; grid-template-columns: minmax(0, 1fr); margin: 0; }
+figcaption { color: var(--muted); font-size: 0.9rem; }
+figcaption h3 { margin: 0; color: #1d2529; font-size: 1rem; }
+figure svg { display: block; width: 100%; background: #3a4448; }
+figure svg * { vector-effect: non-scaling-stroke; }
+.area { fill: #06090b; stroke: #c9d6d9; stroke-width: 2; }
+.spot { fill: #6dffa8; stroke: #6dffa8; stroke-opacity: 0.7; stroke-width: 0.75; }
+.chosen { fill: none; stroke: white; stroke-width: 2; }

@@ -1,8 +1,10 @@
 // Steps that the page's scenes share. A scene runs the real page against the real server.
 import json
-import test_tabs { BrowserTab, open_tab, role }
+import test_tabs { BrowserTab, css, open_tab, role }
 import server/scenarios { TestClient, anonymous, as_user }
 import ./main
+import ../share/stage { whole_dish }
+import ../share/wire { Brightness, PicturePage, PictureView, Shot }
 
 pub const join_code = "spring-class"
 
@@ -43,3 +45,21 @@ pub fn new_dish(student: TestClient) -> Text { student.post("/dishes", "").text_
 
 // What the page calls the dish.
 pub fn name_of(id: Str) -> Text { "Dish {id.last_bytes(6)}" }
+
+data Schedule is json.Json { shots: List<Shot> }
+
+// Takes pictures of the whole dish through the routes.
+pub fn photograph(student: TestClient, id: Str, minutes: [Int], brightness: Brightness = 30) {
+  shots = minutes.map(minute => Shot { minute, area: whole_dish, brightness })
+  expect student.post("/dishes/{id}/pictures", json.encode(Schedule { shots })).status() == 201
+}
+
+pub fn saved_pictures(student: TestClient, id: Str) -> List<PictureView> {
+  json.decode<PicturePage>(student.get("/dishes/{id}/pictures").body).pictures
+}
+
+// The numbers of the pictures that are shown, from left to right.
+pub fn shown_numbers(tab: BrowserTab) -> List<Int> {
+  tab.texts(css("figure h3"))
+    .filter_map(title => title.trim_prefix("Picture ").replace(",", "").to_int())
+}

@@ -1,4 +1,5 @@
 // How the page words things that several screens show.
+import /share/stage { Area, whole_dish }
 import /share/wire { DishView }
 
 // The end of an id is random, so it tells dishes apart.
@@ -15,4 +16,9 @@ pub fn counted(count: Int, noun: Str) -> Text {
     1 => "1 {noun}"
     else => "{count.with_commas()} {noun}s"
   }
+}
+
+pub fn area(area: Area) -> Text {
+  if area == whole_dish { return "the whole dish" }
+  "{area.width} × {area.height} µm from x {area.x}, y {area.y}"
 }

@@ -3,7 +3,7 @@
 import calls { CallError }
 import json { Json }
 import ../refusals { explained }
-import /share/wire { DishPage, DishView }
+import /share/wire { DishPage, DishView, PicturePage, PictureView }
 
 const instructor_role = 1
 
@@ -27,6 +27,7 @@ port Routes at "/" {
   dishes(from: Str) -> DishPage at "GET /dishes?limit=200"
   start_dish(header idempotency_key: Str) -> DishView at "POST /dishes"
   dish(id: Str) -> DishView at "GET /dishes/{id}"
+  pictures(id: Str, from: Str) -> PicturePage at "GET /dishes/{id}/pictures?limit=200"
 }
 
 export mutation join(name: Text, password: Text, code: Text) by anyone {
@@ -63,10 +64,19 @@ export mutation start_dish() -> DishView {
   await Routes.start_dish(Call.idempotency_key()) catch error { fail explained(error) }
 }
 
+fn all_pictures(id: Str) -> List<PictureView> {
+  var pictures = List<PictureView>(), from = ""
+  loop {
+    listed = await Routes.pictures(id, from) catch error { fail explained(error) }
+    pictures += listed.pictures
+    from = listed.next else return pictures
+  }
+}
+
 // All that a student may know about one dish.
-pub data Round { dish: DishView }
+pub data Round { dish: DishView, pictures: List<PictureView> }
 
 export query round(id: Text) -> Round {
   dish = await Routes.dish(id) catch error { fail explained(error) }
-  Round { dish }
+  Round { dish, pictures: await all_pictures(id) }
 }

@@ -1,0 +1,75 @@
+// Two pictures side by side, and the spot that's chosen in them.
+import ./look { find_spot, Look, Side }
+import ./picture { Picture }
+import /share/label { Label }
+import /share/wire { PictureView }
+
+pub view Viewer(pictures: [PictureView], edit look: Look) {
+  count = pictures.size
+  (left, right) = @look.numbers(count)
+
+  <section class="viewer card" aria-label="Pictures">
+    if count == 0 {
+      <p>"This dish has no pictures."</p>
+    } else {
+      <div class="tools">
+        <button disabled={not @look.can_step(-1, count)} on.click={@look.step(-1, count)}>
+          "← Earlier"
+        </button>
+        <button disabled={not @look.can_step(1, count)} on.click={@look.step(1, count)}>
+          "Later →"
+        </button>
+      </div>
+      <div class="pair">
+        if count > 1 {
+          <Pane side={:left} number={left} pictures={pictures} look={edit @look}/>
+        }
+        <Pane side={:right} number={right} pictures={pictures} look={edit @look}/>
+      </div>
+      <p class="measurements" role="status">
+        if @look.chosen is some(label) and find_spot(pictures, label) is some(spot) {
+          <strong>{label}</strong>
+          ": x {spot.x} µm, y {spot.y} µm, intensity {spot.intensity}, size {spot.size} µm"
+        } else {
+          "Choose a spot to see its measurements."
+        }
+      </p>
+    }
+  </section>
+}
+
+view Pane(side: Side, number: Int, pictures: [PictureView], edit look: Look) {
+  picture = pictures[number - 1]
+  chosen_here = if @look.chosen is some(label) and label.picture == number { "{label}" } else { "" }
+
+  <figure class={side.name}>
+    <Picture picture={picture} look={edit @look}/>
+    <div class="tools">
+      <select
+        aria-label="Picture on the {side.name}"
+        value={number}
+        on.change={@look.show(side, value, pictures.size)}
+      >
+        <PictureOptions pictures={pictures}/>
+      </select>
+
+      // This reaches every spot by keyboard, however they overlap.
+      <select
+        aria-label="Spot on the {side.name}"
+        value={chosen_here}
+        on.change={@look.chosen = Label.read(value)}
+      >
+        <option value="">"Choose a spot"</option>
+        for spot in picture.spots key spot.label {
+          <option value="{spot.label}">{spot.label}</option>
+        }
+      </select>
+    </div>
+  </figure>
+}
+
+view PictureOptions(pictures: [PictureView]) {
+  for picture in pictures key picture.number {
+    <option value={picture.number}>"Picture {picture.number}, minute {picture.shot.minute}"</option>
+  }
+}
