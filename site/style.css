@@ -59,4 +59,8 @@ figure svg { display: block; width: 100%; background: #3a4448; }
 figure svg * { vector-effect: non-scaling-stroke; }
 .area { fill: #06090b; stroke: #c9d6d9; stroke-width: 2; }
 .spot { fill: #6dffa8; stroke: #6dffa8; stroke-opacity: 0.7; stroke-width: 0.75; }
-.chosen { fill: none; stroke: white; stroke-width: 2; }
+.chosen { pointer-events: none; fill: none; stroke: white; stroke-width: 2; }
+.spot, .target { cursor: pointer; }
+.target { fill: transparent; }
+.tools .apart { margin-left: 1rem; }
+.hint { color: var(--muted); font-size: 0.9rem; }

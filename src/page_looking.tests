@@ -83,3 +83,34 @@ test "a picture's area is outlined within the dish, and one with no spots says s
     expect numbers_of(tab, ".area", ["x", "y", "width", "height"]) == [2.0, 3.0, 4.0, 1.0]
   })
 }
+
+test "a click chooses a spot, and zooming shows the same region in both pictures" {
+  play(() => {
+    ann = joined("ann")
+    id = new_dish(ann)
+    photograph(ann, id, [0, 60])
+    tab = visit_as("ann", "/dish/{id}")
+    tab.click("Zoom in")
+    expect regions(tab) == ["250 250 500 500", "250 250 500 500"]
+    for way in ["right", "right", "up"] { tab.click("Move the view {way}") }
+    expect regions(tab) == ["500 0 500 500", "500 0 500 500"]
+
+    tab.click("Zoom out")
+    spot = saved_pictures(ann, id)[1].spots[2]
+    tab.click(css("[data-label=p2s3]"))
+    expect tab.texts(css(".measurements strong")) == ["p2s3"]
+    for _ in 0..3 { tab.click("Zoom in") }
+    around: Text = "{spot.x - 62} {spot.y - 62} 125 125"
+    expect regions(tab) == [around, around]
+
+    // The view follows a spot that's chosen from the list.
+    for _ in 0..3 { tab.click("Move the view left") }
+    tab.type("Spot on the right", "Choose a spot")
+    tab.type("Spot on the right", "p2s3")
+    expect regions(tab) == [around, around]
+  })
+}
+
+fn regions(tab: BrowserTab) -> List<Text> {
+  ["left", "right"].filter_map(side => tab.attribute(css("figure.{side} svg"), "viewBox"))
+}

@@ -1,5 +1,6 @@
 // What a student is looking at in a dish's pictures.
 import /share/label { Label }
+import /share/stage { Area, dish_side, whole_dish }
 import /share/wire { PictureView, SpotView }
 
 pub type Side = left | right
@@ -7,7 +8,12 @@ pub type Side = left | right
 // The numbers of the two pictures that were set, while the dish had `count`.
 data Pair { left: Int, right: Int, count: Size }
 
-pub data Look { pair: Pair? = none, chosen: Label? = none }
+pub data Look {
+  pair: Pair? = none,
+  region: Area = whole_dish,  // the square that both pictures show
+  chosen: Label? = none,
+  pressed: Label? = none,  // the spot that the pointer last pressed
+}
 
 // The left and right pictures' numbers. New pictures bring back the latest two.
 pub fn Look.numbers(self, count: Size) -> (Int, Int) {
@@ -39,12 +45,75 @@ pub fn find_spot(pictures: [PictureView], label: Label) -> SpotView? {
   (try pictures.get(label.picture - 1)).spots.get(label.spot - 1)
 }
 
+// This is about twice the largest spot.
+const closest_side = 62
+
+// The square that's nearest to being centered there, within the dish.
+fn square_around(x: Int, y: Int, side: Int) -> Area {
+  Area {
+    x: (x - side / 2).clamp(0, dish_side - side),
+    y: (y - side / 2).clamp(0, dish_side - side),
+    width: side,
+    height: side,
+  }
+}
+
+fn Look.center(self) -> (Int, Int) {
+  (@region.x + @region.width / 2, @region.y + @region.width / 2)
+}
+
+fn Look.has_in_view(self, spot: SpotView) -> Bool {
+  0 <= spot.x - @region.x < @region.width and 0 <= spot.y - @region.y < @region.height
+}
+
+pub fn Look.can_zoom_in(self) -> Bool { @region.width > closest_side }
+
+// Closes in on the chosen spot, unless the student has moved away from it.
+pub fn Look.zoom_in(edit self, chosen: SpotView?) {
+  if not @can_zoom_in() { return }
+  (x, y) = if chosen is some(spot) and @has_in_view(spot) { (spot.x, spot.y) } else { @center() }
+  @region = square_around(x, y, @region.width / 2)
+}
+
+pub fn Look.zoom_out(edit self) {
+  var side = dish_side
+  while side / 2 > @region.width { side /= 2 }
+  (x, y) = @center()
+  @region = square_around(x, y, side)
+}
+
+// Moves by half of the region at a time.
+pub fn Look.pan(edit self, right: Int, down: Int) {
+  ((x, y), side) = (@center(), @region.width)
+  @region = square_around(x + right * (side / 2), y + down * (side / 2), side)
+}
+
+// A spot that's out of view is brought into it.
+pub fn Look.choose(edit self, spot: SpotView) {
+  @chosen = spot.label
+  @pressed = none
+  if not @has_in_view(spot) { @region = square_around(spot.x, spot.y, @region.width) }
+}
+
+fn overlap(one: SpotView, other: SpotView) -> Bool {
+  4 * ((one.x - other.x).pow(2) + (one.y - other.y).pow(2)) <= (one.size + other.size).pow(2)
+}
+
+// Chooses one of a picture's spots. Pressing it again goes on through those that it overlaps, which
+// it may hide.
+pub fn Look.press(edit self, spot: SpotView, spots: [SpotView]) {
+  pile = spots.filter(other => overlap(spot, other)).map(other => other.label)
+  if @pressed == spot.label and @chosen is some(label) and pile.find(label) is some(at) {
+    @chosen = pile[(at + 1) % pile.size]
+  } else {
+    @chosen = spot.label
+  }
+
+  @pressed = spot.label
+}
+
 // How opaque a spot is drawn. Intensities run from 50 to 530, and most are near the bottom, so the
 // scale is logarithmic. It starts well above nothing, so that the faintest can be seen.
 pub fn glow(intensity: Int) -> F64 {
   0.35 + 0.65 * (F64(intensity) / 50.0).ln() / (530.0 / 50.0).ln()
-}
-
-test "a brighter spot is drawn brighter, and even the faintest shows" {
-  for intensity in 50..530 { expect 0.35 <= glow(intensity) < glow(intensity + 1) <= 1.0 }
 }

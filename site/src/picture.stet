@@ -1,11 +1,10 @@
 // One picture, drawn to scale within the dish. The drawing's units are micrometers.
 import ./look { glow, Look }
 import ./words
-import /share/stage { dish_side }
 import /share/wire { PictureView }
 
 pub view Picture(picture: PictureView, edit look: Look) {
-  area = picture.shot.area
+  (area, region) = (picture.shot.area, @look.region)
 
   <figcaption>
     <h3>"Picture {picture.number.with_commas()}"</h3>
@@ -19,8 +18,23 @@ pub view Picture(picture: PictureView, edit look: Look) {
       }
     </span>
   </figcaption>
-  <svg viewBox="0 0 {dish_side} {dish_side}" role="img" aria-label="Picture {picture.number}">
+  <svg
+    viewBox="{region.x} {region.y} {region.width} {region.height}"
+    role="img"
+    aria-label="Picture {picture.number}"
+  >
     <rect class="area" x={area.x} y={area.y} width={area.width} height={area.height}/>
+
+    // A spot may be only a few pixels across, so each has a wider target, beneath all of the spots.
+    for spot in picture.spots key spot.label {
+      <circle
+        class="target"
+        cx={spot.x}
+        cy={spot.y}
+        r={F64(region.width) / 60.0}
+        on.pointerdown={@look.press(spot, picture.spots)}
+      />
+    }
     for spot in picture.spots key spot.label {
       <circle
         class="spot"
@@ -29,6 +43,7 @@ pub view Picture(picture: PictureView, edit look: Look) {
         cy={spot.y}
         r={F64(spot.size) / 2.0}
         fill-opacity={glow(spot.intensity).to_fixed(3)}
+        on.pointerdown={@look.press(spot, picture.spots)}
       />
     }
     for spot in picture.spots if @look.chosen == spot.label key spot.label {

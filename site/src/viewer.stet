@@ -1,12 +1,22 @@
 // Two pictures side by side, and the spot that's chosen in them.
 import ./look { find_spot, Look, Side }
 import ./picture { Picture }
-import /share/label { Label }
+import ./words
+import /share/stage { whole_dish }
 import /share/wire { PictureView }
+
+table Way | arrow: Str | x: Int | y: Int {
+  left    | "◂"        | -1     | 0
+  up      | "▴"        | 0      | -1
+  down    | "▾"        | 0      | 1
+  right   | "▸"        | 1      | 0
+}
 
 pub view Viewer(pictures: [PictureView], edit look: Look) {
   count = pictures.size
   (left, right) = @look.numbers(count)
+  chosen = if @look.chosen is some(label) { find_spot(pictures, label) } else { none }
+  is_whole = @look.region == whole_dish
 
   <section class="viewer card" aria-label="Pictures">
     if count == 0 {
@@ -19,6 +29,20 @@ pub view Viewer(pictures: [PictureView], edit look: Look) {
         <button disabled={not @look.can_step(1, count)} on.click={@look.step(1, count)}>
           "Later →"
         </button>
+        <button class="apart" disabled={not @look.can_zoom_in()} on.click={@look.zoom_in(chosen)}>
+          "Zoom in"
+        </button>
+        <button disabled={is_whole} on.click={@look.zoom_out()}>"Zoom out"</button>
+        for way in Way.all {
+          <button
+            aria-label="Move the view {way.name}"
+            disabled={is_whole}
+            on.click={@look.pan(way.x, way.y)}
+          >
+            {way.arrow}
+          </button>
+        }
+        <span class="hint">"Showing {words.area(@look.region)}"</span>
       </div>
       <div class="pair">
         if count > 1 {
@@ -27,11 +51,11 @@ pub view Viewer(pictures: [PictureView], edit look: Look) {
         <Pane side={:right} number={right} pictures={pictures} look={edit @look}/>
       </div>
       <p class="measurements" role="status">
-        if @look.chosen is some(label) and find_spot(pictures, label) is some(spot) {
-          <strong>{label}</strong>
+        if chosen is some(spot) {
+          <strong>{spot.label}</strong>
           ": x {spot.x} µm, y {spot.y} µm, intensity {spot.intensity}, size {spot.size} µm"
         } else {
-          "Choose a spot to see its measurements."
+          "Choose a spot to see its measurements. Where spots overlap, click again for the next."
         }
       </p>
     }
@@ -57,7 +81,13 @@ view Pane(side: Side, number: Int, pictures: [PictureView], edit look: Look) {
       <select
         aria-label="Spot on the {side.name}"
         value={chosen_here}
-        on.change={@look.chosen = Label.read(value)}
+        on.change={
+          if picture.spots.first_where(spot => "{spot.label}" == value) is some(spot) {
+            @look.choose(spot)
+          } else {
+            @look.chosen = none
+          }
+        }
       >
         <option value="">"Choose a spot"</option>
         for spot in picture.spots key spot.label {
