@@ -1,0 +1,117 @@
+// A series of shots, as a student types it and as it's sent.
+import json { Json }
+import /share/stage { Area, dish_side, last_minute, Minute }
+import /share/wire { Brightness, fading_divisor, max_pictures, PictureView, Shot }
+
+type ShotCount = Int where 1 <= it <= max_pictures
+
+pub data Series {
+  first_minute: Minute,
+  count: ShotCount,
+  gap: Minute,
+  brightness: Brightness,
+  area: Area,
+} where first_minute + (count - 1) * gap <= last_minute
+
+pub fn Series.last_minute(self) -> Minute { @first_minute + (@count - 1) * @gap }
+
+pub fn Series.shots(self) -> List<Shot> {
+  claim result.size == @count
+  claim every at, shot in result {
+    shot.minute == @first_minute + at * @gap
+      and shot.area == @area
+      and shot.brightness == @brightness
+  }
+
+  // No shot is later than the student was told.
+  claim result[@count - 1].minute == @last_minute()
+  claim every shot in result { shot.minute <= @last_minute() }
+
+  List.filled_by(@count, at => {
+    Shot { minute: @first_minute + at * @gap, area: @area, brightness: @brightness }
+  })
+}
+
+// How much of its present dye a cell would keep if every shot lit it.
+pub fn Series.percent_kept(self) -> Int {
+  kept = (1.0 - F64(@brightness) / F64(fading_divisor)).powi(@count)
+  (100.0 * kept).round().to_int(0, 100) else panic("light adds no dye")
+}
+
+// What's in the fields, which may not make sense yet.
+pub data Entries is Json {
+  first_minute: Text,
+  brightness: Text = "16",
+  count: Text = "1",
+  gap: Text = "180",
+  x: Text = "0",
+  y: Text = "0",
+  width: Text = "{dish_side}",
+  height: Text = "{dish_side}",
+}
+
+pub fn Entries.set_area(edit self, area: Area) {
+  @x = "{area.x}"
+  @y = "{area.y}"
+  @width = "{area.width}"
+  @height = "{area.height}"
+}
+
+pub data Mistake { sentence: Text }
+
+// The page writes 4,320 with a comma, so it reads that too.
+fn number_in(entry: Str, name: Str, low: Int, high: Int) -> Int {
+  claim if succeeds { low <= result <= high }
+
+  typed = entry.trim()
+  if typed.replace(",", "").to_int() is some(number)
+      and low <= number <= high
+      and (not typed.has(',') or typed == number.with_commas()) {
+    return number
+  }
+
+  fail Mistake { sentence: "{name} has to be a whole number from {low} to {high.with_commas()}." }
+}
+
+pub fn Entries.area(self) -> Area {
+  x = number_in(@x, "The area's x", 0, dish_side - 1)
+  y = number_in(@y, "The area's y", 0, dish_side - 1)
+  width = number_in(@width, "The area's width", 1, dish_side)
+  height = number_in(@height, "The area's height", 1, dish_side)
+  if x + width > dish_side or y + height > dish_side {
+    fail Mistake { sentence: "The area has to lie within the dish, which is 1,000 µm square." }
+  }
+
+  Area { x, y, width, height }
+}
+
+// What depends on the dish, such as a minute that has passed, is left to the server.
+pub fn Entries.series(self) -> Series {
+  first_minute = number_in(@first_minute, "The first minute", 0, last_minute)
+  brightness = number_in(@brightness, "The brightness", 1, 100)
+  count = number_in(@count, "The number of shots", 1, max_pictures)
+  gap = if count == 1 { 0 } else { number_in(@gap, "The time between shots", 0, last_minute) }
+  area = @area()
+  last = first_minute + (count - 1) * gap
+  if last > last_minute {
+    fail Mistake {
+      sentence: "These shots run past minute 4,320. The last would be at minute {last.with_commas()}.",
+    }
+  }
+
+  Series { first_minute, count, gap, brightness, area }
+}
+
+// One request for a series. Every try of it has the same key, so the server takes it at most once.
+pub data Order is Json { key: Text, series: Series, pictures_before: Size }
+
+// Whether a dish's pictures show that the order was carried out. Someone may have taken others just
+// before it.
+pub fn Order.is_among(self, pictures: [PictureView]) -> Bool {
+  (wanted, taken) = (@series.shots(), pictures.map(picture => picture.shot))
+  for start in @pictures_before..=taken.size - wanted.size {
+    if taken[start..start + wanted.size] == wanted { return true }
+  }
+
+  false
+}
