@@ -64,3 +64,14 @@ figure svg * { vector-effect: non-scaling-stroke; }
 .target { fill: transparent; }
 .tools .apart { margin-left: 1rem; }
 .hint { color: var(--muted); font-size: 0.9rem; }
+
+.bench { display: grid; grid-template-columns: minmax(0, 1fr) 21rem; align-items: start; gap: 1rem; margin-top: 0.75rem; }
+.bench aside { display: grid; gap: 1rem; }
+@media (max-width: 60rem) { .bench { grid-template-columns: minmax(0, 1fr); } }
+.fields, fieldset { display: grid; grid-template-columns: repeat(2, minmax(0, 1fr)); gap: 0.4rem; }
+fieldset { grid-template-columns: repeat(4, minmax(0, 1fr)); min-width: 0; margin: 0; padding: 0; border: none; }
+legend { padding: 0; font-weight: 600; }
+label input { width: 100%; }
+
+/* This keeps its height, so that the button below doesn't move as the numbers change. */
+.forecast { min-height: 4.4em; }

@@ -1,14 +1,21 @@
 // The screen on which one dish is played.
+import storage
 import ./layout { Layout }
 import ./look { Look }
 import ./primer { Primer }
+import ./series { Entries }
 import ./server/api
+import ./shot_form { ShotForm }
 import ./viewer { Viewer }
 import ./words
 
 view DishScreen(id: Text) at "/dish/{id}" in Layout {
   live round = await Server.api.round(id)
   var look = Look {}
+
+  // These are stored, so that they outlast a dead token and the login that follows.
+  live entries =
+    storage.slot("entries/{id}", Entries { first_minute: "{@round.dish.minute}" }, area: :session)
 
   fn hear(key: KeyEvent) {
     if key.ctrl or key.alt or key.meta { return }
@@ -31,6 +38,18 @@ view DishScreen(id: Text) at "/dish/{id}" in Layout {
       </p>
     </div>
     <details><summary>"How to play"</summary> <Primer/></details>
-    <Viewer pictures={@round.pictures} look={edit @look}/>
+    <div class="bench">
+      <Viewer pictures={@round.pictures} look={edit @look}/>
+      <aside>
+        if @round.dish.score is none {
+          <ShotForm
+            key={id}
+            round={@round}
+            entries={@entries.value}
+            on.enter={@entries.set(value)}
+          />
+        }
+      </aside>
+    </div>
   </main>
 }

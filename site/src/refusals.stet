@@ -1,5 +1,5 @@
 // Puts the server's refusals in plain sentences.
-import calls { CallError }
+import calls { CallError, CallErrorKind }
 import json { Json }
 
 data Problem is Json { error: Text, message: Text }
@@ -10,6 +10,9 @@ fn sentence(problem: Problem) -> Text {
     "bad_code" => "That joining code is wrong. Ask your instructor for the right one."
     "taken" => "That name is taken. If it's yours, log in."
     "not_found" => "That dish wasn't found."
+    "in_the_past" => "The dish is already past that minute, and time only runs forward."
+    "too_many_pictures" => "That's too many shots, since a dish can have only 1,000 pictures."
+    "already_submitted" => "This dish has already been submitted, so it can't be changed."
     else => {
       message = problem.message.trim_suffix(".")
       first = message.first_bytes(1)
@@ -21,5 +24,24 @@ fn sentence(problem: Problem) -> Text {
 // An error that the server didn't word, such as a lost reply, keeps its usual message.
 pub fn explained(error: CallError) -> CallError {
   problem = json.try_decode<Problem>(error.reply else "") else return copy error
+
+  // A server that's full or busy has saved nothing, though a 5xx usually leaves that open.
+  if error.status == 507 or (error.status == 503 and error.retry_after is not none) {
+    return calls.unreachable("The server is too full or busy to do that now. Try again later.")
+  }
+
   CallError { ..error, message: sentence(problem), code: problem.error }
+}
+
+test "a full server's refusal says that nothing was saved, and a fault's doesn't" {
+  reply = `{"error":"any","message":"it went wrong"}`
+  (status, retry_after, kind) = each<(Int, Int?, CallErrorKind)>(
+    (507, none, :unreachable),
+    (503, some(5), :unreachable),
+    (503, none, :uncertain),
+    (500, none, :uncertain),
+  )
+
+  expect explained(CallError { kind: :uncertain, message: "", status, retry_after, reply }).kind
+    == kind
 }

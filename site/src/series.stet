@@ -50,11 +50,8 @@ pub data Entries is Json {
   height: Text = "{dish_side}",
 }
 
-pub fn Entries.set_area(edit self, area: Area) {
-  @x = "{area.x}"
-  @y = "{area.y}"
-  @width = "{area.width}"
-  @height = "{area.height}"
+pub fn Entries.with_area(self, area: Area) -> Entries {
+  Entries { ..self, x: "{area.x}", y: "{area.y}", width: "{area.width}", height: "{area.height}" }
 }
 
 pub data Mistake { sentence: Text }

@@ -3,7 +3,8 @@
 import calls { CallError }
 import json { Json }
 import ../refusals { explained }
-import /share/wire { DishPage, DishView, PicturePage, PictureView }
+import ../series { Order }
+import /share/wire { DishPage, DishView, PicturePage, PictureView, Shot }
 
 const instructor_role = 1
 
@@ -28,6 +29,8 @@ port Routes at "/" {
   start_dish(header idempotency_key: Str) -> DishView at "POST /dishes"
   dish(id: Str) -> DishView at "GET /dishes/{id}"
   pictures(id: Str, from: Str) -> PicturePage at "GET /dishes/{id}/pictures?limit=200"
+  take_pictures(header idempotency_key: Str, id: Str, shots: List<Shot>)
+    at "POST /dishes/{id}/pictures"
 }
 
 export mutation join(name: Text, password: Text, code: Text) by anyone {
@@ -79,4 +82,27 @@ pub data Round { dish: DishView, pictures: List<PictureView> }
 export query round(id: Text) -> Round {
   dish = await Routes.dish(id) catch error { fail explained(error) }
   Round { dish, pictures: await all_pictures(id) }
+}
+
+// `refused` is about the shots, so no try of the order was taken. `not_now` is only about this try.
+pub type Fate = taken | refused(Text) | not_now(Text) | unknown
+
+// The key is the order's own, and not the call's, so that it's the same after a reload. This
+// returns `unknown` and doesn't fail, since after an uncertain call the page would stop the next
+// press.
+export mutation take_pictures(id: Text, order: Order, is_first_try: Bool) -> Fate {
+  // The server forgets a key after a day, so look before sending it again.
+  if not is_first_try and order.is_among(await all_pictures(id)) { return :taken }
+
+  await Routes.take_pictures(order.key, id, order.series.shots()) catch error {
+    problem = explained(error)
+    if problem.code == "already_done" { return :taken }
+    return match problem.kind {
+      :invalid | :not_found => :refused(problem.message)
+      :signed_out | :forbidden | :unreachable | :failed => :not_now(problem.message)
+      :uncertain => :unknown
+    }
+  }
+
+  :taken
 }

@@ -1,0 +1,166 @@
+// Taking pictures, without ever spending their light twice.
+import page
+import storage
+import ./series { Entries, Order }
+import ./server/api { Fate, Round }
+import ./words
+import /share/stage { whole_dish }
+
+fn forecast(entries: Entries) -> Text {
+  series = entries.series() catch mistake { return mistake.sentence }
+  "Last shot: minute {series.last_minute().with_commas()}. "
+    + "A cell that every shot lights keeps {series.percent_kept()}% of its present dye."
+}
+
+pub view ShotForm(round: Round, entries: Entries, on.enter: Entries) {
+  // An order is stored before it's sent, and stays until its fate is known. Meanwhile no other can
+  // be made, in any tab, even after a reload or a new login.
+  live unsettled = storage.slot<Order?>("order/{round.dish.id}", none, area: :unsent)
+  var news = ""
+  var refusal: Text? = none
+
+  fn forget(order: Order) {
+    @unsettled.change(stored => {
+      if stored == order { stored = none }
+    })
+  }
+
+  fn settle_as_taken(order: Order) {
+    forget(order)
+    @refusal = none
+    @news = "Took {words.counted(order.series.count, "picture")}."
+  }
+
+  // A lost reply is usually settled here, since the pictures are fetched again after any try.
+  task find_out {
+    run while @unsettled.value is some(order) and order.is_among(round.pictures)
+
+    settle_as_taken(order)
+  }
+
+  action send(order: Order, is_first_try: Bool) {
+    skip if running
+
+    fate = await Server.api.take_pictures(round.dish.id, order, is_first_try) catch error {
+      if error.kind is :uncertain { Fate.unknown } else { Fate.not_now(error.message) }
+    }
+
+    match fate {
+      :taken => settle_as_taken(order)
+      :unknown => {}
+      :refused(sentence) | :not_now(sentence) => {
+        if is_first_try or fate is :refused(_) { forget(order) }
+        @refusal = sentence
+      }
+    }
+  }
+
+  // The server may answer the first half of a double press before the second half comes.
+  action cool_off(pressed: Entries) {
+    skip if running for pressed
+
+    await sleep(800ms)
+  }
+
+  fn take_shots() {
+    @unsettled.read_again()
+    if send.running or @unsettled.value is not none or cool_off.running_for(entries) { return }
+    cool_off(entries)
+    @news = ""
+    @refusal = none
+    series = entries.series() catch mistake {
+      @refusal = mistake.sentence
+      return
+    }
+
+    order = Order { key: page.uuid(), series, pictures_before: round.pictures.size }
+    @unsettled.set(order)
+    send(order, true)
+  }
+
+  <form
+    class="card"
+    aria-label="Take pictures"
+    on.submit={take_shots()}
+    on.keydown={
+      if event.repeat and event.key == "Enter" { event.prevent_default() }
+      if event.in_text_field { event.stop_propagation() }
+    }
+  >
+    <h2>"Take pictures"</h2>
+    <div class="fields">
+      <Field
+        label="First minute"
+        text={entries.first_minute}
+        on.type={on.enter(Entries { ..entries, first_minute: value })}
+      />
+      <Field
+        label="Brightness"
+        text={entries.brightness}
+        on.type={on.enter(Entries { ..entries, brightness: value })}
+      />
+      <Field
+        label="Shots"
+        text={entries.count}
+        on.type={on.enter(Entries { ..entries, count: value })}
+      />
+      <Field
+        label="Minutes apart"
+        text={entries.gap}
+        on.type={on.enter(Entries { ..entries, gap: value })}
+      />
+    </div>
+    <fieldset>
+      <legend>"Area, in µm"</legend>
+      <Field label="x" text={entries.x} on.type={on.enter(Entries { ..entries, x: value })}/>
+      <Field label="y" text={entries.y} on.type={on.enter(Entries { ..entries, y: value })}/>
+      <Field
+        label="Width"
+        text={entries.width}
+        on.type={on.enter(Entries { ..entries, width: value })}
+      />
+      <Field
+        label="Height"
+        text={entries.height}
+        on.type={on.enter(Entries { ..entries, height: value })}
+      />
+    </fieldset>
+    <p class="hint">
+      <button type="button" class="quiet" on.click={on.enter(entries.with_area(whole_dish))}>
+        "Use the whole dish"
+      </button>
+    </p>
+    <p class="forecast" aria-live="polite">{forecast(entries)}</p>
+    <button
+      class="primary"
+      aria-disabled={@unsettled.value is not none}
+      on.click={if event.click_count > 1 { event.prevent_default() }}
+    >
+      "Take the shots"
+    </button>
+    if @refusal is some(sentence) { <p class="refusal" role="alert">{sentence}</p> }
+    if @unsettled.value is some(order) and not send.running {
+      <p class="refusal" role="alert">
+        "No reply came, so it isn't known whether your {words.counted(order.series.count, "shot")} "
+        "from minute {order.series.first_minute.with_commas()} went through. Trying again can't "
+        "spend the light twice."
+      </p>
+      <button
+        type="button"
+        on.click={
+          @refusal = none
+          send(order, false)
+        }
+      >
+        "Try again"
+      </button>
+    }
+    <p class="news" role="status">
+      if send.running { "Taking the shots…" } else { "{@news}" }
+    </p>
+  </form>
+}
+
+view Field(label: Str, text: Text, on.type: Text) {
+  <label>{label} <input inputmode="numeric" value={text} on.input={on.type(value)}/></label>
+}

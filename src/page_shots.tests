@@ -1,0 +1,194 @@
+// Taking pictures on the page.
+import test_tabs { BrowserTab, css, open_tab, wait }
+import server/scenarios { TestClient }
+import ./page_steps {
+  joined, log_in, new_dish, password, photograph, play, refusals, saved_pictures, shown_numbers,
+  visit_as,
+}
+import ../share/stage { Area, whole_dish }
+import ../share/wire { Shot }
+
+with scenarios, test_tabs
+
+const take_shots = "Take the shots"
+
+// Ann, at a new dish of hers.
+fn at_new_dish(scene: fn(TestClient, Text, BrowserTab)) {
+  play(() => {
+    ann = joined("ann")
+    id = new_dish(ann)
+    scene(ann, id, visit_as("ann", "/dish/{id}"))
+  })
+}
+
+fn count(student: TestClient, id: Str) -> Int { student.get("/dishes/{id}").int_at("pictures") }
+
+fn fill(tab: BrowserTab, entries: [(Str, Str)]) {
+  for (field, text) in entries { tab.type(field, text) }
+}
+
+test "a series is forecast, and is taken whole or not at all" {
+  at_new_dish((ann, id, tab) => {
+    fill(tab, [
+      ("First minute", "0"),
+      ("Brightness", "16"),
+      ("Shots", "26"),
+      ("Minutes apart", "180"),
+    ])
+    tab.click(take_shots)
+    expect refusals(tab)
+      == ["These shots run past minute 4,320. The last would be at minute 4,500."]
+    expect count(ann, id) == 0
+
+    tab.type("Shots", "25")
+    expect tab.texts(css(".forecast"))
+      == ["Last shot: minute 4,320. A cell that every shot lights keeps 44% of its present dye."]
+    tab.click(take_shots)
+    expect saved_pictures(ann, id).map(picture => picture.shot)
+      == List.filled_by(25, at => Shot { minute: 180 * at, area: whole_dish, brightness: 16 })
+    expect tab.is_visible("At minute 4,320, with 25 pictures") and refusals(tab) == []
+    expect shown_numbers(tab) == [24, 25]
+
+    // The arrow keys step the pictures, except in a field.
+    tab.press("left")
+    tab.press_in("Shots", "left")
+    expect shown_numbers(tab) == [23, 24]
+
+    fill(tab, [("First minute", "4320"), ("Shots", "976"), ("Minutes apart", "0")])
+    wait(1s)
+    tab.click(take_shots)
+    expect refusals(tab) == ["That's too many shots, since a dish can have only 1,000 pictures."]
+    tab.type("Shots", "1")
+    wait(1s)
+    tab.click(take_shots)
+    expect count(ann, id) == 26 and shown_numbers(tab) == [25, 26]
+  })
+}
+
+test "light is spent once for each shot that's asked for on purpose" {
+  at_new_dish((ann, id, tab) => {
+    tab.type("Brightness", "30")
+    expect tab.has_text(css(".forecast"), "minute 0. A cell that every shot lights keeps 94% of")
+    tab.double_click(take_shots)
+    wait(1s)
+    expect count(ann, id) == 1
+
+    tab.type("First minute", "60")
+    tab.set_network(:lost_reply(1))
+    tab.click(take_shots)
+    wait(1m)
+    expect count(ann, id) == 2 and tab.is_visible("Took 1 picture.") and refusals(tab) == []
+
+    fill(tab, [("x", "200"), ("y", "300"), ("Width", "400"), ("Height", "100")])
+    tab.click(take_shots)
+    expect saved_pictures(ann, id).map(picture => picture.shot.area)
+      == [whole_dish, whole_dish, Area { x: 200, y: 300, width: 400, height: 100 }]
+
+    wait(1s)
+    tab.type("First minute", "59")
+    tab.click(take_shots)
+    expect refusals(tab) == ["The dish is already past that minute, and time only runs forward."]
+    expect ["First minute", "Brightness", "x", "Height"].map(field => tab.value(field))
+      == ["59", "30", "200", "100"]
+
+    tab.click("Use the whole dish")
+    tab.type("First minute", "60")
+    wait(1s)
+    tab.click(take_shots)
+    expect saved_pictures(ann, id)[3].shot.area == whole_dish
+  })
+}
+
+test "two quick presses, or Enter held down, take one shot" {
+  at_new_dish((ann, id, tab) => {
+    if each(false, true) {
+      tab.click(take_shots)
+      wait(300ms)
+      tab.click(take_shots)
+    } else {
+      tab.focus(each("Shots", take_shots))
+      tab.key_down("enter")
+      wait(1s)
+      tab.key_repeat("enter")
+      tab.key_up("enter")
+    }
+
+    expect count(ann, id) == 1
+  })
+}
+
+test "whatever becomes of a request, trying again takes the series just once" {
+  set_time_limit(120s)
+  fault = each(0..5)
+  meanwhile = each("nothing", "reload", "new tab", "new login", "full storage")
+  at_new_dish((ann, id, first_tab) => {
+    var tab = first_tab
+    fill(tab, [("Shots", "2"), ("Minutes apart", "0")])
+    if meanwhile == "full storage" { tab.set_storage_full(true) }
+    tab.set_network(match fault {
+      0 => :lost_request(1)
+      1 => :lost_reply(1)
+      2 => :late_request(40s)
+      3 => :late_reply(40s)
+      else => :repeat(40s)
+    })
+
+    tab.click(take_shots)
+    tab.set_network(:offline)
+    wait(30s)
+    tab.set_network(:ok)
+    match meanwhile {
+      "reload" => tab.reload()
+      "new tab" => tab = open_tab("/dish/{id}", browser: "ann")
+      "new login" => {
+        tab.click("Log out")
+        log_in(tab, "ann")
+        tab.visit("/dish/{id}")
+      }
+      else => {}
+    }
+
+    if tab.is_visible("Try again") { tab.click("Try again") }
+    wait(2m)
+    expect count(ann, id) == 2 and shown_numbers(tab) == [1, 2]
+    expect not tab.is_visible("Try again")
+  })
+}
+
+test "while a series may be on its way, no tab takes another, and a day doesn't matter" {
+  at_new_dish((ann, id, tab) => {
+    other = open_tab("/dish/{id}", browser: "ann")
+    tab.set_network(:late_request(60s))
+    tab.click(take_shots)
+    wait(30s)
+    for either in [tab, other] {
+      expect either.is_visible("Try again") and either.is_disabled(take_shots)
+      either.press_in("Shots", "enter")
+    }
+
+    expect count(ann, id) == 0
+    wait(48h)  // The request arrives, and then the server forgets its key.
+    tab.click("Try again")
+    expect count(ann, id) == 1 and shown_numbers(tab) == [1] and refusals(other) == []
+  })
+}
+
+test "shots that weren't sent can be changed, and a new login keeps the entries" {
+  at_new_dish((ann, id, tab) => {
+    tab.type("Brightness", "41")
+    tab.set_network(:offline)
+    tab.click(take_shots)
+    wait(1m)
+    expect tab.count(css("form [role=alert]")) == 1 and not tab.is_visible("Try again")
+
+    tab.set_network(:ok)
+    tab.type("Brightness", "42")
+    body = "old_password={password}&new_password=a newer password"
+    renewed = ann.with_login(ann.post("/password", body, :form))
+    tab.click(take_shots)
+    log_in(tab, "ann", "a newer password")
+    expect tab.value("Brightness") == "42" and count(renewed, id) == 0 and refusals(tab) == []
+    tab.click(take_shots)
+    expect count(renewed, id) == 1
+  })
+}
