@@ -75,3 +75,5 @@ label input { width: 100%; }
 
 /* This keeps its height, so that the button below doesn't move as the numbers change. */
 .forecast { min-height: 4.4em; }
+figure svg { touch-action: none; user-select: none; }
+.aim { pointer-events: none; fill: none; stroke: #ffd54a; stroke-width: 2; stroke-dasharray: 6 4; }

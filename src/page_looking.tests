@@ -89,6 +89,9 @@ test "a click chooses a spot, and zooming shows the same region in both pictures
     ann = joined("ann")
     id = new_dish(ann)
     photograph(ann, id, [0, 60])
+
+    // In play, a press also notes where a drag would start, which the simulated browser can't say.
+    _ = ann.post("/dishes/{id}/submission", `{"links":[]}`)
     tab = visit_as("ann", "/dish/{id}")
     tab.click("Zoom in")
     expect regions(tab) == ["250 250 500 500", "250 250 500 500"]

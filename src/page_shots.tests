@@ -192,3 +192,14 @@ test "shots that weren't sent can be changed, and a new login keeps the entries"
     expect count(renewed, id) == 1
   })
 }
+
+// The simulated browser has no layout, so site/src/look.tests tries the dragging.
+test "the next shots' area is outlined on both pictures" {
+  at_new_dish((ann, id, tab) => {
+    photograph(ann, id, [0, 60])
+    tab.reload()
+    expect tab.count(css(".aim")) == 0
+    fill(tab, [("Width", "400"), ("Height", "100"), ("x", "200"), ("y", "300")])
+    expect tab.count(css(`.aim[x="200"][y="300"][width="400"][height="100"]`)) == 2
+  })
+}

@@ -17,6 +17,9 @@ view DishScreen(id: Text) at "/dish/{id}" in Layout {
   live entries =
     storage.slot("entries/{id}", Entries { first_minute: "{@round.dish.minute}" }, area: :session)
 
+  live is_in_play = @round.dish.score is none
+  live aim = if @is_in_play { @entries.value.aim() } else { none }
+
   fn hear(key: KeyEvent) {
     if key.ctrl or key.alt or key.meta { return }
     match key.key {
@@ -39,9 +42,14 @@ view DishScreen(id: Text) at "/dish/{id}" in Layout {
     </div>
     <details><summary>"How to play"</summary> <Primer/></details>
     <div class="bench">
-      <Viewer pictures={@round.pictures} look={edit @look}/>
+      <Viewer
+        pictures={@round.pictures}
+        look={edit @look}
+        aim={@aim}
+        on.aim={@entries.set(@entries.value.with_area(value))}
+      />
       <aside>
-        if @round.dish.score is none {
+        if @is_in_play {
           <ShotForm
             key={id}
             round={@round}

@@ -112,6 +112,22 @@ pub fn Look.press(edit self, spot: SpotView, spots: [SpotView]) {
   @pressed = spot.label
 }
 
+// The place in the dish that's under the pointer. A drag that leaves the picture stops at its edge.
+pub fn Look.place_of(self, pointer: PointerEvent) -> (Int, Int) {
+  Area { x, y, width, height } = @region
+  (
+    x + (pointer.x / pointer.width * F64(width)).round().to_int_clamped(0, width),
+    y + (pointer.y / pointer.height * F64(height)).round().to_int_clamped(0, height),
+  )
+}
+
+// The area that's dragged between two places. It's none for the few pixels of an unsteady click.
+pub fn Look.area_between(self, from: (Int, Int), to: (Int, Int)) -> Area? {
+  (width, height) = ((to.0 - from.0).abs(), (to.1 - from.1).abs())
+  if min(width, height) == 0 or max(width, height) <= @region.width / 50 { return none }
+  Area { x: min(from.0, to.0), y: min(from.1, to.1), width, height }
+}
+
 // How opaque a spot is drawn. Intensities run from 50 to 530, and most are near the bottom, so the
 // scale is logarithmic. It starts well above nothing, so that the faintest can be seen.
 pub fn glow(intensity: Int) -> F64 {

@@ -35,3 +35,27 @@ test "zooming in keeps the chosen spot in view, and zooming out retraces the ste
     expect look.region.width == side and look.has_in_view(spot)
   }
 }
+
+// The drawing is 400 pixels square.
+fn dragged(look: Look, from: (F64, F64), to: (F64, F64)) -> Area? {
+  start = look.place_of(PointerEvent { x: from.0, y: from.1, width: 400.0, height: 400.0 })
+  end = look.place_of(PointerEvent { x: to.0, y: to.1, width: 400.0, height: 400.0 })
+  look.area_between(start, end)
+}
+
+test "a drag gives the area beneath it, in any direction and at any zoom" {
+  expect dragged(Look {}, (80.0, 120.0), (240.0, 160.0))
+    == Area { x: 200, y: 300, width: 400, height: 100 }
+  expect dragged(Look {}, (240.0, 120.0), (80.0, 160.0))
+    == Area { x: 200, y: 300, width: 400, height: 100 }
+  expect dragged(Look {}, (360.0, 40.0), (900.0, -50.0))
+    == Area { x: 900, y: 0, width: 100, height: 100 }
+
+  zoomed = Look { region: Area { x: 500, y: 250, width: 250, height: 250 } }
+  expect dragged(zoomed, (80.0, 160.0), (240.0, 999.0))
+    == Area { x: 550, y: 350, width: 100, height: 150 }
+}
+
+test "an unsteady click, or a line, sets no area" {
+  expect dragged(Look {}, (80.0, 120.0), each((80.0, 120.0), (84.0, 117.0), (300.0, 120.0))) is none
+}

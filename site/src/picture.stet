@@ -1,9 +1,24 @@
 // One picture, drawn to scale within the dish. The drawing's units are micrometers.
 import ./look { glow, Look }
 import ./words
+import /share/stage { Area, whole_dish }
 import /share/wire { PictureView }
 
-pub view Picture(picture: PictureView, edit look: Look) {
+// `aim` is the area of the next shots.
+pub view Picture(picture: PictureView, edit look: Look, aim: Area?, on.aim: Area) {
+  var drag_start: (Int, Int)? = none
+  var dragged: Area? = none
+
+  fn drag_to(pointer: PointerEvent) {
+    start = @drag_start else return
+    @dragged = @look.area_between(start, @look.place_of(pointer))
+  }
+
+  fn end_drag() {
+    @drag_start = none
+    @dragged = none
+  }
+
   (area, region) = (picture.shot.area, @look.region)
 
   <figcaption>
@@ -22,6 +37,16 @@ pub view Picture(picture: PictureView, edit look: Look) {
     viewBox="{region.x} {region.y} {region.width} {region.height}"
     role="img"
     aria-label="Picture {picture.number}"
+    on.pointerdown={
+      if event.button == 0 and aim is not none { @drag_start = @look.place_of(event) }
+    }
+    on.pointermove={drag_to(event)}
+    on.pointerup={
+      drag_to(event)
+      if @dragged is some(wanted) { on.aim(wanted) }
+      end_drag()
+    }
+    on.pointercancel={end_drag()}
   >
     <rect class="area" x={area.x} y={area.y} width={area.width} height={area.height}/>
 
@@ -48,6 +73,9 @@ pub view Picture(picture: PictureView, edit look: Look) {
     }
     for spot in picture.spots if @look.chosen == spot.label key spot.label {
       <circle class="chosen" cx={spot.x} cy={spot.y} r={F64(spot.size) / 2.0 + 6.0}/>
+    }
+    if (@dragged else aim) is some(next) and next != whole_dish {
+      <rect class="aim" x={next.x} y={next.y} width={next.width} height={next.height}/>
     }
   </svg>
 }

@@ -1,6 +1,6 @@
 // A series of shots, as a student types it and as it's sent.
 import json { Json }
-import /share/stage { Area, dish_side, last_minute, Minute }
+import /share/stage { Area, dish_side, last_minute, Minute, whole_dish }
 import /share/wire { Brightness, fading_divisor, max_pictures, PictureView, Shot }
 
 type ShotCount = Int where 1 <= it <= max_pictures
@@ -70,7 +70,7 @@ fn number_in(entry: Str, name: Str, low: Int, high: Int) -> Int {
   fail Mistake { sentence: "{name} has to be a whole number from {low} to {high.with_commas()}." }
 }
 
-pub fn Entries.area(self) -> Area {
+fn Entries.area(self) -> Area {
   x = number_in(@x, "The area's x", 0, dish_side - 1)
   y = number_in(@y, "The area's y", 0, dish_side - 1)
   width = number_in(@width, "The area's width", 1, dish_side)
@@ -80,6 +80,11 @@ pub fn Entries.area(self) -> Area {
   }
 
   Area { x, y, width, height }
+}
+
+// The area to outline on the pictures. The whole dish needs no outline, and a mistake has none.
+pub fn Entries.aim(self) -> Area {
+  @area() catch _ { whole_dish }
 }
 
 // What depends on the dish, such as a minute that has passed, is left to the server.

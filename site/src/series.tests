@@ -1,5 +1,3 @@
-import /share/stage { whole_dish }
-
 const usual = Entries { first_minute: "0", count: "25" }
 
 test "the dye that's kept is rounded to the nearest percent" {

@@ -126,6 +126,7 @@ pub view ShotForm(round: Round, entries: Entries, on.enter: Entries) {
       />
     </fieldset>
     <p class="hint">
+      "Or drag across a picture."
       <button type="button" class="quiet" on.click={on.enter(entries.with_area(whole_dish))}>
         "Use the whole dish"
       </button>

@@ -2,7 +2,7 @@
 import ./look { find_spot, Look, Side }
 import ./picture { Picture }
 import ./words
-import /share/stage { whole_dish }
+import /share/stage { Area, whole_dish }
 import /share/wire { PictureView }
 
 table Way | arrow: Str | x: Int | y: Int {
@@ -12,7 +12,7 @@ table Way | arrow: Str | x: Int | y: Int {
   right   | "▸"        | 1      | 0
 }
 
-pub view Viewer(pictures: [PictureView], edit look: Look) {
+pub view Viewer(pictures: [PictureView], edit look: Look, aim: Area?, on.aim: Area) {
   count = pictures.size
   (left, right) = @look.numbers(count)
   chosen = if @look.chosen is some(label) { find_spot(pictures, label) } else { none }
@@ -46,9 +46,23 @@ pub view Viewer(pictures: [PictureView], edit look: Look) {
       </div>
       <div class="pair">
         if count > 1 {
-          <Pane side={:left} number={left} pictures={pictures} look={edit @look}/>
+          <Pane
+            side={:left}
+            number={left}
+            pictures={pictures}
+            look={edit @look}
+            aim={aim}
+            on.aim={on.aim(value)}
+          />
         }
-        <Pane side={:right} number={right} pictures={pictures} look={edit @look}/>
+        <Pane
+          side={:right}
+          number={right}
+          pictures={pictures}
+          look={edit @look}
+          aim={aim}
+          on.aim={on.aim(value)}
+        />
       </div>
       <p class="measurements" role="status">
         if chosen is some(spot) {
@@ -62,12 +76,19 @@ pub view Viewer(pictures: [PictureView], edit look: Look) {
   </section>
 }
 
-view Pane(side: Side, number: Int, pictures: [PictureView], edit look: Look) {
+view Pane(
+  side: Side,
+  number: Int,
+  pictures: [PictureView],
+  edit look: Look,
+  aim: Area?,
+  on.aim: Area,
+) {
   picture = pictures[number - 1]
   chosen_here = if @look.chosen is some(label) and label.picture == number { "{label}" } else { "" }
 
   <figure class={side.name}>
-    <Picture picture={picture} look={edit @look}/>
+    <Picture picture={picture} look={edit @look} aim={aim} on.aim={on.aim(value)}/>
     <div class="tools">
       <select
         aria-label="Picture on the {side.name}"
