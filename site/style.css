@@ -77,3 +77,11 @@ label input { width: 100%; }
 .forecast { min-height: 4.4em; }
 figure svg { touch-action: none; user-select: none; }
 .aim { pointer-events: none; fill: none; stroke: #ffd54a; stroke-width: 2; stroke-dasharray: 6 4; }
+
+.mark { pointer-events: none; color: #ffab40; }
+.mark.daughter { color: #7cc4ff; }
+.mark.both { color: #f0a3ff; }
+.mark circle { fill: none; stroke: currentColor; stroke-width: 1.5; }
+.mark text { fill: currentColor; font-weight: 700; }
+.links { max-height: 18rem; margin: 0; padding-left: 3.2rem; overflow-y: auto; }
+.links li > span { display: inline-block; min-width: 8rem; }

@@ -63,3 +63,28 @@ pub fn shown_numbers(tab: BrowserTab) -> List<Int> {
   tab.texts(css("figure h3"))
     .filter_map(title => title.trim_prefix("Picture ").replace(",", "").to_int())
 }
+
+// Chooses a spot of the first or second picture, while those two are shown.
+pub fn choose(tab: BrowserTab, label: Str) {
+  list = if label.starts_with("p1") { "Spot on the left" } else { "Spot on the right" }
+  tab.type(list, label)
+}
+
+pub fn link(tab: BrowserTab, mother: Str, daughter: Str) {
+  choose(tab, mother)
+  tab.click("Use as mother (M)")
+  choose(tab, daughter)
+  tab.click("Link as daughter (D)")
+}
+
+pub fn listed_links(tab: BrowserTab) -> List<Text> { tab.texts(css(".links li > span")) }
+
+// Ann, at a dish that has two pictures with six spots or more.
+pub fn at_pictured_dish(scene: fn(TestClient, Text, BrowserTab)) {
+  play(() => {
+    ann = joined("ann")
+    id = new_dish(ann)
+    photograph(ann, id, [0, 1_500])
+    scene(ann, id, visit_as("ann", "/dish/{id}"))
+  })
+}

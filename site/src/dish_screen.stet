@@ -1,6 +1,8 @@
 // The screen on which one dish is played.
 import storage
+import ./draft
 import ./layout { Layout }
+import ./linking { LinkButtons, linker, LinkList }
 import ./look { Look }
 import ./primer { Primer }
 import ./series { Entries }
@@ -17,6 +19,8 @@ view DishScreen(id: Text) at "/dish/{id}" in Layout {
   live entries =
     storage.slot("entries/{id}", Entries { first_minute: "{@round.dish.minute}" }, area: :session)
 
+  live work = linker(id)
+  live roles = draft.roles(@work.links)
   live is_in_play = @round.dish.score is none
   live aim = if @is_in_play { @entries.value.aim() } else { none }
 
@@ -25,6 +29,8 @@ view DishScreen(id: Text) at "/dish/{id}" in Layout {
     match key.key {
       "ArrowLeft" => @look.step(-1, @round.pictures.size)
       "ArrowRight" => @look.step(1, @round.pictures.size)
+      "m" | "M" if @is_in_play => @work.choose_mother(@look.chosen)
+      "d" | "D" if @is_in_play => @work.add_daughter(@look.chosen)
       else => return
     }
 
@@ -45,9 +51,12 @@ view DishScreen(id: Text) at "/dish/{id}" in Layout {
       <Viewer
         pictures={@round.pictures}
         look={edit @look}
+        roles={@roles}
         aim={@aim}
         on.aim={@entries.set(@entries.value.with_area(value))}
-      />
+      >
+        if @is_in_play { <LinkButtons work={@work} chosen={@look.chosen}/> }
+      </Viewer>
       <aside>
         if @is_in_play {
           <ShotForm
@@ -56,6 +65,7 @@ view DishScreen(id: Text) at "/dish/{id}" in Layout {
             entries={@entries.value}
             on.enter={@entries.set(value)}
           />
+          <LinkList work={@work}/>
         }
       </aside>
     </div>

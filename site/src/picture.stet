@@ -1,11 +1,19 @@
 // One picture, drawn to scale within the dish. The drawing's units are micrometers.
+import ./draft { Role }
 import ./look { glow, Look }
 import ./words
+import /share/label { Label }
 import /share/stage { Area, whole_dish }
 import /share/wire { PictureView }
 
 // `aim` is the area of the next shots.
-pub view Picture(picture: PictureView, edit look: Look, aim: Area?, on.aim: Area) {
+pub view Picture(
+  picture: PictureView,
+  edit look: Look,
+  roles: Map<Label, Role>,
+  aim: Area?,
+  on.aim: Area,
+) {
   var drag_start: (Int, Int)? = none
   var dragged: Area? = none
 
@@ -70,6 +78,16 @@ pub view Picture(picture: PictureView, edit look: Look, aim: Area?, on.aim: Area
         fill-opacity={glow(spot.intensity).to_fixed(3)}
         on.pointerdown={@look.press(spot, picture.spots)}
       />
+    }
+    for spot in picture.spots key spot.label {
+      role = roles.get(spot.label) else continue
+      radius = F64(spot.size) / 2.0 + 2.0
+      <g class="mark {role.name}" data-marks={spot.label}>
+        <circle cx={spot.x} cy={spot.y} r={radius}/>
+        <text x={F64(spot.x) + radius} y={spot.y} font-size={F64(region.width) / 36.0}>
+          {role.letters}
+        </text>
+      </g>
     }
     for spot in picture.spots if @look.chosen == spot.label key spot.label {
       <circle class="chosen" cx={spot.x} cy={spot.y} r={F64(spot.size) / 2.0 + 6.0}/>

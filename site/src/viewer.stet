@@ -1,7 +1,9 @@
 // Two pictures side by side, and the spot that's chosen in them.
+import ./draft { Role }
 import ./look { find_spot, Look, Side }
 import ./picture { Picture }
 import ./words
+import /share/label { Label }
 import /share/stage { Area, whole_dish }
 import /share/wire { PictureView }
 
@@ -12,7 +14,14 @@ table Way | arrow: Str | x: Int | y: Int {
   right   | "▸"        | 1      | 0
 }
 
-pub view Viewer(pictures: [PictureView], edit look: Look, aim: Area?, on.aim: Area) {
+pub view Viewer(
+  pictures: [PictureView],
+  edit look: Look,
+  roles: Map<Label, Role>,
+  aim: Area?,
+  on.aim: Area,
+  children: view(),
+) {
   count = pictures.size
   (left, right) = @look.numbers(count)
   chosen = if @look.chosen is some(label) { find_spot(pictures, label) } else { none }
@@ -51,6 +60,7 @@ pub view Viewer(pictures: [PictureView], edit look: Look, aim: Area?, on.aim: Ar
             number={left}
             pictures={pictures}
             look={edit @look}
+            roles={roles}
             aim={aim}
             on.aim={on.aim(value)}
           />
@@ -60,6 +70,7 @@ pub view Viewer(pictures: [PictureView], edit look: Look, aim: Area?, on.aim: Ar
           number={right}
           pictures={pictures}
           look={edit @look}
+          roles={roles}
           aim={aim}
           on.aim={on.aim(value)}
         />
@@ -72,6 +83,7 @@ pub view Viewer(pictures: [PictureView], edit look: Look, aim: Area?, on.aim: Ar
           "Choose a spot to see its measurements. Where spots overlap, click again for the next."
         }
       </p>
+      children()
     }
   </section>
 }
@@ -81,6 +93,7 @@ view Pane(
   number: Int,
   pictures: [PictureView],
   edit look: Look,
+  roles: Map<Label, Role>,
   aim: Area?,
   on.aim: Area,
 ) {
@@ -88,7 +101,7 @@ view Pane(
   chosen_here = if @look.chosen is some(label) and label.picture == number { "{label}" } else { "" }
 
   <figure class={side.name}>
-    <Picture picture={picture} look={edit @look} aim={aim} on.aim={on.aim(value)}/>
+    <Picture picture={picture} look={edit @look} roles={roles} aim={aim} on.aim={on.aim(value)}/>
     <div class="tools">
       <select
         aria-label="Picture on the {side.name}"
@@ -112,7 +125,10 @@ view Pane(
       >
         <option value="">"Choose a spot"</option>
         for spot in picture.spots key spot.label {
-          <option value="{spot.label}">{spot.label}</option>
+          <option value="{spot.label}">
+            {spot.label}
+            if roles.get(spot.label) is some(role) { ", {role.words}" }
+          </option>
         }
       </select>
     </div>

@@ -1,6 +1,6 @@
 // How the page words things that several screens show.
 import /share/stage { Area, whole_dish }
-import /share/wire { DishView }
+import /share/wire { DishView, Link }
 
 // The end of an id is random, so it tells dishes apart.
 pub fn dish_name(id: Str) -> Text { "Dish {id.last_bytes(6)}" }
@@ -22,3 +22,5 @@ pub fn area(area: Area) -> Text {
   if area == whole_dish { return "the whole dish" }
   "{area.width} × {area.height} µm from x {area.x}, y {area.y}"
 }
+
+pub fn link(link: Link) -> Text { "{link.parent} → {link.child}" }
