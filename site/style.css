@@ -85,3 +85,11 @@ figure svg { touch-action: none; user-select: none; }
 .mark text { fill: currentColor; font-weight: 700; }
 .links { max-height: 18rem; margin: 0; padding-left: 3.2rem; overflow-y: auto; }
 .links li > span { display: inline-block; min-width: 8rem; }
+
+dialog { max-width: 26rem; padding: 1.25rem; color: inherit; border: 1px solid var(--line); border-radius: 10px; }
+dialog::backdrop { background: #0005; }
+dialog .tools { justify-content: end; margin-top: 1rem; }
+.counts { display: grid; grid-template-columns: 1fr 1fr; margin: 0; padding: 0; list-style: none; }
+.links .correct { color: var(--accent); }
+.links .wrong { color: var(--bad); }
+.links .repeat { color: var(--muted); }

@@ -5,23 +5,32 @@ import ./layout { Layout }
 import ./linking { LinkButtons, linker, LinkList }
 import ./look { Look }
 import ./primer { Primer }
+import ./refusals { Fate }
 import ./series { Entries }
 import ./server/api
 import ./shot_form { ShotForm }
+import ./submitting { SubmitButton, SubmitRefusal, Verdicts }
 import ./viewer { Viewer }
 import ./words
+import /share/wire { Link }
 
 view DishScreen(id: Text) at "/dish/{id}" in Layout {
   live round = await Server.api.round(id)
   var look = Look {}
+  var submit_fate = Fate.done
 
   // These are stored, so that they outlast a dead token and the login that follows.
   live entries =
     storage.slot("entries/{id}", Entries { first_minute: "{@round.dish.minute}" }, area: :session)
 
-  live work = linker(id)
-  live roles = draft.roles(@work.links)
-  live is_in_play = @round.dish.score is none
+  live is_in_play = @round.submission is none
+  live work = linker(id, @is_in_play)
+  live roles = draft.roles(match @round.submission {
+    some(submission) =>
+      submission.links.map(link => Link { parent: link.parent, child: link.child })
+    none => @work.links
+  })
+
   live aim = if @is_in_play { @entries.value.aim() } else { none }
 
   fn hear(key: KeyEvent) {
@@ -58,14 +67,15 @@ view DishScreen(id: Text) at "/dish/{id}" in Layout {
         if @is_in_play { <LinkButtons work={@work} chosen={@look.chosen}/> }
       </Viewer>
       <aside>
-        if @is_in_play {
-          <ShotForm
-            key={id}
-            round={@round}
-            entries={@entries.value}
-            on.enter={@entries.set(value)}
-          />
-          <LinkList work={@work}/>
+        <ShotForm key={id} round={@round} entries={@entries.value} on.enter={@entries.set(value)}/>
+        if @round.submission is some(submission) {
+          <SubmitRefusal fate={@submit_fate} is_in_play={false}/>
+          <Verdicts submission={submission}/>
+        } else {
+          <LinkList work={@work}>
+            <SubmitButton id={id} links={@work.links} on.end={@submit_fate = value}/>
+            <SubmitRefusal fate={@submit_fate} is_in_play={true}/>
+          </LinkList>
         }
       </aside>
     </div>

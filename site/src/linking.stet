@@ -5,12 +5,19 @@ import ./words
 import /share/label { Label }
 import /share/wire { Link }
 
-pub helper linker(dish_id: Str) {
+pub helper linker(dish_id: Str, is_in_play: Bool) {
   // Each account has its own `:unsent` area, which waits for its next login.
   live stored = storage.slot("links/{dish_id}", Draft {}, area: :unsent)
   pub live links = @stored.value.links
   pub var mother: Label? = none
   pub var news = ""
+
+  // A browser has only a few megabytes for all dishes.
+  task tidy_up {
+    run while not is_in_play and not @links.is_empty()
+
+    @stored.set(Draft {})
+  }
 
   pub fn choose_mother(spot: Label?) {
     if spot is none { return }
@@ -61,7 +68,7 @@ pub view LinkButtons(work: linker, chosen: Label?) {
   </div>
 }
 
-pub view LinkList(work: linker) {
+pub view LinkList(work: linker, children: view()) {
   <section class="card" aria-label="Links">
     <h2>"Your links"</h2>
     <p>"You have {words.counted(work.links.size, "link")}."</p>
@@ -75,5 +82,6 @@ pub view LinkList(work: linker) {
         </li>
       }
     </ol>
+    children()
   </section>
 }

@@ -1,8 +1,9 @@
 // Taking pictures, without ever spending their light twice.
 import page
 import storage
+import ./refusals { fate_of }
 import ./series { Entries, Order }
-import ./server/api { Fate, Round }
+import ./server/api { Round }
 import ./words
 import /share/stage { whole_dish }
 
@@ -42,11 +43,11 @@ pub view ShotForm(round: Round, entries: Entries, on.enter: Entries) {
     skip if running
 
     fate = await Server.api.take_pictures(round.dish.id, order, is_first_try) catch error {
-      if error.kind is :uncertain { Fate.unknown } else { Fate.not_now(error.message) }
+      fate_of(error)
     }
 
     match fate {
-      :taken => settle_as_taken(order)
+      :done => settle_as_taken(order)
       :unknown => {}
       :refused(sentence) | :not_now(sentence) => {
         if is_first_try or fate is :refused(_) { forget(order) }
@@ -76,6 +77,12 @@ pub view ShotForm(round: Round, entries: Entries, on.enter: Entries) {
     order = Order { key: page.uuid(), series, pictures_before: round.pictures.size }
     @unsettled.set(order)
     send(order, true)
+  }
+
+  // A refusal may be how the page learns that the dish was submitted somewhere else.
+  if round.submission is not none {
+    if @refusal is some(sentence) { <p class="refusal" role="alert">{sentence}</p> }
+    return
   }
 
   <form

@@ -2,9 +2,9 @@
 // script would, so the page can't show anything that they don't.
 import calls { CallError }
 import json { Json }
-import ../refusals { explained }
+import ../refusals { explained, Fate, fate_of }
 import ../series { Order }
-import /share/wire { DishPage, DishView, PicturePage, PictureView, Shot }
+import /share/wire { DishPage, DishView, Link, PicturePage, PictureView, Shot, SubmissionView }
 
 const instructor_role = 1
 
@@ -29,8 +29,12 @@ port Routes at "/" {
   start_dish(header idempotency_key: Str) -> DishView at "POST /dishes"
   dish(id: Str) -> DishView at "GET /dishes/{id}"
   pictures(id: Str, from: Str) -> PicturePage at "GET /dishes/{id}/pictures?limit=200"
+
   take_pictures(header idempotency_key: Str, id: Str, shots: List<Shot>)
     at "POST /dishes/{id}/pictures"
+
+  submit(id: Str, links: List<Link>) at "POST /dishes/{id}/submission"
+  submission(id: Str) -> SubmissionView at "GET /dishes/{id}/submission"
 }
 
 export mutation join(name: Text, password: Text, code: Text) by anyone {
@@ -77,32 +81,33 @@ fn all_pictures(id: Str) -> List<PictureView> {
 }
 
 // All that a student may know about one dish.
-pub data Round { dish: DishView, pictures: List<PictureView> }
+pub data Round { dish: DishView, pictures: List<PictureView>, submission: SubmissionView? }
 
 export query round(id: Text) -> Round {
   dish = await Routes.dish(id) catch error { fail explained(error) }
-  Round { dish, pictures: await all_pictures(id) }
-}
-
-// `refused` is about the shots, so no try of the order was taken. `not_now` is only about this try.
-pub type Fate = taken | refused(Text) | not_now(Text) | unknown
-
-// The key is the order's own, and not the call's, so that it's the same after a reload. This
-// returns `unknown` and doesn't fail, since after an uncertain call the page would stop the next
-// press.
-export mutation take_pictures(id: Text, order: Order, is_first_try: Bool) -> Fate {
-  // The server forgets a key after a day, so look before sending it again.
-  if not is_first_try and order.is_among(await all_pictures(id)) { return :taken }
-
-  await Routes.take_pictures(order.key, id, order.series.shots()) catch error {
-    problem = explained(error)
-    if problem.code == "already_done" { return :taken }
-    return match problem.kind {
-      :invalid | :not_found => :refused(problem.message)
-      :signed_out | :forbidden | :unreachable | :failed => :not_now(problem.message)
-      :uncertain => :unknown
-    }
+  submission = if dish.score is none {
+    none
+  } else {
+    some(await Routes.submission(id) catch error { fail explained(error) })
   }
 
-  :taken
+  Round { dish, pictures: await all_pictures(id), submission }
+}
+
+// The key is the order's own, and not the call's, so that it's the same after a reload.
+export mutation take_pictures(id: Text, order: Order, is_first_try: Bool) -> Fate {
+  // The server forgets a key after a day, so look before sending it again.
+  if not is_first_try and order.is_among(await all_pictures(id)) { return :done }
+
+  await Routes.take_pictures(order.key, id, order.series.shots()) catch error {
+    return fate_of(explained(error))
+  }
+
+  :done
+}
+
+// This needs no key, since a dish is submitted only once.
+export mutation submit(id: Text, links: List<Link>) -> Fate {
+  await Routes.submit(id, links) catch error { return fate_of(explained(error)) }
+  :done
 }

@@ -1,0 +1,80 @@
+// Handing in a dish's links, and what comes back.
+import widgets/dialog
+import ./refusals { Fate, fate_of }
+import ./server/api
+import ./words
+import /share/wire { Link, SubmissionView, Verdict }
+
+// `links` are those that the page lists. A handler gets them as they were last drawn, so those are
+// what's sent, even if another tab has just changed them.
+pub view SubmitButton(id: Text, links: [Link], on.end: Fate) {
+  var is_asking = false
+
+  // The question stays until this ends, since it's too late to cancel.
+  action send(confirmed: List<Link>) {
+    skip if running
+
+    fate = await Server.api.submit(id, confirmed) catch error { fate_of(error) }
+    @is_asking = false
+    await on.end(fate)
+  }
+
+  <button class="primary" on.click={@is_asking = true}>"Submit…"</button>
+  if @is_asking {
+    <dialog.AlertDialog aria-label="Submit" on.close={@is_asking = send.running}>
+      <h2>"Submit {words.counted(links.size, "link")}?"</h2>
+      <p>"This is final. The dish is scored once, and then takes no more shots or changes."</p>
+      <div class="tools">
+        <button autofocus disabled={send.running} on.click={@is_asking = false}>"Cancel"</button>
+        <button class="primary" aria-disabled={send.running} on.click={send(copy links[..])}>
+          if send.running { "Submitting…" } else { "Submit for good" }
+        </button>
+      </div>
+    </dialog.AlertDialog>
+  }
+}
+
+// Says why the last try didn't submit the links.
+pub view SubmitRefusal(fate: Fate, is_in_play: Bool) {
+  match fate {
+    :refused(sentence) => <p class="refusal" role="alert">{sentence}</p>
+    :not_now(sentence) if is_in_play => <p class="refusal" role="alert">{sentence}</p>
+    :unknown if is_in_play => {
+      <p class="refusal" role="alert">
+        "No reply came, so the dish may not be submitted. It's safe to submit again."
+      </p>
+    }
+    else => {}
+  }
+}
+
+table verdict_words(verdict: Verdict) -> Str {
+  :correct => "✓ Correct"
+  :wrong   => "✗ Wrong"
+  :repeat  => "↻ Repeat"
+}
+
+pub view Verdicts(submission: SubmissionView) {
+  score = submission.score
+
+  <section class="card" aria-label="Score">
+    <h2>"Score: {score.percent}%"</h2>
+    <ul class="counts">
+      <li>"Correct: {score.correct.with_commas()}"</li>
+      <li>"Wrong: {score.wrong.with_commas()}"</li>
+      <li>"Repeats: {score.repeats.with_commas()}"</li>
+      <li>"Missed: {score.missed.with_commas()}"</li>
+    </ul>
+    <p>"You submitted {words.counted(submission.links.size, "link")}."</p>
+    <ol class="links" tabindex="0" aria-label="Verdicts">
+      for at, link in submission.links key at {
+        <li>
+          <span>{words.link(Link { parent: link.parent, child: link.child })}</span>
+          " "
+          <strong class={link.verdict.name}>{verdict_words(link.verdict)}</strong>
+        </li>
+      }
+    </ol>
+    <p class="hint">"A repeat names the same two cells as an earlier link, and costs nothing."</p>
+  </section>
+}

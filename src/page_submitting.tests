@@ -1,0 +1,133 @@
+// Submitting on the page.
+import json
+import test_tabs { css, open_tab, role, wait }
+import server/scenarios { TestClient }
+import ./page_steps {
+  at_pictured_dish, link, listed_links, log_in, password, refusals, shown_numbers,
+}
+import ../share/wire { SubmissionView }
+
+with scenarios, test_tabs
+
+fn submitted(student: TestClient, id: Str) -> SubmissionView {
+  json.decode<SubmissionView>(student.get("/dishes/{id}/submission").body)
+}
+
+fn submitted_links(student: TestClient, id: Str) -> List<Text> {
+  submitted(student, id).links.map(link => "{link.parent} → {link.child}")
+}
+
+test "links outlast a dead token, and are submitted only once she confirms" {
+  at_pictured_dish((first_login, id, tab) => {
+    link(tab, "p1s1", "p2s1")
+    link(tab, "p1s2", "p2s3")
+    body = "old_password={password}&new_password=a newer password"
+    ann = first_login.with_login(first_login.post("/password", body, :form))
+    tab.click("Submit…")
+    tab.click("Submit for good")
+    expect listed_links(tab) == [] and tab.count(css(".spot")) == 0
+    log_in(tab, "ann", "a newer password")
+    expect listed_links(tab) == ["p1s1 → p2s1", "p1s2 → p2s3"]
+
+    tab.click("Submit…")
+    expect tab.is_visible("Submit 2 links?") and tab.has_text(css("dialog"), "This is final.")
+    if each(false, true) { tab.click("Cancel") } else { tab.press("escape") }
+    expect not ann.get("/dishes/{id}").contains("score")
+
+    wait(1s)
+    tab.click("Submit…")
+    tab.click("Submit for good")
+    expect submitted_links(ann, id) == ["p1s1 → p2s1", "p1s2 → p2s3"]
+    expect listed_links(tab) == submitted_links(ann, id) and refusals(tab) == []
+  })
+}
+
+test "a submitted dish shows its score, verdicts and pictures, and offers no change" {
+  at_pictured_dish((ann, id, tab) => {
+    // These links have a different count of each verdict.
+    var links = List<Text>()
+    for mother in 1..=6 {
+      for daughter in 1..=6 {
+        links.push("\{\"parent\":\"p1s{mother}\",\"child\":\"p2s{daughter}\"}")
+      }
+    }
+
+    links += List.filled(11, links[0])
+    _ = ann.post("/dishes/{id}/submission", "\{\"links\":[{links.join(",")}]}")
+    SubmissionView { score, links: judged } = submitted(ann, id)
+    expect Set.of([score.correct, score.wrong, score.repeats, score.missed, 0]).size == 5
+
+    controls = ["Take the shots", "Use as mother (M)", "Link as daughter (D)", "Submit…"]
+    expect controls.all(control => tab.is_visible(control))
+    tab.reload()
+    expect not controls.any(control => tab.is_visible(control))
+    expect tab.count(css("aside button, input")) == 0 and shown_numbers(tab) == [1, 2]
+    expect tab.is_visible("Score: {score.percent}%") and tab.count(css(".mark")) == 12
+    expect tab.texts(css(".counts li")) == [
+      "Correct: {score.correct}",
+      "Wrong: {score.wrong}",
+      "Repeats: {score.repeats}",
+      "Missed: {score.missed}",
+    ]
+
+    expect tab.texts(css(".links li")) == judged.map(link => {
+      "{link.parent} → {link.child} " + match link.verdict {
+        :correct => "✓ Correct"
+        :wrong => "✗ Wrong"
+        :repeat => "↻ Repeat"
+      }
+    })
+  })
+}
+
+test "what's submitted is what's listed as she confirms, though another tab has changed it" {
+  at_pictured_dish((ann, id, tab) => {
+    other = open_tab("/dish/{id}", browser: "ann")
+    link(tab, "p1s1", "p2s1")
+    tab.click("Submit…")
+    link(other, "p1s2", "p2s2")
+    expect tab.is_visible("Submit 2 links?")
+
+    // A change that this tab hasn't heard of isn't listed, so it isn't sent.
+    tab.store(
+      :unsent,
+      "links/{id}",
+      `{"links":[{"parent":"p1s5","child":"p2s5"}]}`,
+      is_heard: false,
+    )
+    tab.click("Submit for good")
+    expect submitted_links(ann, id) == ["p1s1 → p2s1", "p1s2 → p2s2"]
+  })
+}
+
+test "a submission that's lost keeps its links, and one whose reply is lost shows its score" {
+  at_pictured_dish((ann, id, tab) => {
+    link(tab, "p1s1", "p2s1")
+    tab.set_network(:lost_request(1))
+    tab.click("Submit…")
+    tab.click("Submit for good")
+    wait(1m)
+    expect refusals(tab)
+      == ["No reply came, so the dish may not be submitted. It's safe to submit again."]
+
+    tab.set_network(:lost_reply(1))
+    tab.click("Submit…")
+    tab.click("Submit for good")
+    wait(1m)
+    expect submitted_links(ann, id) == ["p1s1 → p2s1"]
+    expect tab.is_visible("You submitted 1 link.") and refusals(tab) == []
+  })
+}
+
+test "she's told if the dish had been submitted from somewhere else" {
+  at_pictured_dish((ann, id, tab) => {
+    link(tab, "p1s1", "p2s1")
+    _ = ann.post("/dishes/{id}/submission", `{"links":[]}`)
+    for control in each<List<Str>>(["Submit…", "Submit for good"], ["Take the shots"]) {
+      tab.click(control)
+    }
+
+    expect refusals(tab) == ["This dish has already been submitted, so it can't be changed."]
+    expect tab.is_visible("You submitted no links.")
+  })
+}
