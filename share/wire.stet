@@ -37,3 +37,33 @@ pub data SubmissionView is Json { score: Score, links: List<LinkView> }
 
 pub data ResultView { student: Text, dish: DishView }
 pub data ResultPage is Json { results: List<ResultView>, next: Text? }
+
+// What became of the link from a cell's mother to it. It's `unseen` if one of the two is in no
+// picture, so the fault was in the schedule. It's `missed` if it could have been claimed.
+pub type Outcome = founder | found | missed | unseen
+
+pub data TrueCell {
+  name: Text,
+  mother: Text?,
+  born_at: Int,
+  divided_at: Int?,
+  dye_percent: Int,
+  dose: Int,
+  spots: List<Label>,
+  outcome: Outcome,
+}
+
+pub const debris_name = "debris"
+
+// `was` is a true cell's name, or `debris_name`.
+pub data NamedSpot { label: Label, minute: Int, was: Text }
+pub data ClaimedLink { parent: NamedSpot, child: NamedSpot, verdict: Verdict }
+
+pub data Comparison is Json {
+  score: Score,
+  divisions: Int,
+  divisions_in_the_dark: Int,  // if the same dish had never been lit
+  shots: List<Shot>,
+  cells: List<TrueCell>,
+  links: List<ClaimedLink>,
+}

@@ -4,11 +4,11 @@ import server/http
 import server/private_rows { Private, Reader }
 import server/saved_state { Tx }
 import ./camera { Picture }
-import ./comparison { compare, Comparison }
+import ./comparison { compare }
 import ./dish { Dish }
 import ./state { State }
 import ./views { dish_view }
-import ../share/wire { DishView }
+import ../share/wire { Comparison, DishView }
 
 pub const instructor_role = 1
 

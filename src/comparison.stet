@@ -1,50 +1,17 @@
 // A submitted tree beside the true one, for the instructor.
-import json
 import ./camera { Picture }
 import ./cell { Cell, fresh_dye }
 import ./dish { Dish }
 import ./scoring { Pair, Subject }
 import ./submission { Submission }
 import ../share/label { Label }
-import ../share/wire { Score, Shot, Verdict }
-
-// What became of the link from a cell's mother to it. It's `unseen` if one of the two is in no
-// picture, so the fault was in the schedule. It's `missed` if it could have been claimed.
-pub type Outcome = founder | found | missed | unseen
-
-pub data TrueCell {
-  name: Text,
-  mother: Text?,
-  born_at: Int,
-  divided_at: Int?,
-  dye_percent: Int,
-  dose: Int,
-  spots: List<Label>,
-  outcome: Outcome,
-}
-
-pub const debris_name = "debris"
-
-// `was` is a true cell's name, or `debris_name`.
-pub data NamedSpot { label: Label, minute: Int, was: Text }
-pub data ClaimedLink { parent: NamedSpot, child: NamedSpot, verdict: Verdict }
-
-pub data Comparison {
-  score: Score,
-  divisions: Int,
-  divisions_in_the_dark: Int,  // if the same dish had never been lit
-  shots: List<Shot>,
-  cells: List<TrueCell>,
-  links: List<ClaimedLink>,
-}
-
-pub Comparison is json.Json
+import ../share/wire { ClaimedLink, Comparison, debris_name, NamedSpot, Outcome, TrueCell }
 
 // The instructor sees the links, verdicts and score that the student did.
-spec fn Comparison.shows_answer(self, submitted: Submission) -> Bool {
-  @score == submitted.marking.score
-    and @links.size == submitted.links.size
-    and every at, shown in @links {
+spec fn shows_answer(compared: Comparison, submitted: Submission) -> Bool {
+  compared.score == submitted.marking.score
+    and compared.links.size == submitted.links.size
+    and every at, shown in compared.links {
       shown.parent.label == submitted.links[at].parent
         and shown.child.label == submitted.links[at].child
         and submitted.marking.verdicts.get(at) == shown.verdict
@@ -52,12 +19,12 @@ spec fn Comparison.shows_answer(self, submitted: Submission) -> Bool {
 }
 
 // Every cell is listed, with its real lifetime and its real mother's name.
-spec fn Comparison.shows_tree(self, cells: [Cell]) -> Bool {
-  @cells.size == cells.size and every id, shown in @cells {
+spec fn shows_tree(compared: Comparison, cells: [Cell]) -> Bool {
+  compared.cells.size == cells.size and every id, shown in compared.cells {
     shown.born_at == cells[id].born_at
       and shown.divided_at == cells[id].divided_at
       and match cells[id].mother {
-        some(mother) => mother < @cells.size and shown.mother == @cells[mother].name
+        some(mother) => mother < compared.cells.size and shown.mother == compared.cells[mother].name
         none => shown.mother is none
       }
   }
@@ -69,8 +36,8 @@ pub fn compare(dish: Dish, pictures: [Picture]) -> Comparison? {
   claim if result is some(compared) {
     dish.submission is some(submitted)
       and dish.truth() is some(happened)
-      and compared.shows_answer(submitted)
-      and compared.shows_tree(happened.cells)
+      and shows_answer(compared, submitted)
+      and shows_tree(compared, happened.cells)
       and compared.shots == pictures.map(picture => picture.shot)
   }
 

@@ -3,11 +3,10 @@ import server/http { Request, Response, Staff }
 import server/page
 import server/verbs { Verbs }
 import ./access
-import ./comparison { Comparison }
 import ./state { database }
 import ./tree_page
 import ./views { WantedPage }
-import ../share/wire { ResultPage, ResultView }
+import ../share/wire { Comparison, ResultPage, ResultView }
 
 pub fn add_routes(edit router: http.Router<Text>) {
   router.read("GET /results", list_results)

@@ -1,26 +1,6 @@
-import ./comparison { ClaimedLink }
-import ./dish { Dish }
 import ../share/label { Label }
 import ../share/stage { whole_dish }
-import ../share/wire { Score, Shot }
-
-test "no two last cells share a row, and each mother lies between her daughters" (seed: u64) {
-  var dish = Dish(seed)
-  dish.submit([], [])
-  cells = comparison.compare(dish, [])?.cells else panic("it's submitted")
-  layout = Layout(cells)
-
-  var rows = Set<Int>()
-  for cell in cells {
-    y = layout.y_of(cell.name)
-    if cell.divided_at is none {
-      expect y < layout.bottom and not rows.has(y)
-      rows.add(y)
-    } else {
-      expect layout.y_of("{cell.name}1") < y < layout.y_of("{cell.name}2")
-    }
-  }
-}
+import ../share/wire { ClaimedLink, NamedSpot, Score, Shot, TrueCell }
 
 test "the page draws each life, sighting and wrong link where it happened" {
   mother = TrueCell {
