@@ -93,3 +93,19 @@ dialog .tools { justify-content: end; margin-top: 1rem; }
 .links .correct { color: var(--accent); }
 .links .wrong { color: var(--bad); }
 .links .repeat { color: var(--muted); }
+
+.name { white-space: pre-wrap; }
+
+/* These match src/tree_style.html. */
+.tree { max-width: 66rem; margin-top: 1rem; overflow-x: auto; background: white; }
+.tree ul { display: flex; flex-wrap: wrap; gap: 0 2em; padding: 0; list-style: none; font-weight: 600; }
+.tree li::before { content: ""; display: inline-block; width: 24px; margin: 4px 6px 4px 0; border-top: 3px solid; }
+.tree li.wrong::before { border-top-style: dashed; }
+.tree line, .tree circle { stroke: currentColor; fill: currentColor; stroke-width: 1.5; stroke-linecap: round; }
+.tree text { font-size: 11px; fill: #444; dominant-baseline: middle; }
+.tree .grid { color: #eee; }
+.tree .founder { color: #222; }
+.tree .found { color: #0072b2; }
+.tree .missed { color: #d98c00; }
+.tree .unseen { color: #999; }
+.tree .wrong { color: #c4123f; stroke-dasharray: 4 3; }

@@ -6,4 +6,5 @@ pub fn add_routes(edit router: http.Router<Text>, page: StaticSite) {
   router.public_assets("GET /assets/*", page)
   router.public_site("GET /", page)
   router.public_site("GET /dish/*", page)
+  router.public_site("GET /class/*", page)
 }

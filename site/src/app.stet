@@ -4,6 +4,8 @@ import ./dish_screen
 import ./dishes_screen
 import ./getting_in { GettingIn }
 import ./layout { Layout }
+import ./results_screen
+import ./tree_screen
 
 view Refused(error: CallError) at else in Layout {
   if error.kind is :signed_out {

@@ -18,7 +18,10 @@ pub view Layout(children: view()) in Frame {
   } else {
     <header>
       <strong>"Cells Under Scarce Light"</strong>
-      <nav><a href="/">"My dishes"</a></nav>
+      <nav>
+        <a href="/">"My dishes"</a>
+        if @account.is_instructor { <a href="/class/results">"Results"</a> }
+      </nav>
       <span class="account">{@account.name}</span>
       <button on.click={Server.sign_out("/")}>"Log out"</button>
     </header>

@@ -13,6 +13,8 @@ fn sentence(problem: Problem) -> Text {
     "in_the_past" => "The dish is already past that minute, and time only runs forward."
     "too_many_pictures" => "That's too many shots, since a dish can have only 1,000 pictures."
     "already_submitted" => "This dish has already been submitted, so it can't be changed."
+    "not_submitted" => "That dish hasn't been submitted, so its true tree can't be shown yet."
+    "forbidden" => "Only an instructor can see that."
     else => {
       message = problem.message.trim_suffix(".")
       first = message.first_bytes(1)

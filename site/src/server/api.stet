@@ -4,7 +4,9 @@ import calls { CallError }
 import json { Json }
 import ../refusals { explained, Fate, fate_of }
 import ../series { Order }
-import /share/wire { DishPage, DishView, Link, PicturePage, PictureView, Shot, SubmissionView }
+import /share/wire {
+  Comparison, DishPage, DishView, Link, PicturePage, PictureView, ResultPage, Shot, SubmissionView,
+}
 
 const instructor_role = 1
 
@@ -35,6 +37,8 @@ port Routes at "/" {
 
   submit(id: Str, links: List<Link>) at "POST /dishes/{id}/submission"
   submission(id: Str) -> SubmissionView at "GET /dishes/{id}/submission"
+  results(from: Str) -> ResultPage at "GET /results?limit=200"
+  comparison(id: Str) -> Comparison at "GET /results/{id}"
 }
 
 export mutation join(name: Text, password: Text, code: Text) by anyone {
@@ -110,4 +114,25 @@ export mutation take_pictures(id: Text, order: Order, is_first_try: Bool) -> Fat
 export mutation submit(id: Text, links: List<Link>) -> Fate {
   await Routes.submit(id, links) catch error { return fate_of(explained(error)) }
   :done
+}
+
+export query results(from: Text) -> ResultPage {
+  await Routes.results(from) catch error { fail explained(error) }
+}
+
+pub data Tree { student: Text, compared: Comparison }
+
+export query tree(id: Text) -> Tree {
+  compared = await Routes.comparison(id) catch error { fail explained(error) }
+
+  // Only the list of results has the student's name.
+  var from = ""
+  loop {
+    listed = await Routes.results(from) catch error { fail explained(error) }
+    if listed.results.first_where(result => result.dish.id == id) is some(found) {
+      return Tree { student: found.student, compared }
+    }
+
+    from = listed.next else panic("every dish is listed")
+  }
 }

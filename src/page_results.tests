@@ -1,0 +1,111 @@
+// What an instructor sees on the page, and the page at the limits.
+import test_tabs { css, in_row }
+import server/scenarios { anonymous, as_user, TestClient }
+import ./page_steps {
+  joined, name_of, new_dish, password, photograph, play, refusals, saved_pictures, shown_numbers,
+  visit_as,
+}
+
+with scenarios, test_tabs
+
+// Returns the score.
+fn submit(student: TestClient, id: Str, links: [(Text, Text)]) -> Int {
+  items = links.map(((parent, child)) => "\{\"parent\":\"{parent}\",\"child\":\"{child}\"}")
+  student.post("/dishes/{id}/submission", "\{\"links\":[{items.join(",")}]}")
+    .int_at("score.percent")
+}
+
+// Each of a document's tags of this kind, as a selector, such as line[x1='40'][y1='47'].
+fn selectors(document: Str, tag: Str) -> List<Text> {
+  document.split_text("<{tag} ").list()[1..].map(rest => {
+    (attributes, _) = rest.cut('>')
+    "{tag}[{attributes.trim_suffix("/").replace("' ", "'][")}]"
+  })
+}
+
+test "an instructor sees every dish, and a submitted one's tree as its route draws it" {
+  play(() => {
+    (bo, ann) = (joined("bo"), joined("ann"))
+    (his, first, second) = (new_dish(bo), new_dish(ann), new_dish(ann))
+    photograph(ann, second, [0, 1_500])
+    percent = submit(ann, second, List.filled_by(6, at => ("p1s1", "p2s{at + 1}")))
+
+    tab = visit_as("ida", "/")
+    tab.click("Results")
+    expect tab.texts(css("tbody tr")) == [
+      "bo {name_of(his)} 0 0 Not submitted",
+      "ann {name_of(first)} 0 0 Not submitted",
+      "ann {name_of(second)} 4,320 2 {percent}% True tree",
+    ]
+
+    tab.click("True tree")
+    tab.reload()
+    expect tab.texts(css("h1, h2")) == ["ann", "{name_of(second)}. Score: {percent}%"]
+    ida = as_user("ida")
+      .with_login(anonymous().post("/login", "name=ida&password={password}", :form))
+    drawn = ida.get("/results/{second}/tree").body
+    for tag in ["line", "circle", "text", "g"] {
+      wanted = selectors(drawn, tag)
+      expect wanted.size > 0 and tab.count(css(tag)) == wanted.size
+      for selector in wanted.first_items(40) + wanted.last_items(10) {
+        expect tab.count(css(selector)) == wanted.count(other => other == selector)
+      }
+    }
+
+    for count in tab.texts(css(".tree li")) { expect drawn.contains(">{count}<") }
+    expect drawn.replace("\n", " ").contains("<p>{tab.texts(css(".tree p"))[0]}</p>")
+
+    tab.visit("/class/trees/{first}")
+    expect refusals(tab)
+      == ["That dish hasn't been submitted, so its true tree can't be shown yet."]
+  })
+}
+
+test "a student is offered no results, and is refused at their addresses" {
+  play(() => {
+    ann = joined("ann")
+    id = new_dish(ann)
+    _ = submit(ann, id, [])
+    tab = visit_as("ann", "/")
+    expect tab.texts(css("nav a")) == ["My dishes"]
+    for address in ["/class/results", "/class/trees/{id}"] {
+      tab.visit(address)
+      expect refusals(tab) == ["Only an instructor can see that."]
+        and tab.count(css("svg, table")) == 0
+    }
+
+    expect not tab.received_text().contains("born_at")
+  })
+}
+
+test "everything can be reached at the limits, and a name is shown as it's written" {
+  set_time_limit(5m)
+  play(() => {
+    name = "cy & <i>"
+    _ = new_dish(joined("ann"))  // This pushes the last of the others to a second page.
+    cy = joined(name)
+    ids = List.filled_by(200, _ => new_dish(cy))
+    id = ids[199]
+    photograph(cy, id, [0, 1_500])
+    photograph(cy, id, List.filled(998, 1_500), brightness: 1)
+    links: List<(Text, Text)> = List.filled(1_999, ("p1s1", "p2s1"))
+    _ = submit(cy, id, links + [("p2s2", "p1s2")])
+
+    tab = visit_as(name, "/")
+    expect tab.texts(css("tbody a")) == ids.map(name_of) and tab.texts(css(".account")) == [name]
+    tab.click("Start a new dish")
+    expect refusals(tab) == ["You have too many dishes."]
+
+    tab.click(css("a", text: name_of(id)))
+    expect shown_numbers(tab) == [999, 1_000] and tab.count(css(".links li")) == 2_000
+    expect tab.texts(css(".links li:last-child")) == ["p2s2 → p1s2 ✗ Wrong"]
+
+    ida = visit_as("ida", "/class/results")
+    first_page = ida.texts(css("tbody td:nth-child(2)"))
+    ida.click("Next page")
+    expect first_page[1..] + ida.texts(css("tbody td:nth-child(2)")) == ids.map(name_of)
+    expect ida.texts(css("td.name")) == [name] and not ida.is_visible("Next page")
+    ida.click("True tree")
+    expect ida.texts(css("h1")) == [name]
+  })
+}
