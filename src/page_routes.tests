@@ -1,5 +1,5 @@
 // The page's addresses, and getting in through it.
-import test_tabs { css, open_tab }
+import test_tabs { css, open_tab, wait }
 import server/scenarios { anonymous }
 import ./page_steps { join_code, joined, log_in, password, play, refusals, visit_as }
 
@@ -74,5 +74,26 @@ test "logging out ends the token, in every tab" {
     tab.click("Log out")
     expect holder.get("/dishes").status() == 401
     expect tab.is_visible("Log in") and other.is_visible("Log in") and refusals(tab) == []
+  })
+}
+
+test "a lost reply to joining or logging in doesn't stand in the way of the next try" {
+  play(() => {
+    tab = open_tab("/")
+    tab.click("New here? Join")
+    tab.type("Name", "ann")
+    tab.type("Password", password)
+    tab.type("Joining code, if you have one", join_code)
+    tab.set_network(:lost_reply(2))
+    tab.click("Join")
+    wait(1m)
+    expect refusals(tab) == ["No reply came, but you may have joined. Try logging in."]
+
+    tab.click("Already a member? Log in")
+    log_in(tab, "ann")
+    wait(1m)
+    expect refusals(tab) == ["No reply came. Try again."]
+    log_in(tab, "ann")
+    expect tab.texts(css(".account")) == ["ann"]
   })
 }

@@ -1,4 +1,5 @@
 // Joining and logging in.
+import ./refusals { fate_of }
 import ./server/api
 
 pub view GettingIn() {
@@ -8,26 +9,33 @@ pub view GettingIn() {
   var code = ""
   var refusal: Text? = none
 
+  fn send() {
+    @refusal = none
+    was_joining = @is_joining
+    fate = {
+      if was_joining {
+        await Server.api.join(@name, @password, @code)
+      } else {
+        await Server.api.log_in(@name, @password)
+      }
+    } catch error {
+      fate_of(error)
+    }
+
+    @password = ""
+    @refusal = match fate {
+      :done => none
+      :refused(sentence) | :not_now(sentence) => sentence
+      :unknown if was_joining => "No reply came, but you may have joined. Try logging in."
+      :unknown => "No reply came. Try again."
+    }
+  }
+
   <title>"Log in to Cells Under Scarce Light"</title>
   <main class="getting-in">
     <h1>"Cells Under Scarce Light"</h1>
     <p>"Follow a dish of dividing cells, with as little light as you can."</p>
-    <form
-      class="card"
-      on.submit={
-        @refusal = none
-        {
-          if @is_joining {
-            await Server.api.join(@name, @password, @code)
-          } else {
-            await Server.api.log_in(@name, @password)
-          }
-        } catch error {
-          @refusal = error.message
-          @password = ""
-        }
-      }
-    >
+    <form class="card" on.submit={await send()}>
       <h2>
         if @is_joining { "Join the class" } else { "Welcome back" }
       </h2>

@@ -41,14 +41,16 @@ port Routes at "/" {
   comparison(id: Str) -> Comparison at "GET /results/{id}"
 }
 
-export mutation join(name: Text, password: Text, code: Text) by anyone {
-  login = await Public.join(name, password, code) catch error { fail explained(error) }
+export mutation join(name: Text, password: Text, code: Text) -> Fate by anyone {
+  login = await Public.join(name, password, code) catch error { return fate_of(explained(error)) }
   Call.sign_in(login.id, secret: json.encode(login))
+  :done
 }
 
-export mutation log_in(name: Text, password: Text) by anyone {
-  login = await Public.log_in(name, password) catch error { fail explained(error) }
+export mutation log_in(name: Text, password: Text) -> Fate by anyone {
+  login = await Public.log_in(name, password) catch error { return fate_of(explained(error)) }
   Call.sign_in(login.id, secret: json.encode(login))
+  :done
 }
 
 export mutation log_out() { await Routes.log_out() }
