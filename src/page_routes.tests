@@ -71,7 +71,10 @@ test "logging out ends the token, in every tab" {
     holder = anonymous().with_header("authorization", "Bearer {token}")
     expect holder.get("/dishes").status() == 200 and other.is_visible("Log out")
 
+    is_lost = each(false, true)
+    if is_lost { tab.set_network(:lost_request(1)) }
     tab.click("Log out")
+    if is_lost { wait(15s) }
     expect holder.get("/dishes").status() == 401
     expect tab.is_visible("Log in") and other.is_visible("Log in") and refusals(tab) == []
   })

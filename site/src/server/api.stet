@@ -53,7 +53,11 @@ export mutation log_in(name: Text, password: Text) -> Fate by anyone {
   :done
 }
 
-export mutation log_out() { await Routes.log_out() }
+export mutation log_out() {
+  safe to repeat
+
+  await Routes.log_out()
+}
 
 pub data Account { name: Text, is_instructor: Bool }
 
