@@ -2,8 +2,8 @@
 import test_tabs { css, open_tab }
 import server/scenarios
 import ./page_steps {
-  at_pictured_dish, choose, joined, link, listed_links, log_in, name_of, new_dish, photograph,
-  refusals,
+  at_pictured_dish, choose, joined, link, listed_links, log_in, name_of, new_dish, password,
+  photograph, refusals, saved_pictures,
 }
 
 with scenarios, test_tabs
@@ -92,5 +92,50 @@ test "two tabs keep one list, and lose none of each other's links" {
     for either in [tab, other] {
       expect listed_links(either) == ["p1s2 → p2s2", "p1s3 → p2s3"]
     }
+  })
+}
+
+test "if her token dies and Bo logs in, none of her tabs goes on showing her work" {
+  at_pictured_dish((ann, id, tab) => {
+    _ = joined("bo")
+    link(tab, "p1s1", "p2s1")
+    left_open = open_tab("/dish/{id}", browser: "ann")
+    _ = ann.post("/password", "old_password={password}&new_password=a newer password", :form)
+    tab.click("Take the shots")
+    log_in(tab, "bo")
+    expect refusals(tab) == ["That dish wasn't found."]
+    for either in [tab, left_open] {
+      expect not either.screen().contains("p1s1") and either.count(css(".spot")) == 0
+    }
+
+    tab.click("Log out")
+    log_in(tab, "ann", "a newer password")
+    tab.click(name_of(id))
+    expect listed_links(tab) == ["p1s1 → p2s1"]
+  })
+}
+
+test "a 2,001st link is refused, and the 2,000 are submitted" {
+  set_time_limit(5m)
+  at_pictured_dish((ann, id, tab) => {
+    photograph(ann, id, List.filled(7, 1_500))
+    spots = saved_pictures(ann, id).flat_map(picture => picture.spots).map(spot => spot.label)
+    pairs = spots.flat_map(
+      parent => spots.map(child => "\{\"parent\":\"{parent}\",\"child\":\"{child}\"}")
+    )
+    tab.store(:unsent, "links/{id}", "\{\"links\":[{pairs[..1_999].join(",")}]}")
+    tab.reload()
+    choose(tab, "p9s1")
+    tab.press("m")
+    for daughter in ["p9s2", "p9s3"] {
+      choose(tab, daughter)
+      tab.press("d")
+    }
+
+    expect tab.is_visible("That link wasn't added, since a dish can have only 2,000.")
+    tab.click("Submit…")
+    tab.click("Submit for good")
+    sent = ann.get("/dishes/{id}/submission")
+    expect sent.int_at("links.size") == 2_000 and sent.text_at("links.1999.child") == "p9s2"
   })
 }
