@@ -32,7 +32,7 @@ button:disabled, button[aria-disabled=true] { cursor: default; opacity: 0.5; }
 button.primary { color: white; background: var(--accent); border-color: var(--accent); font-weight: 600; }
 button.quiet { padding: 0 0.3rem; color: var(--accent); background: none; border: none; text-decoration: underline; }
 
-.card { display: grid; gap: 0.6rem; padding: 1rem; background: white; border: 1px solid var(--line); border-radius: 10px; }
+.card { display: grid; grid-template-columns: minmax(0, 1fr); gap: 0.6rem; padding: 1rem; background: white; border: 1px solid var(--line); border-radius: 10px; }
 .card p { margin: 0; }
 .refusal, .form-error { padding: 0.5rem 0.75rem; color: var(--bad); background: #fdeef1; border-left: 4px solid; }
 
@@ -55,11 +55,14 @@ summary { width: fit-content; color: var(--accent); cursor: pointer; }
 figure { display: grid; grid-row: span 3; grid-template-rows: subgrid; grid-template-columns: minmax(0, 1fr); margin: 0; }
 figcaption { color: var(--muted); font-size: 0.9rem; }
 figcaption h3 { margin: 0; color: #1d2529; font-size: 1rem; }
-figure svg { display: block; width: 100%; background: #3a4448; }
+figure svg { display: block; width: 100%; aspect-ratio: 1; background: #3a4448; touch-action: none; user-select: none; }
 figure svg * { vector-effect: non-scaling-stroke; }
 .area { fill: #06090b; stroke: #c9d6d9; stroke-width: 2; }
 .spot { fill: #6dffa8; stroke: #6dffa8; stroke-opacity: 0.7; stroke-width: 0.75; }
 .chosen { pointer-events: none; fill: none; stroke: white; stroke-width: 2; }
+
+/* On a short screen, this stays in sight while the pictures do. */
+.chooser { position: sticky; bottom: 0; display: grid; gap: 0.3rem; padding: 0.3rem 0; background: white; }
 .spot, .target { cursor: pointer; }
 .target { fill: transparent; }
 .tools .apart { margin-left: 1rem; }
@@ -75,7 +78,6 @@ label input { width: 100%; }
 
 /* This keeps its height, so that the button below doesn't move as the numbers change. */
 .forecast { min-height: 4.4em; }
-figure svg { touch-action: none; user-select: none; }
 .aim { pointer-events: none; fill: none; stroke: #ffd54a; stroke-width: 2; stroke-dasharray: 6 4; }
 
 .mark { pointer-events: none; color: #ffab40; }

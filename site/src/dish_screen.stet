@@ -55,7 +55,14 @@ view DishScreen(id: Text) at "/dish/{id}" in Layout {
         {words.counted(@round.dish.pictures, "picture")}
       </p>
     </div>
-    <details><summary>"How to play"</summary> <Primer/></details>
+    <details>
+      <summary>"How to play"</summary>
+      <Primer/>
+      <p>
+        "The left and right arrow keys step both pictures. To link, choose a mother's spot and "
+        "press M, and then choose each daughter's and press D."
+      </p>
+    </details>
     <div class="bench">
       <Viewer
         pictures={@round.pictures}

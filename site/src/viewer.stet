@@ -75,15 +75,17 @@ pub view Viewer(
           on.aim={on.aim(value)}
         />
       </div>
-      <p class="measurements" role="status">
-        if chosen is some(spot) {
-          <strong>{spot.label}</strong>
-          ": x {spot.x} µm, y {spot.y} µm, intensity {spot.intensity}, size {spot.size} µm"
-        } else {
-          "Choose a spot to see its measurements. Where spots overlap, click again for the next."
-        }
-      </p>
-      children()
+      <div class="chooser">
+        <p class="measurements" role="status">
+          if chosen is some(spot) {
+            <strong>{spot.label}</strong>
+            ": x {spot.x} µm, y {spot.y} µm, intensity {spot.intensity}, size {spot.size} µm"
+          } else {
+            "Choose a spot to see its measurements. Where spots overlap, click again for the next."
+          }
+        </p>
+        children()
+      </div>
     }
   </section>
 }
