@@ -17,10 +17,11 @@ fn current_login() -> Login? { json.try_decode<Login>(try Call.secret()) }
 
 fn token() -> Text? { current_login()?.token }
 
-// These don't send the token, which may be a dead one.
+// These don't send the token, which may be a dead one. After many wrong passwords, the server makes
+// a login wait.
 port Public at "/" {
   join(name: Str, password: Str, code: Str) -> Login at "POST /join"
-  log_in(name: Str, password: Str) -> Login at "POST /login"
+  log_in(name: Str, password: Str) within 60s -> Login at "POST /login"
 }
 
 port Routes at "/" {
