@@ -28,6 +28,9 @@ limits src/main.stet
 // The page needs nothing from another host.
 limits site
   may connect to self
+  // Light is spent only by a stored order, and links are sent only from the question about them.
+  only site/src/shot_form may use site/src/server/api.take_pictures
+  only site/src/submitting may use site/src/server/api.submit
 
 ui site/
 

@@ -16,6 +16,11 @@
 // - A token outlives a new password or a shutting out: server/members ends them in the same change.
 // - Someone is served, or let back in, against the operator's settings: the claims below.
 // - Managing an account changes a dish or a role: `State.rules` and the limits in package.stet.
+// - The page spends light twice: the stored order and its key, in site/src/shot_form.stet.
+// - It submits other links than it listed: site/src/submitting.stet, and the limits in
+//   package.stet.
+// - It gives a cell away, or shows one student's work to the next: it has only these routes, and
+//   stores nothing outside the account's own areas.
 
 import cores
 import settings

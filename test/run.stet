@@ -80,6 +80,9 @@ fn main() {
   if api.get_json<Scored>("/results/{id}").score != score { panic("the score has changed") }
   _ = api.request("/results/{id}/tree", web.Request {})
 
+  // The page is inside the program.
+  _ = api.request("/dish/{id}", web.Request { headers: [("accept", "text/html")] })
+
   // On Windows, :term is a kill.
   stopped = exec.stop(server, :term, 10s)
   if stopped is not :exited(0) and Process.system() is not :windows {
