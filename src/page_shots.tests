@@ -1,5 +1,5 @@
 // Taking pictures on the page.
-import test_tabs { BrowserTab, css, open_tab, wait }
+import test_tabs { BrowserTab, css, open_tab, role, wait }
 import server/scenarios { TestClient }
 import ./page_steps {
   joined, log_in, new_dish, password, photograph, play, refusals, saved_pictures, shown_numbers,
@@ -148,10 +148,10 @@ test "whatever becomes of a request, trying again takes the series just once" {
       else => {}
     }
 
-    if tab.is_visible("Try again") { tab.click("Try again") }
+    if tab.is_visible(role(:button, "Try again")) { tab.click("Try again") }
     wait(2m)
     expect count(ann, id) == 2 and shown_numbers(tab) == [1, 2]
-    expect not tab.is_visible("Try again")
+    expect not tab.is_visible(role(:button, "Try again"))
   })
 }
 
@@ -162,7 +162,7 @@ test "while a series may be on its way, no tab takes another, and a day doesn't 
     tab.click(take_shots)
     wait(30s)
     for either in [tab, other] {
-      expect either.is_visible("Try again") and either.is_disabled(take_shots)
+      expect either.is_visible(role(:button, "Try again")) and either.is_disabled(take_shots)
       either.press_in("Shots", "enter")
     }
 
@@ -179,7 +179,8 @@ test "shots that weren't sent can be changed, and a new login keeps the entries"
     tab.set_network(:offline)
     tab.click(take_shots)
     wait(1m)
-    expect tab.count(css("form [role=alert]")) == 1 and not tab.is_visible("Try again")
+    expect tab.count(css("form [role=alert]")) == 1
+      and not tab.is_visible(role(:button, "Try again"))
 
     tab.set_network(:ok)
     tab.type("Brightness", "42")
@@ -201,5 +202,18 @@ test "the next shots' area is outlined on both pictures" {
     expect tab.count(css(".aim")) == 0
     fill(tab, [("Width", "400"), ("Height", "100"), ("x", "200"), ("y", "300")])
     expect tab.count(css(`.aim[x="200"][y="300"][width="400"][height="100"]`)) == 2
+  })
+}
+
+test "whatever fails, the page ends up knowing whether its one shot was taken" {
+  set_time_limit(120s)
+  at_new_dish((ann, id, tab) => {
+    simulate(() => tab.click(take_shots))
+    wait(2m)
+    if tab.is_visible(role(:button, "Try again")) { tab.click("Try again") }
+    wait(1m)
+    expect not tab.is_visible(role(:button, "Try again"))
+    expect count(ann, id) == if tab.is_visible("Took 1 picture.") { 1 } else { 0 }
+    expect count(ann, id) == 1 or refusals(tab).size == 1
   })
 }
