@@ -1,7 +1,9 @@
 # Notes
 
 ## Open questions
-None.
+- **Is it enough that the page doesn't show one student's links to the next?** They have to outlast a
+  logout, so they stay in the browser's storage, unencrypted, as does any series that got no reply.
+  Someone with the developer tools could read those labels and shots, but no spot's measurements.
 
 ## Rules that must always hold
 1. My picture fades and slows the cells that were inside its area at that moment, and no others.
@@ -68,7 +70,12 @@ None.
   question about submitting, the question's number and the list change too.
 - While it isn't known whether a series was taken, that dish takes no other from that browser. Trying
   again sends the same series, even after a reload or a new login.
+- A second press with the same entries, within 0.8 seconds of the first, takes nothing.
+- The shots' entries stay after they're taken, and through a reload or a dead token, but not a logout.
+- A dish's unsubmitted links are dropped once the page sees that it's submitted, from anywhere.
+- An instructor's list has 200 dishes to a page.
 - Both pictures step only while both can, so they stay the same distance apart. New pictures bring
   back the latest two.
-- Logging out logs out every tab of the browser.
+- Logging out logs out every tab of the browser, even if the server can't be reached. The page then
+  says that the token may still work.
 - A dish is named by the last six characters of its id.

@@ -1,8 +1,9 @@
 # Cells Under Scarce Light
 
-An HTTP service on which students practice before booking a real microscope. They schedule pictures
-of an invented dish of wandering, dividing cells, and then say which cells came from which. Every
-picture fades the dye that they need. An instructor sees each answer beside the true family tree.
+A page and an HTTP service on which students practice before booking a real microscope. They
+schedule pictures of an invented dish of wandering, dividing cells, and then say which cells came
+from which. Every picture fades the dye that they need. An instructor sees each answer beside the
+true family tree.
 
 ## Running it
 
@@ -14,6 +15,21 @@ To add another instructor, start it again with a name that nobody has taken. Ear
 their passwords, and their access until they're shut out.
 
 ## A round
+
+Open http://127.0.0.1:8080/ in a browser. The page is inside the program, and needs no other host.
+1. **Join,** or log in, and press "Start a new dish". Each dish has its own address.
+2. **Take pictures.** Try 25 shots at brightness 16, 180 minutes apart. For a smaller area, type it
+   or drag across a picture. The page first gives the last shot's minute and the dye that a cell
+   would keep.
+3. **Look.** Two pictures stand side by side, and the left and right arrow keys step both. Click a
+   spot for its measurements, and click again for one that it overlaps, or pick it from the list
+   below its picture. Zooming closes in on the chosen spot.
+4. **Link.** Choose a mother's spot and press M, and then each daughter's and press D, or use the
+   buttons. Until they're submitted, links are kept only in that browser, for that dish and account.
+5. **Submit,** which is final, for the score and each link's verdict.
+
+An instructor also has "Results", which lists every student's dishes and opens a submitted one's true
+tree. Any dish can be played through the routes too:
 
     api=127.0.0.1:8080
     field() { python3 -c "import json, sys; print(json.load(sys.stdin)['$1'])"; }
@@ -88,6 +104,7 @@ code can make several, and shutting them out frees nothing.
 
 | Route | For | What it does |
 |-|-|-|
+| `GET /`, `/dish/*`, `/class/*`, `/assets/*` | anyone | The page, which holds no data and uses the routes below |
 | `POST /join` | anyone | Takes `name`, `password` and any `code`, and returns a bearer `token` |
 | `POST /login` | anyone | Takes `name` and `password`, and returns a bearer `token` |
 | `GET /healthz` | anyone | Says whether the server is up |
@@ -147,13 +164,18 @@ header with a schedule, so that a retry within a day spends no more light. An er
   the server holds a code's SHA-256, that check passes only a `code` with the same hash. Nothing is
   served until the step that applies `SHUT_OUT` and `LET_IN` has succeeded, and no other lets an
   account back in. Reading those three settings, and what that step does with them, are only tested.
+- **On the page,** a series' shots have its area, brightness and spacing, and the last is at the
+  minute that the forecast works out. Adding a link puts it last, unless it's already listed or
+  there are 2,000, and removing one keeps the others in order. Reading the fields, keeping the links
+  and drawing any of it are only tested.
 
 The proofs take the server library's word for how it stores rows, and are about calls that don't
 panic. They stop at the values that a handler gives it, so signing in and JSON are only tested.
 
-**Checked by the compiler:** only the code that scores and compares can look up what a spot was, only
-src/replies.stet can photograph or submit a dish, and stored rows are read only through
-src/access.stet. No code changes an account's role.
+**Checked by the compiler:** only the code that scores and compares can look up what a spot was,
+only src/replies.stet can photograph or submit a dish, and stored rows are read only through
+src/access.stet. No code changes an account's role. The page reaches no other host, and only its
+shot form can ask for pictures, and only its confirmation's file can submit.
 
 **Checked at every save:** a student's quota of dishes.
 
@@ -165,3 +187,9 @@ asks for, the rest of their comparison, and the drawing; crashes, retries and si
 that the right code gets in and is never shown; that a new password or a shutting out ends every
 earlier token, and leaves dishes and scores as they were; that someone who's shut out can't log in;
 and that sparing schedules score best.
+
+**The page is only tested,** apart from the above, by scenes that run it against the real server
+(src/page_*.tests). They cover double clicks, lost and late requests, what's submitted, two tabs,
+dead tokens, the next student at the same browser, and the limits. Their simulated browser has no
+layout, so **the page's appearance, and pressing or dragging on a picture of a dish in play, haven't
+been tried.** A drag's arithmetic is tested, and so is clicking a spot in a submitted dish.
