@@ -1,9 +1,7 @@
 # Notes
 
 ## Open questions
-- **Is it enough that the page doesn't show one student's links to the next?** They have to outlast a
-  logout, so they stay in the browser's storage, unencrypted, as does any series that got no reply.
-  Someone with the developer tools could read those labels and shots, but no spot's measurements.
+None.
 
 ## Rules that must always hold
 1. My picture fades and slows the cells that were inside its area at that moment, and no others.
@@ -25,6 +23,8 @@
 13. What's submitted is exactly the links that the page listed when I confirmed.
 14. The page tells me nothing about my cells that the routes wouldn't, and shows my work to no other
     student, even one who uses the same browser after me.
+15. A shot by intensity lights my cells exactly as a shot at the brightness that its picture reports
+    would.
 
 ## Other rules
 - A student names a cell by any spot that showed it. A link to a grandmother, or to the same cell, is
@@ -38,6 +38,10 @@
 - An area includes its left and top edges, but not its right and bottom ones. It has to lie within
   the dish. A cell is inside it if its center is.
 - A picture shows the dye as it was before that picture's own light.
+- The brightness for an intensity follows from the dish's earlier shots alone, and never from its
+  cells, or it would tell a student about them (rule 2). So it's an estimate after any shot of a
+  smaller area, even one that happened to light every cell or none.
+- A `brightness` or an `intensity` that's null counts as left out.
 - At the minute of a division, the daughters are there and the mother is gone.
 - Cells never die, leave the dish or hide each other. Light can't stop them from dividing, so
   scorching a dish to leave less to find doesn't beat a sparing schedule.
@@ -66,12 +70,17 @@
 - Choosing a spot only shows it. It becomes a mother or a daughter by a button or a key, so looking
   never adds a link. The mother stays chosen for her second daughter.
 - A spot can't be linked to itself, and a 2,001st link is refused as it's added.
+- Unsubmitted links may stay unencrypted in the browser, as may a series that got no reply. Rule 14 is
+  about what the page shows, and not about the developer tools.
 - Unsubmitted links are the same in each tab of a browser. If another tab changes them during the
   question about submitting, the question's number and the list change too.
 - While it isn't known whether a series was taken, that dish takes no other from that browser. Trying
   again sends the same series, even after a reload or a new login.
 - A second press with the same entries, within 0.8 seconds of the first, takes nothing.
 - The shots' entries stay after they're taken, and through a reload or a dead token, but not a logout.
+- The form keeps both a brightness and an intensity, and reads only the one that's chosen. Entries
+  that were kept before it had the choice are still by brightness.
+- A series that would need a brightness of more than 100 can still be taken.
 - A dish's unsubmitted links are dropped once the page sees that it's submitted, from anywhere.
 - An instructor's list has 200 dishes to a page.
 - Both pictures step only while both can, so they stay the same distance apart. New pictures bring

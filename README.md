@@ -26,6 +26,8 @@ Open http://127.0.0.1:8080/ in a browser. The page is inside the program, and ne
    below its picture. Zooming closes in on the chosen spot.
 4. **Link.** Choose a mother's spot and press M, and then each daughter's and press D, or use the
    buttons. Until they're submitted, links are kept only in that browser, for that dish and account.
+   They stay there unencrypted, even after a logout. The page shows them to nobody else, but someone
+   with that browser's developer tools could read them.
 5. **Submit,** which is final, for the score and each link's verdict.
 
 An instructor also has "Results", which lists every student's dishes and opens a submitted one's true
