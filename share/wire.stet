@@ -10,9 +10,6 @@ pub const max_links = 2_000
 
 pub type Brightness = Int where 1 <= it <= 100
 
-// Each percent of brightness fades this fraction of the dye, so full brightness takes a fifth.
-pub const fading_divisor = 500
-
 // When, where and how brightly to take a picture.
 pub data Shot { minute: Minute, area: Area, brightness: Brightness }
 

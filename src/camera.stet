@@ -2,6 +2,7 @@
 import random
 import server/store
 import ./cell { Cell, CellId }
+import ../share/dye { dye_per_intensity, fresh_dye }
 import ../share/stage { Area, dish_side, Minute }
 import ../share/wire { Shot }
 
@@ -26,8 +27,6 @@ fn Spot.reading_order(self) -> (Int, Int, Int, Int) { (@y, @x, @intensity, @size
 // This gives identity away, so package.stet limits who may call it.
 pub fn Picture.source(self, at: Int) -> Source? { @sources.get(at) }
 
-// A cell with fresh dye has an intensity of 5 for each percent of brightness.
-const dye_per_intensity = 200_000
 const faintest_spot = 50
 const intensity_noise = 30
 
@@ -44,7 +43,7 @@ spec fn is_in_the_light(target: Cell, area: Area) -> Bool {
 }
 
 spec fn true_intensity(target: Cell, shot: Shot) -> Int {
-  5 * shot.brightness * target.dye / cell.fresh_dye
+  5 * shot.brightness * target.dye / fresh_dye
 }
 
 spec fn greatest_blur(area: Area, intensity: Int) -> Int {

@@ -1,7 +1,8 @@
 // One cell, from its birth until it divides.
 import random
+import ../share/dye { Dye, faded, fresh_dye }
 import ../share/stage { Coordinate, dish_side, Minute, Point }
-import ../share/wire { Brightness, fading_divisor }
+import ../share/wire { Brightness }
 
 // A cell's place in its colony's list. Students are never sent one.
 pub type CellId = Size
@@ -15,8 +16,6 @@ const longest_cycle = 24 * 60 * full_pace
 const longest_step = 2
 const longest_parting = 8
 
-pub const fresh_dye = 1_000_000
-
 // Light can take only this much of a cell's pace. If it could stop cells from dividing, a student
 // could scorch the dish after the first easy divisions, and have nothing left to miss.
 const most_slowing = full_pace * 2 / 5
@@ -24,7 +23,6 @@ const most_slowing = full_pace * 2 / 5
 // This dose does half of that.
 const half_slowing_dose = 500
 
-pub type Dye = Int where 0 <= it <= fresh_dye
 pub type Cycle = Int where shortest_cycle <= it <= longest_cycle
 
 pub data Cell {
@@ -73,7 +71,7 @@ pub fn Cell.can_follow(self, earlier: Cell) -> Bool {
 pub fn Cell.expose(edit self, brightness: Brightness) {
   claim self == Cell { ..old self, dye: @dye, dose: @dose }
 
-  @dye -= (@dye * brightness).ceil_div(fading_divisor)
+  @dye = faded(@dye, brightness)
   @dose += brightness
 }
 

@@ -1,4 +1,4 @@
-import ./cell { fresh_dye }
+import ../share/dye { fresh_dye }
 import ../share/stage { Point, whole_dish }
 
 fn grown_in_the_dark(seed: u64) -> Colony {

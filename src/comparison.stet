@@ -1,9 +1,10 @@
 // A submitted tree beside the true one, for the instructor.
 import ./camera { Picture }
-import ./cell { Cell, fresh_dye }
+import ./cell { Cell }
 import ./dish { Dish }
 import ./scoring { Pair, Subject }
 import ./submission { Submission }
+import ../share/dye { fresh_dye }
 import ../share/label { Label }
 import ../share/wire { ClaimedLink, Comparison, debris_name, NamedSpot, Outcome, TrueCell }
 

@@ -1,7 +1,8 @@
 // A series of shots, as a student types it and as it's sent.
 import json { Json }
+import /share/dye { fading_divisor }
 import /share/stage { Area, dish_side, last_minute, Minute, whole_dish }
-import /share/wire { Brightness, fading_divisor, max_pictures, PictureView, Shot }
+import /share/wire { Brightness, max_pictures, PictureView, Shot }
 
 type ShotCount = Int where 1 <= it <= max_pictures
 
