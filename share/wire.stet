@@ -8,10 +8,23 @@ pub const max_pictures = 1_000
 // The largest true tree has under 400 links.
 pub const max_links = 2_000
 
+pub const full_brightness = 100
+
 pub type Brightness = Int where 1 <= it <= 100
+
+// How strongly a shot should make its cells glow, before noise.
+pub type Intensity = Int where 50 <= it <= 500
 
 // When, where and how brightly to take a picture.
 pub data Shot { minute: Minute, area: Area, brightness: Brightness }
+
+// A shot as a student asks for it. exposure.stet turns it into the Shot that's taken and shown.
+pub data WantedShot {
+  minute: Minute,
+  area: Area,
+  brightness: Brightness? = none,
+  intensity: Intensity? = none,
+} where (brightness is none) != (intensity is none), "must have either a brightness or an intensity"
 
 // Says that the cell at one spot is the mother of the cell at another.
 pub data Link { parent: Label, child: Label }

@@ -1,8 +1,9 @@
 import sim
 import ./player { mean_score, schedule }
+import ../share/exposure { settle }
 import ../share/label { Label }
 import ../share/stage { Area, whole_dish }
-import ../share/wire { Link, Shot }
+import ../share/wire { Brightness, Intensity, Link, Shot, WantedShot }
 
 fn shot_at(minute: Minute) -> Shot { Shot { minute, area: whole_dish, brightness: 100 } }
 
@@ -112,4 +113,31 @@ test "a dish can't change its seed, or forget a picture that lit nothing" {
   expect dish.can_follow(dish)
   expect not Dish { ..dish, seed: 2 }.can_follow(dish)
   expect not Dish(1).can_follow(dish)
+}
+
+// The cell's intensity before noise, in README.md's words.
+fn glow(target: Cell, brightness: Int) -> Int { 5 * brightness * target.dye / 1_000_000 }
+
+type Gap = Int where 0 <= it <= 400
+
+// Each step asks what an intensity would take, and then takes that or another brightness.
+type Steps = List<(Gap, Intensity, Brightness?)> where it.size <= 10
+
+test "after shots of the whole dish, each real cell gets its intensity from the least light" (
+  seed: u64,
+  steps: Steps,
+) {
+  var dish = Dish(seed), earlier = List<Shot>()
+  for (gap, intensity, instead) in steps {
+    minute = dish.minute() + gap
+    chosen = settle(WantedShot { minute, area: whole_dish, intensity }, earlier).brightness
+    for target in dish.colony.grown_until(minute).cells.filter(it => it.is_present()) {
+      expect glow(target, chosen) >= intensity or chosen == 100
+      expect glow(target, chosen - 1) < intensity
+    }
+
+    shot = Shot { minute, area: whole_dish, brightness: instead else chosen }
+    _ = dish.take_picture(shot, seed)
+    earlier.push(shot)
+  }
 }
