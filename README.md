@@ -51,8 +51,8 @@ tree. Any dish can be played through the routes too:
 on its own clock. In the dark a cell wanders about 15 µm in an hour, swells from 12 to 24 µm, and
 divides after 16 to 24 hours.
 
-**A shot** has a minute, an area and a brightness from 1 to 100. Send one at a time or many at once,
-in order of time. Several may share a minute. Each returns spots such as
+**A shot** has a minute, an area, and either a brightness from 1 to 100 or an intensity (below). Send
+one at a time or many at once, in order of time. Several may share a minute. Each returns spots such as
 `{"label": "p2s5", "x": 412, "y": 630, "intensity": 84, "size": 13}`, which is picture 2's fifth spot
 from the top.
 - A fresh cell's intensity is 5 times the brightness, give or take 30. Under 50, it's missed.
@@ -61,6 +61,17 @@ from the top.
 - A few spots are just debris, with an intensity of 80 at most.
 - Each cell in the area, seen or not, loses 0.2% of its dye for each unit of brightness. It also
   grows and wanders more slowly: by 20% once its pictures' brightness adds up to 500, and 40% at most.
+
+**A shot by intensity** gives `intensity`, a whole number from 50 to 500, in place of `brightness`.
+The microscope uses the lowest whole brightness that gives the area's cells at least that intensity
+before noise, or 100 if none does. Its picture shows the `brightness` that was used. A shot with both,
+or neither, gets 400 `bad_request`.
+- The microscope works out the dye that's left from the dish's earlier shots, including those in the
+  same schedule. It never looks at the cells, so its choice tells you nothing about them.
+- While every earlier shot was of the whole dish, that's exact.
+- Otherwise it's an estimate. The shot's area is cut into 4 × 4 equal parts, a cell is imagined to
+  have sat at the center of each since the start, and the brightness is chosen for the mean of their
+  dye. Real cells wander, so each may come out fainter or brighter than you asked.
 
 **A link** says that one spot's cell is the mother of another's. Its verdict is `correct`, `wrong`,
 or `repeat` if an earlier link named the same two cells. Submitting ends the round and runs the dish

@@ -23,22 +23,23 @@ pub fn Dish.new(seed: u64) -> Dish { Dish { seed, colony: Colony(seed) } }
 
 pub fn Dish.minute(self) -> Minute { @colony.minute }
 
-spec fn Dish.can_take(self, shots: [Shot]) -> Bool {
-  @submission is none and every at, shot in shots {
+spec fn Dish.can_take(self, minutes: [Minute]) -> Bool {
+  @submission is none and every at, minute in minutes {
     @picture_count + at < max_pictures
-      and @colony.minute <= shot.minute
-      and every earlier in 0..at { shots[earlier].minute <= shot.minute }
+      and @colony.minute <= minute
+      and every earlier in 0..at { minutes[earlier] <= minute }
   }
 }
 
-// Fails for the first of the shots that couldn't be taken. It doesn't look at the cells.
-fn Dish.check_schedule(self, shots: [Shot]) {
-  claim succeeds == @can_take(shots)
+// Fails for the first of these minutes at which a shot couldn't be taken. It doesn't look at the
+// cells.
+pub fn Dish.check_schedule(self, minutes: [Minute]) {
+  claim succeeds == @can_take(minutes)
 
   if @submission is not none { fail Refusal.already_submitted }
-  for at, shot in shots {
-    earliest = if at == 0 { @minute() } else { shots[at - 1].minute }
-    if shot.minute < earliest { fail Refusal.in_the_past }
+  for at, minute in minutes {
+    earliest = if at == 0 { @minute() } else { minutes[at - 1] }
+    if minute < earliest { fail Refusal.in_the_past }
     if at >= max_pictures - @picture_count { fail Refusal.too_many_pictures }
   }
 }
@@ -63,7 +64,7 @@ pub fn Dish.take_picture(edit self, shot: Shot, noise_seed: u64) -> Picture {
     result.shows(grown.cells, shot) and colony.is_lit(grown, @colony, shot.area, shot.brightness)
   }
 
-  @check_schedule([shot])
+  @check_schedule([shot.minute])
 
   var rng = random.new(noise_seed)
   @colony = @colony.grown_until(shot.minute)
@@ -82,7 +83,7 @@ pub fn Dish.take_pictures(edit self, shots: [Shot], seeds: [u64]) -> List<Pictur
     at < shots.size and shot == shots[at] and seed == seeds[at]
   }
 
-  claim succeeds == (old self).can_take(shots)
+  claim succeeds == (old self).can_take(shots.map(shot => shot.minute))
   claim if fails { identical(self, old self) }
   claim @can_follow(old self)
   claim if succeeds {
@@ -93,7 +94,7 @@ pub fn Dish.take_pictures(edit self, shots: [Shot], seeds: [u64]) -> List<Pictur
     every at, picture in result { picture.shot == shots[at] }
   }
 
-  @check_schedule(shots)
+  @check_schedule(shots.map(shot => shot.minute))
 
   var pictures = List<Picture>()
   for at, shot in shots {

@@ -11,7 +11,7 @@ import ./replies
 import ./state { State }
 import ./views { WantedPage }
 import ../share/label { Ordinal }
-import ../share/wire { DishPage, DishView, Link, PicturePage, Shot, SubmissionView }
+import ../share/wire { DishPage, DishView, Link, PicturePage, SubmissionView, WantedShot }
 
 // One of the student's pictures, and another to put in its place.
 pub data Swap { dish_id: Text, number: Int, lookalike: Picture }
@@ -112,7 +112,7 @@ pub fn taking_pictures_hides_identity(
   student: Student,
   swap: Swap,
   id: Str,
-  shots: [Shot],
+  shots: [WantedShot],
   seeds: [u64],
 ) -> ProofOnly<Bool> fails nothing {
   claim result

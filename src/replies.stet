@@ -11,7 +11,10 @@ import ./scoring
 import ./state { State }
 import ./submission
 import ./views { dish_view, picture_view, submission_view, WantedPage }
-import ../share/wire { DishPage, DishView, Link, PicturePage, PictureView, Shot, SubmissionView }
+import ../share/exposure
+import ../share/wire {
+  DishPage, DishView, Link, PicturePage, PictureView, Shot, SubmissionView, WantedShot,
+}
 
 fn explain(refusal: Refusal) -> error.Error {
   match refusal {
@@ -63,6 +66,18 @@ spec fn has_not_looked() -> Bool {
     and scoring.mark never called
 }
 
+// All of the dish's shots so far, unless the schedule has no intensity and so doesn't need them.
+fn shots_to_make_up_for(
+  state: State,
+  student: Student,
+  id: Str,
+  schedule: [WantedShot],
+) -> List<Shot> {
+  if schedule.all(wanted => wanted.intensity is none) { return [] }
+  count = student.dish(state, id).picture_count
+  List.filled_by(count, at => student.picture(state, id, at + 1).shot)
+}
+
 pub data TakenPictures is Json { pictures: List<PictureView> }
 
 // A schedule is one change, so if any of its shots is refused, none is taken.
@@ -70,17 +85,28 @@ pub fn take_pictures(
   edit state: State,
   student: Student,
   id: Str,
-  shots: [Shot],
+  schedule: [WantedShot],
   seeds: [u64],
 ) -> TakenPictures {
-  claim if fails { has_not_looked() }
-  claim if succeeds { result.pictures.size == shots.size }
+  claim if fails { has_not_looked() and exposure.settle_all never called }
+  claim if succeeds { result.pictures.size == schedule.size }
   claim if succeeds {
     every shown in result.pictures { is_saved(shown, state, student, id) }
   }
 
+  // The shots that light the dish are the ones that its pictures report.
+  claim if succeeds {
+    last Dish.take_pictures(_, taken, _) returned _
+      and every at, shown in result.pictures { shown.shot == taken[at] }
+  }
+
   var dish = student.dish(state, id)
+
+  // Settling a long schedule holds up every other write, so one that's refused mustn't get that
+  // far.
+  dish.check_schedule(schedule.map(wanted => wanted.minute)) catch refusal { fail explain(refusal) }
   first = dish.picture_count + 1
+  shots = exposure.settle_all(schedule, shots_to_make_up_for(state, student, id, schedule))
   pictures = dish.take_pictures(shots, seeds) catch refusal { fail explain(refusal) }
   state.dishes.put(student.key(id), Private(student.id(), dish))
   for at, picture in pictures {

@@ -8,7 +8,7 @@ import ./replies
 import ./state { database }
 import ./views { WantedPage }
 import ../share/wire {
-  DishPage, DishView, Link, max_links, max_pictures, PicturePage, Shot, SubmissionView,
+  DishPage, DishView, Link, max_links, max_pictures, PicturePage, SubmissionView, WantedShot,
 }
 
 pub fn add_routes(edit router: http.Router<Text>) {
@@ -49,7 +49,7 @@ fn show_dish(caller: SignedIn<Text>, request: Request, id: Str) -> DishView {
   database.read(request, state => replies.show_dish(state, viewer_for(caller), id))
 }
 
-type Shots = List<Shot> where 1 <= it.size <= max_pictures
+type Shots = List<WantedShot> where 1 <= it.size <= max_pictures
 data Schedule is Json { shots: Shots }
 
 fn take_pictures(
