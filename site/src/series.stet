@@ -1,8 +1,9 @@
 // A series of shots, as a student types it and as it's sent.
 import json { Json }
 import /share/dye { fading_divisor }
+import /share/exposure { needed_brightness, settle, settle_all }
 import /share/stage { Area, dish_side, last_minute, Minute, whole_dish }
-import /share/wire { Brightness, max_pictures, PictureView, Shot }
+import /share/wire { Brightness, Intensity, max_pictures, PictureView, Shot, WantedShot }
 
 type ShotCount = Int where 1 <= it <= max_pictures
 
@@ -10,18 +11,22 @@ pub data Series {
   first_minute: Minute,
   count: ShotCount,
   gap: Minute,
-  brightness: Brightness,
+  brightness: Brightness? = none,
+  intensity: Intensity? = none,
   area: Area,
-} where first_minute + (count - 1) * gap <= last_minute
+}
+  where first_minute + (count - 1) * gap <= last_minute
+    and (brightness is none) != (intensity is none)
 
 pub fn Series.last_minute(self) -> Minute { @first_minute + (@count - 1) * @gap }
 
-pub fn Series.shots(self) -> List<Shot> {
+pub fn Series.shots(self) -> List<WantedShot> {
   claim result.size == @count
   claim every at, shot in result {
     shot.minute == @first_minute + at * @gap
       and shot.area == @area
       and shot.brightness == @brightness
+      and shot.intensity == @intensity
   }
 
   // No shot is later than the student was told.
@@ -29,14 +34,37 @@ pub fn Series.shots(self) -> List<Shot> {
   claim every shot in result { shot.minute <= @last_minute() }
 
   List.filled_by(@count, at => {
-    Shot { minute: @first_minute + at * @gap, area: @area, brightness: @brightness }
+    minute = @first_minute + at * @gap
+    WantedShot { minute, area: @area, brightness: @brightness, intensity: @intensity }
   })
 }
 
 // How much of its present dye a cell would keep if every shot lit it.
-pub fn Series.percent_kept(self) -> Int {
-  kept = (1.0 - F64(@brightness) / F64(fading_divisor)).powi(@count)
+fn percent_kept(shots: [Shot]) -> Int {
+  var kept = 1.0
+  for shot in shots { kept *= 1.0 - F64(shot.brightness) / F64(fading_divisor) }
   (100.0 * kept).round().to_int(0, 100) else panic("light adds no dye")
+}
+
+pub data Forecast {
+  first_brightness: Brightness,
+  last_brightness: Brightness,
+  falls_short: Bool,  // Some shot would need more than full brightness.
+  percent_kept: Int,
+}
+
+// What the series would do if it came right after those earlier shots.
+pub fn Series.forecast(self, earlier: [Shot]) -> Forecast {
+  (wanted, last) = (@shots(), @count - 1)
+  shots = settle_all(wanted, earlier)
+  Forecast {
+    first_brightness: shots[0].brightness,
+    last_brightness: shots[last].brightness,
+
+    // The dye only fades, so the last shot needs the most.
+    falls_short: needed_brightness(wanted[last], earlier + shots[..last]) is none,
+    percent_kept: percent_kept(shots),
+  }
 }
 
 // What's in the fields, which may not make sense yet.
@@ -109,11 +137,13 @@ pub fn Entries.series(self) -> Series {
 pub data Order is Json { key: Text, series: Series, pictures_before: Size }
 
 // Whether a dish's pictures show that the order was carried out. Someone may have taken others just
-// before it.
+// before it, which changes the brightness that an intensity gets.
 pub fn Order.is_among(self, pictures: [PictureView]) -> Bool {
   (wanted, taken) = (@series.shots(), pictures.map(picture => picture.shot))
   for start in @pictures_before..=taken.size - wanted.size {
-    if taken[start..start + wanted.size] == wanted { return true }
+    if every at, shot in wanted { taken[start + at] == settle(shot, taken[..start + at]) } {
+      return true
+    }
   }
 
   false

@@ -12,8 +12,25 @@ test "the dye that's kept is rounded to the nearest percent" {
     (1_000, 100, 0),
   )
 
-  expect Series { first_minute: 0, count, gap: 0, brightness, area: whole_dish }.percent_kept()
-    == percent
+  series = Series { first_minute: 0, count, gap: 0, brightness, area: whole_dish }
+  expect series.forecast([]).percent_kept == percent
+}
+
+fn by_intensity(intensity: Intensity, count: ShotCount) -> Series {
+  Series { first_minute: 60, count, gap: 0, intensity, area: whole_dish }
+}
+
+test "a series falls short only if a shot needs more than 100, even its last alone" {
+  (intensity, count, first, last, falls_short) = each(
+    (500, 1, 100, 100, false),
+    (500, 2, 100, 100, true),
+    (400, 2, 80, 96, false),
+    (400, 3, 80, 100, true),
+  )
+
+  expected = by_intensity(intensity, count).forecast([])
+  expect (expected.first_brightness, expected.last_brightness) == (first, last)
+  expect expected.falls_short == falls_short
 }
 
 test "a mistake in the entries is named" {
@@ -42,7 +59,7 @@ test "a mistake in the entries is named" {
 
 test "one shot needs no time between shots, and a number may have its comma" {
   expect Entries { first_minute: " 4,320 ", gap: "" }.series().shots()
-    == [Shot { minute: 4_320, area: whole_dish, brightness: 16 }]
+    == [WantedShot { minute: 4_320, area: whole_dish, brightness: 16 }]
 }
 
 fn pictures_at(minutes: [Minute]) -> List<PictureView> {
@@ -61,4 +78,30 @@ test "an order is found only whole, and only among the pictures that came after 
   expect not order.is_among(pictures_at([60, 60, 60]))
   expect not order.is_among(pictures_at([0, 0, 60, 61]))
   expect not order.is_among([])
+}
+
+fn pictures_lit(brightnesses: [Brightness]) -> List<PictureView> {
+  List.filled_by(brightnesses.size, at => {
+    shot = Shot { minute: 60, area: whole_dish, brightness: brightnesses[at] }
+    PictureView { number: at + 1, shot, spots: [] }
+  })
+}
+
+test "an order by intensity is found by the brightnesses that it would have got there" {
+  order = Order { key: "k", series: by_intensity(80, 2), pictures_before: 0 }
+  expect order.is_among(pictures_lit([16, 17]))
+  expect order.is_among(pictures_lit([100, 20, 21, 5]))
+  expect not order.is_among(pictures_lit([16, 16]))
+  expect not order.is_among(pictures_lit([100, 16, 17]))
+}
+
+data Sent is Json { shots: List<WantedShot> }
+
+// The server refuses a key that comes again with another body.
+test "an order that the page stored before it had intensities is sent just as it was" {
+  area = `{"x":0,"y":0,"width":1000,"height":1000}`
+  series = "\{\"first_minute\":5,\"count\":1,\"gap\":0,\"brightness\":30,\"area\":{area}}"
+  order = json.decode<Order>("\{\"key\":\"k\",\"series\":{series},\"pictures_before\":0}")
+  expect json.encode(Sent { shots: order.series.shots() })
+    == "\{\"shots\":[\{\"minute\":5,\"area\":{area},\"brightness\":30}]}"
 }

@@ -6,11 +6,13 @@ import ./series { Entries, Order }
 import ./server/api { Round }
 import ./words
 import /share/stage { whole_dish }
+import /share/wire { PictureView }
 
-fn forecast(entries: Entries) -> Text {
+fn forecast(entries: Entries, pictures: [PictureView]) -> Text {
   series = entries.series() catch mistake { return mistake.sentence }
+  expected = series.forecast(pictures.map(picture => picture.shot))
   "Last shot: minute {series.last_minute().with_commas()}. "
-    + "A cell that every shot lights keeps {series.percent_kept()}% of its present dye."
+    + "A cell that every shot lights keeps {expected.percent_kept}% of its present dye."
 }
 
 pub view ShotForm(round: Round, entries: Entries, on.enter: Entries) {
@@ -138,7 +140,7 @@ pub view ShotForm(round: Round, entries: Entries, on.enter: Entries) {
         "Use the whole dish"
       </button>
     </p>
-    <p class="forecast" aria-live="polite">{forecast(entries)}</p>
+    <p class="forecast" aria-live="polite">{forecast(entries, round.pictures)}</p>
     <button
       class="primary"
       aria-disabled={@unsettled.value is not none}

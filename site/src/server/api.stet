@@ -5,7 +5,8 @@ import json { Json }
 import ../refusals { explained, Fate, fate_of }
 import ../series { Order }
 import /share/wire {
-  Comparison, DishPage, DishView, Link, PicturePage, PictureView, ResultPage, Shot, SubmissionView,
+  Comparison, DishPage, DishView, Link, PicturePage, PictureView, ResultPage, SubmissionView,
+  WantedShot,
 }
 
 const instructor_role = 1
@@ -33,7 +34,7 @@ port Routes at "/" {
   dish(id: Str) -> DishView at "GET /dishes/{id}"
   pictures(id: Str, from: Str) -> PicturePage at "GET /dishes/{id}/pictures?limit=200"
 
-  take_pictures(header idempotency_key: Str, id: Str, shots: List<Shot>)
+  take_pictures(header idempotency_key: Str, id: Str, shots: List<WantedShot>)
     at "POST /dishes/{id}/pictures"
 
   submit(id: Str, links: List<Link>) at "POST /dishes/{id}/submission"
