@@ -37,6 +37,7 @@ test "the keyboard links spots of any pictures, and never a spot to itself" {
     for key in ["d", "m", "d"] { tab.press(key) }
     expect listed_links(tab) == []
 
+    tab.type("Take by", "brightness")
     tab.type("Brightness", "30")
     tab.type("Shots", "2")
     tab.click("Take the shots")

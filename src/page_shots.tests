@@ -31,6 +31,7 @@ test "a series is forecast, and is taken whole or not at all" {
   at_new_dish((ann, id, tab) => {
     fill(tab, [
       ("First minute", "0"),
+      ("Take by", "brightness"),
       ("Brightness", "16"),
       ("Shots", "26"),
       ("Minutes apart", "180"),
@@ -65,9 +66,91 @@ test "a series is forecast, and is taken whole or not at all" {
   })
 }
 
+fn brightnesses(student: TestClient, id: Str) -> List<Int> {
+  saved_pictures(student, id).map(picture => picture.shot.brightness)
+}
+
+test "the form starts at intensity 80, and forecasts the brightnesses that are then used" {
+  play(() => {
+    ann = joined("ann")
+    tab = visit_as("ann", "/")
+    tab.click("Start a new dish")
+    id = tab.address().trim_prefix("/dish/")
+    expect tab.value("Intensity") == "80" and tab.has_text(css(".forecast"), "Brightness: 16. ")
+
+    tab.type("Shots", "25")
+    expect tab.texts(css(".forecast")) == [
+      "Last shot: minute 4,320. Brightness: from 16 to 73. "
+        + "A cell that every shot lights keeps 19% of its present dye.",
+    ]
+
+    wait(1s)
+    tab.click(take_shots)
+    expect brightnesses(ann, id) == [
+      16, 17, 18, 18, 19, 20, 20, 21, 22, 23, 24, 25, 27, 28, 30, 32, 34, 36, 39, 42, 46, 51, 57,
+      64, 73,
+    ]
+    expect shown_numbers(tab) == [24, 25]
+    expect tab.has_text(css("figure.right"), "Minute 4,320, brightness 73, the whole dish.")
+  })
+}
+
+test "an intensity's forecast counts the earlier shots, and says if it needs more than 100" {
+  at_new_dish((ann, id, tab) => {
+    fill(tab, [
+      ("Take by", "brightness"),
+      ("Brightness", "100"),
+      ("Shots", "2"),
+      ("Minutes apart", "0"),
+    ])
+    expect tab.texts(css(".forecast"))
+      == ["Last shot: minute 0. A cell that every shot lights keeps 64% of its present dye."]
+    tab.click(take_shots)
+
+    fill(tab, [("Take by", "intensity"), ("Intensity", "400"), ("Shots", "3")])
+    fill(tab, [("First minute", "60"), ("Minutes apart", "60")])
+    expect tab.has_text(
+      css(".forecast"),
+      "Brightness: 100. That intensity would need more than 100",
+    )
+
+    tab.type("Intensity", "80")
+    expect tab.texts(css(".forecast")) == [
+      "Last shot: minute 180. Brightness: from 25 to 28. "
+        + "A cell that every shot lights keeps 85% of its present dye.",
+    ]
+
+    tab.click(take_shots)
+    expect brightnesses(ann, id) == [100, 100, 25, 27, 28]
+  })
+}
+
+test "the forecast is right for a smaller area too, in a dish that has faded unevenly" {
+  at_new_dish((ann, id, tab) => {
+    fill(tab, [("Intensity", "500"), ("Width", "500")])
+    tab.click(take_shots)
+
+    // Half of this area has 80% of its dye, and half has all of it.
+    fill(tab, [("Intensity", "90"), ("x", "250"), ("Shots", "2")])
+    expect tab.has_text(css(".forecast"), "Brightness: from 20 to 21. ")
+    tab.click(take_shots)
+    expect brightnesses(ann, id) == [100, 20, 21]
+  })
+}
+
+test "the longest series by intensity is forecast and taken" {
+  set_time_limit(120s)
+  at_new_dish((ann, id, tab) => {
+    fill(tab, [("Minutes apart", "0"), ("Shots", "1000")])
+    expect tab.has_text(css(".forecast"), "Brightness: from 16 to 100. That intensity would need")
+    tab.click(take_shots)
+    expect count(ann, id) == 1_000 and tab.is_visible("Took 1,000 pictures.")
+  })
+}
+
 test "light is spent once for each shot that's asked for on purpose" {
   at_new_dish((ann, id, tab) => {
-    tab.type("Brightness", "30")
+    fill(tab, [("Take by", "brightness"), ("Brightness", "30")])
     expect tab.has_text(css(".forecast"), "minute 0. A cell that every shot lights keeps 94% of")
     tab.double_click(take_shots)
     wait(1s)
@@ -119,11 +202,11 @@ test "two quick presses, or Enter held down, take one shot" {
 
 test "whatever becomes of a request, trying again takes the series just once" {
   set_time_limit(120s)
-  fault = each(0..5)
+  (fault, measure) = (each(0..5), each("brightness", "intensity"))
   meanwhile = each("nothing", "reload", "new tab", "new login", "full storage")
   at_new_dish((ann, id, first_tab) => {
     var tab = first_tab
-    fill(tab, [("Shots", "2"), ("Minutes apart", "0")])
+    fill(tab, [("Take by", measure), ("Shots", "2"), ("Minutes apart", "0")])
     if meanwhile == "full storage" { tab.set_storage_full(true) }
     tab.set_network(match fault {
       0 => :lost_request(1)
@@ -157,6 +240,7 @@ test "whatever becomes of a request, trying again takes the series just once" {
 
 test "while a series may be on its way, no tab takes another, and a day doesn't matter" {
   at_new_dish((ann, id, tab) => {
+    tab.type("Take by", each("brightness", "intensity"))
     other = open_tab("/dish/{id}", browser: "ann")
     tab.set_network(:late_request(60s))
     tab.click(take_shots)
@@ -175,7 +259,7 @@ test "while a series may be on its way, no tab takes another, and a day doesn't 
 
 test "shots that weren't sent can be changed, and a new login keeps the entries" {
   at_new_dish((ann, id, tab) => {
-    tab.type("Brightness", "41")
+    fill(tab, [("Take by", "brightness"), ("Brightness", "41")])
     tab.set_network(:offline)
     tab.click(take_shots)
     wait(1m)

@@ -20,8 +20,7 @@ view DishScreen(id: Text) at "/dish/{id}" in Layout {
   var submit_fate = Fate.done
 
   // These are stored, so that they outlast a dead token and the login that follows.
-  live entries =
-    storage.slot("entries/{id}", Entries { first_minute: "{@round.dish.minute}" }, area: :session)
+  live entries = storage.slot("entries/{id}", Entries(@round.dish.minute), area: :session)
 
   live is_in_play = @round.submission is none
   live work = linker(id, @is_in_play)

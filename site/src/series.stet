@@ -67,9 +67,14 @@ pub fn Series.forecast(self, earlier: [Shot]) -> Forecast {
   }
 }
 
+// Which of the two a series holds steady.
+pub type Measure = intensity | brightness
+
 // What's in the fields, which may not make sense yet.
 pub data Entries is Json {
   first_minute: Text,
+  measure: Measure = :brightness,  // for entries that were stored before there was a choice
+  intensity: Text = "80",
   brightness: Text = "16",
   count: Text = "1",
   gap: Text = "180",
@@ -77,6 +82,11 @@ pub data Entries is Json {
   y: Text = "0",
   width: Text = "{dish_side}",
   height: Text = "{dish_side}",
+}
+
+// What the form starts with.
+pub fn Entries.new(minute: Int) -> Entries {
+  Entries { first_minute: "{minute}", measure: :intensity }
 }
 
 pub fn Entries.with_area(self, area: Area) -> Entries {
@@ -119,7 +129,11 @@ pub fn Entries.aim(self) -> Area {
 // What depends on the dish, such as a minute that has passed, is left to the server.
 pub fn Entries.series(self) -> Series {
   first_minute = number_in(@first_minute, "The first minute", 0, last_minute)
-  brightness = number_in(@brightness, "The brightness", 1, 100)
+  (brightness, intensity): (Brightness?, Intensity?) = match @measure {
+    :brightness => (number_in(@brightness, "The brightness", 1, 100), none)
+    :intensity => (none, number_in(@intensity, "The intensity", 50, 500))
+  }
+
   count = number_in(@count, "The number of shots", 1, max_pictures)
   gap = if count == 1 { 0 } else { number_in(@gap, "The time between shots", 0, last_minute) }
   area = @area()
@@ -130,7 +144,7 @@ pub fn Entries.series(self) -> Series {
     }
   }
 
-  Series { first_minute, count, gap, brightness, area }
+  Series { first_minute, count, gap, brightness, intensity, area }
 }
 
 // One request for a series. Every try of it has the same key, so the server takes it at most once.

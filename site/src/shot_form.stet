@@ -2,16 +2,29 @@
 import page
 import storage
 import ./refusals { fate_of }
-import ./series { Entries, Order }
+import ./series { Entries, Forecast, Measure, Order }
 import ./server/api { Round }
 import ./words
 import /share/stage { whole_dish }
 import /share/wire { PictureView }
 
+fn describe_brightness(expected: Forecast) -> Text {
+  (first, last) = (expected.first_brightness, expected.last_brightness)
+  range = if first == last {
+    "Brightness: {first}. "
+  } else {
+    "Brightness: from {first} to {last}. "
+  }
+
+  if not expected.falls_short { return range }
+  range + "That intensity would need more than 100, so cells will be fainter. "
+}
+
 fn forecast(entries: Entries, pictures: [PictureView]) -> Text {
   series = entries.series() catch mistake { return mistake.sentence }
   expected = series.forecast(pictures.map(picture => picture.shot))
   "Last shot: minute {series.last_minute().with_commas()}. "
+    + (if series.intensity is none { "" } else { describe_brightness(expected) })
     + "A cell that every shot lights keeps {expected.percent_kept}% of its present dye."
 }
 
@@ -19,6 +32,7 @@ pub view ShotForm(round: Round, entries: Entries, on.enter: Entries) {
   // An order is stored before it's sent, and stays until its fate is known. Meanwhile no other can
   // be made, in any tab, even after a reload or a new login.
   live unsettled = storage.slot<Order?>("order/{round.dish.id}", none, area: :unsent)
+  live outlook = forecast(entries, round.pictures)
   var news = ""
   var refusal: Text? = none
 
@@ -98,15 +112,30 @@ pub view ShotForm(round: Round, entries: Entries, on.enter: Entries) {
   >
     <h2>"Take pictures"</h2>
     <div class="fields">
+      <label>
+        "Take by"
+        <select value={entries.measure} on.change={on.enter(Entries { ..entries, measure: value })}>
+          for measure in Measure.all {
+            <option value={measure.name}>{measure.name}</option>
+          }
+        </select>
+      </label>
+      match entries.measure {
+        :intensity => <Field
+          label="Intensity"
+          text={entries.intensity}
+          on.type={on.enter(Entries { ..entries, intensity: value })}
+        />
+        :brightness => <Field
+          label="Brightness"
+          text={entries.brightness}
+          on.type={on.enter(Entries { ..entries, brightness: value })}
+        />
+      }
       <Field
         label="First minute"
         text={entries.first_minute}
         on.type={on.enter(Entries { ..entries, first_minute: value })}
-      />
-      <Field
-        label="Brightness"
-        text={entries.brightness}
-        on.type={on.enter(Entries { ..entries, brightness: value })}
       />
       <Field
         label="Shots"
@@ -140,7 +169,7 @@ pub view ShotForm(round: Round, entries: Entries, on.enter: Entries) {
         "Use the whole dish"
       </button>
     </p>
-    <p class="forecast" aria-live="polite">{forecast(entries, round.pictures)}</p>
+    <p class="forecast" aria-live="polite">{@outlook}</p>
     <button
       class="primary"
       aria-disabled={@unsettled.value is not none}
