@@ -18,9 +18,11 @@ their passwords, and their access until they're shut out.
 
 Open http://127.0.0.1:8080/ in a browser. The page is inside the program, and needs no other host.
 1. **Join,** or log in, and press "Start a new dish". Each dish has its own address.
-2. **Take pictures.** Try 25 shots at brightness 16, 180 minutes apart. For a smaller area, type it
-   or drag across a picture. The page first gives the last shot's minute and the dye that a cell
-   would keep.
+2. **Take pictures.** Try 25 shots at intensity 80, 180 minutes apart, which get brighter as the dye
+   fades. A series can be taken by a fixed brightness instead. For a smaller area, type it or drag
+   across a picture. The page first gives the last shot's minute and the dye that a cell would keep.
+   For an intensity, it gives the first and last shots' brightness too, and says if any would need
+   more than 100.
 3. **Look.** Two pictures stand side by side, and the left and right arrow keys step both. Click a
    spot for its measurements, and click again for one that it overlaps, or pick it from the list
    below its picture. Zooming closes in on the chosen spot.
@@ -39,8 +41,8 @@ tree. Any dish can be played through the routes too:
     ann=$(curl -s $api/join --json '{"name": "ann", "password": "a long password"}' | field token)
     dish=$(curl -s $api/dishes --oauth2-bearer "$ann" -X POST | field id)
     curl -s $api/dishes/$dish/pictures --oauth2-bearer "$ann" --json '{"shots": [
-      {"minute": 0, "brightness": 16, "area": {"x": 0, "y": 0, "width": 1000, "height": 1000}},
-      {"minute": 900, "brightness": 17, "area": {"x": 0, "y": 0, "width": 1000, "height": 1000}}]}'
+      {"minute": 0, "intensity": 80, "area": {"x": 0, "y": 0, "width": 1000, "height": 1000}},
+      {"minute": 180, "intensity": 80, "area": {"x": 0, "y": 0, "width": 1000, "height": 1000}}]}'
     curl -s $api/dishes/$dish/submission --oauth2-bearer "$ann" \
       --json '{"links": [{"parent": "p1s1", "child": "p2s1"}]}'
 
@@ -76,7 +78,8 @@ or neither, gets 400 `bad_request`.
 **A link** says that one spot's cell is the mother of another's. Its verdict is `correct`, `wrong`,
 or `repeat` if an earlier link named the same two cells. Submitting ends the round and runs the dish
 to its last minute, and each true link that's left unclaimed is `missed`. The score is
-2 × correct / (2 × correct + wrong + missed). A dim picture every three hours is a good start.
+2 × correct / (2 × correct + wrong + missed). Intensity 80 every 180 minutes is a good
+start.
 
 ## Who gets in
 

@@ -70,10 +70,11 @@ fn brightnesses(student: TestClient, id: Str) -> List<Int> {
   saved_pictures(student, id).map(picture => picture.shot.brightness)
 }
 
-test "the form starts at intensity 80, and forecasts the brightnesses that are then used" {
+test "the page advises intensity 80, starts at it, and forecasts the brightnesses that are used" {
   play(() => {
     ann = joined("ann")
     tab = visit_as("ann", "/")
+    expect tab.has_text(css(".primer"), "intensity 80 every 180 minutes")
     tab.click("Start a new dish")
     id = tab.address().trim_prefix("/dish/")
     expect tab.value("Intensity") == "80" and tab.has_text(css(".forecast"), "Brightness: 16. ")

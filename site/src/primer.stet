@@ -10,8 +10,8 @@ pub view Primer() {
     <p>
       <strong>"What light costs. "</strong>
       "Each shot fades every cell in its area by 0.2% for each unit of brightness, and slows it. "
-      "Dye never comes back, and a faint cell can be missed. A shot at brightness 16 every 180 "
-      "minutes is a good start."
+      "Dye never comes back, and a faint cell can be missed. A shot by intensity gets brighter "
+      "to make up for that. One at intensity 80 every 180 minutes is a good start."
     </p>
     <p>
       <strong>"How to recognize a division. "</strong>
