@@ -8,7 +8,7 @@ import ./comparison { compare }
 import ./dish { Dish }
 import ./state { State }
 import ./views { dish_view }
-import ../share/wire { Comparison, DishView }
+import ../share/wire { Comparison, DishView, Shot }
 
 pub const instructor_role = 1
 
@@ -66,6 +66,14 @@ pub fn Student.pictures(self, state: State, dish_id: Str, count: Size) -> List<P
   claim every at, picture in result { @saved_picture(state, dish_id, at + 1) == picture }
 
   List.filled_by(count, at => @picture(state, dish_id, at + 1))
+}
+
+// The shots of a dish's first `count` pictures, in order.
+pub fn Student.shots(self, state: State, dish_id: Str, count: Size) -> List<Shot> {
+  claim result.size == count
+  claim every at, shot in result { @saved_picture(state, dish_id, at + 1)?.shot == shot }
+
+  List.filled_by(count, at => @picture(state, dish_id, at + 1).shot)
 }
 
 // An instructor may read any student's rows. This is private, so they get only what's below.

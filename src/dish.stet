@@ -23,7 +23,7 @@ pub fn Dish.new(seed: u64) -> Dish { Dish { seed, colony: Colony(seed) } }
 
 pub fn Dish.minute(self) -> Minute { @colony.minute }
 
-spec fn Dish.can_take(self, minutes: [Minute]) -> Bool {
+pub spec fn Dish.can_take(self, minutes: [Minute]) -> Bool {
   @submission is none and every at, minute in minutes {
     @picture_count + at < max_pictures
       and @colony.minute <= minute

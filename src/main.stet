@@ -4,7 +4,7 @@
 // - Light touches a cell outside its area: the claims on `Dish.take_picture` and in colony.stet.
 // - A shot by intensity lights cells otherwise than its picture says: it becomes a plain `Shot`
 //   before it reaches the dish, and the claims on `replies.take_pictures`.
-// - The brightness that's chosen tells of the cells: share/exposure.stet is given only shots.
+// - The brightness that's chosen tells of the cells: the claims on `replies.settle_schedule`.
 // - A spot is recorded against the wrong cell: the claims on `photograph` and `Dish.take_picture`.
 // - A label gives a cell away: the claims on `Picture` and `picture_view`.
 // - Any other reply or refusal gives one away: privacy.stet.

@@ -11,7 +11,7 @@ import ./replies
 import ./state { State }
 import ./views { WantedPage }
 import ../share/label { Ordinal }
-import ../share/wire { DishPage, DishView, Link, PicturePage, SubmissionView, WantedShot }
+import ../share/wire { DishPage, DishView, Link, PicturePage, Shot, SubmissionView, WantedShot }
 
 // One of the student's pictures, and another to put in its place.
 pub data Swap { dish_id: Text, number: Int, lookalike: Picture }
@@ -107,12 +107,33 @@ pub fn starting_hides_identity(
   proof_only(identical(ours, theirs) and differ_only_at(state, other, swap.key(student)))
 }
 
+// Choosing a brightness reads the pictures, but only for their shots.
+pub fn settling_hides_identity(
+  state: State,
+  student: Student,
+  swap: Swap,
+  id: Str,
+  schedule: [WantedShot],
+) -> ProofOnly<Bool> fails nothing {
+  claim result
+
+  other = swapped(state, student, swap) else return proof_only(true)
+  prove every number: Ordinal {
+    student.saved_picture(state, id, number)?.shot == student.saved_picture(other, id, number)?.shot
+  }
+
+  ours = outcome(() => replies.settle_schedule(state, student, id, schedule))
+  theirs = outcome(() => replies.settle_schedule(other, student, id, schedule))
+  prove identical(ours, theirs)
+  proof_only(identical(ours, theirs))
+}
+
 pub fn taking_pictures_hides_identity(
   edit state: State,
   student: Student,
   swap: Swap,
   id: Str,
-  shots: [WantedShot],
+  shots: [Shot],
   seeds: [u64],
 ) -> ProofOnly<Bool> fails nothing {
   claim result

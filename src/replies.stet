@@ -66,16 +66,37 @@ spec fn has_not_looked() -> Bool {
     and scoring.mark never called
 }
 
-// All of the dish's shots so far, unless the schedule has no intensity and so doesn't need them.
-fn shots_to_make_up_for(
+fn has_intensity(schedule: [WantedShot]) -> Bool {
+  schedule.any(wanted => wanted.intensity is not none)
+}
+
+// The shots that a schedule would take in this dish, which are for `take_pictures`.
+pub fn settle_schedule(
   state: State,
   student: Student,
   id: Str,
   schedule: [WantedShot],
 ) -> List<Shot> {
-  if schedule.all(wanted => wanted.intensity is none) { return [] }
-  count = student.dish(state, id).picture_count
-  List.filled_by(count, at => student.picture(state, id, at + 1).shot)
+  claim has_not_looked()
+
+  // Settling a long schedule holds up every other write, so a refused one mustn't get that far.
+  claim if fails { exposure.settle_all never called }
+  claim succeeds
+    == (student.saved_dish(state, id) is some(saved)
+      and saved.can_take(schedule.map(wanted => wanted.minute)))
+
+  // An intensity makes up for the shots of all of the dish's saved pictures.
+  claim if succeeds and student.saved_dish(state, id) is some(saved) {
+    count = if has_intensity(schedule) { saved.picture_count } else { 0 }
+    result == exposure.settle_all(schedule, student.shots(state, id, count))
+  }
+
+  dish = student.dish(state, id)
+  dish.check_schedule(schedule.map(wanted => wanted.minute)) catch refusal { fail explain(refusal) }
+
+  // Without an intensity, the earlier shots make no difference, so they aren't read.
+  count = if has_intensity(schedule) { dish.picture_count } else { 0 }
+  exposure.settle_all(schedule, student.shots(state, id, count))
 }
 
 pub data TakenPictures is Json { pictures: List<PictureView> }
@@ -85,28 +106,39 @@ pub fn take_pictures(
   edit state: State,
   student: Student,
   id: Str,
-  schedule: [WantedShot],
+  shots: [Shot],
   seeds: [u64],
 ) -> TakenPictures {
-  claim if fails { has_not_looked() and exposure.settle_all never called }
-  claim if succeeds { result.pictures.size == schedule.size }
+  claim if fails { has_not_looked() }
+  claim if succeeds { result.pictures.size == shots.size }
   claim if succeeds {
     every shown in result.pictures { is_saved(shown, state, student, id) }
   }
 
-  // The shots that light the dish are the ones that its pictures report.
+  // The dish counts just the pictures that are added, as `State.rules` asks.
   claim if succeeds {
-    last Dish.take_pictures(_, taken, _) returned _
-      and every at, shown in result.pictures { shown.shot == taken[at] }
+    student.saved_dish(old state, id) is some(was)
+      and student.saved_dish(state, id) is some(saved)
+      and saved.picture_count == was.picture_count + shots.size
+      and every key: (Text, Text, Int) {
+        if key.0 == student.id()
+            and key.1 == id
+            and was.picture_count < key.2 <= saved.picture_count {
+          state.pictures.row(key) is not none
+        } else {
+          identical(state.pictures.row(key), (old state).pictures.row(key))
+        }
+      }
+  }
+
+  // The shots that light the dish are the ones that its pictures report.
+  claim before Dish.take_pictures(_, taken, _) { taken == shots }
+  claim if succeeds {
+    every at, shown in result.pictures { shown.shot == shots[at] }
   }
 
   var dish = student.dish(state, id)
-
-  // Settling a long schedule holds up every other write, so one that's refused mustn't get that
-  // far.
-  dish.check_schedule(schedule.map(wanted => wanted.minute)) catch refusal { fail explain(refusal) }
   first = dish.picture_count + 1
-  shots = exposure.settle_all(schedule, shots_to_make_up_for(state, student, id, schedule))
   pictures = dish.take_pictures(shots, seeds) catch refusal { fail explain(refusal) }
   state.dishes.put(student.key(id), Private(student.id(), dish))
   for at, picture in pictures {

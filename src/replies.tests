@@ -8,7 +8,8 @@ fn played(seed: u64, schedule: [WantedShot]) -> (List<PictureView>, Dish) {
   var state = State {}, sent = List<PictureView>()
   _ = start_dish(edit state, student, "d", seed)
   for at, wanted in schedule {
-    sent += take_pictures(edit state, student, "d", [wanted], [u64(at)]).pictures
+    shots = settle_schedule(state, student, "d", [wanted])
+    sent += take_pictures(edit state, student, "d", shots, [u64(at)]).pictures
   }
 
   (sent, student.dish(state, "d"))

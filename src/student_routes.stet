@@ -63,8 +63,17 @@ fn take_pictures(
       last fresh_seeds returned drawn and drawn == seeds
     }
 
-    seeds = fresh_seeds(schedule.shots.size)
-    Created(replies.take_pictures(edit state, writer_for(tx), id, schedule.shots, seeds)).respond()
+    claim before replies.take_pictures(_, _, _, shots, _) {
+      last replies.settle_schedule(_, _, _, wanted) returned settled
+        and wanted == schedule.shots
+        and settled == shots
+    }
+
+    student = writer_for(tx)
+    shots = replies.settle_schedule(state, student, id, schedule.shots)
+    prove shots.size >= 1
+    Created(replies.take_pictures(edit state, student, id, shots, fresh_seeds(shots.size)))
+      .respond()
   })
 }
 
