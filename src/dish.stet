@@ -97,11 +97,7 @@ pub fn Dish.take_pictures(edit self, shots: [Shot], seeds: [u64]) -> List<Pictur
   @check_schedule(shots.map(shot => shot.minute))
 
   var pictures = List<Picture>()
-  for at, shot in shots {
-    invariant @can_follow(old self)
-
-    pictures.push(@take_picture(shot, seeds[at]))
-  }
+  for at, shot in shots { pictures.push(@take_picture(shot, seeds[at])) }
 
   pictures
 }

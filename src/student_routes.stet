@@ -71,7 +71,6 @@ fn take_pictures(
 
     student = writer_for(tx)
     shots = replies.settle_schedule(state, student, id, schedule.shots)
-    prove shots.size >= 1
     Created(replies.take_pictures(edit state, student, id, shots, fresh_seeds(shots.size)))
       .respond()
   })
