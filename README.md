@@ -53,8 +53,9 @@ tree. Any dish can be played through the routes too:
 on its own clock. In the dark a cell wanders about 15 µm in an hour, swells from 12 to 24 µm, and
 divides after 16 to 24 hours.
 
-**A shot** has a minute, an area, and either a brightness from 1 to 100 or an intensity (below). Send
-one at a time or many at once, in order of time. Several may share a minute. Each returns spots such as
+**A shot** has a minute, an area, and either a brightness from 1 to 100 or an intensity (below).
+Send one at a time or many at once, in order of time. Several may share a minute. Each returns spots
+such as
 `{"label": "p2s5", "x": 412, "y": 630, "intensity": 84, "size": 13}`, which is picture 2's fifth spot
 from the top.
 - A fresh cell's intensity is 5 times the brightness, give or take 30. Under 50, it's missed.
@@ -149,6 +150,11 @@ header with a schedule, so that a retry within a day spends no more light. An er
   adds to its dose, and leaves every other cell exactly as it was. A dose slows growth, by 40% at
   most. Passing time neither fades a cell nor adds to its dose, and no daughter has more dye than her
   mother. That an unlit family then lives just as it would have in the dark is only tested.
+- **Shots by intensity.** One lights the cells as any shot does, at the brightness that its picture
+  reports. That's the lowest that gives the estimated dye the intensity, or else 100, and it follows
+  from the shots of the dish's saved pictures and those before it in the schedule. A shot that gives
+  a brightness keeps it. The estimate itself is only tested: that it's every cell's real dye after
+  shots of the whole dish, and the mean that's described above after others.
 - **Spots.** Each is recorded as faint debris, or against a cell that was in the area at that minute
   and has its place, intensity and size, within the noise. No cell makes two spots, and none is missed
   if its intensity before noise is 80 or more. Where two cells both fit a spot, that it's recorded
@@ -180,10 +186,10 @@ header with a schedule, so that a retry within a day spends no more light. An er
   the server holds a code's SHA-256, that check passes only a `code` with the same hash. Nothing is
   served until the step that applies `SHUT_OUT` and `LET_IN` has succeeded, and no other lets an
   account back in. Reading those three settings, and what that step does with them, are only tested.
-- **On the page,** a series' shots have its area, brightness and spacing, and the last is at the
-  minute that the forecast works out. Adding a link puts it last, unless it's already listed or
-  there are 2,000, and removing one keeps the others in order. Reading the fields, keeping the links
-  and drawing any of it are only tested.
+- **On the page,** a series' shots have its area, spacing and brightness or intensity, and the last
+  is at the minute that the forecast works out. Adding a link puts it last, unless it's already
+  listed or there are 2,000, and removing one keeps the others in order. Reading the fields, the
+  rest of the forecast, keeping the links and drawing any of it are only tested.
 
 The proofs take the server library's word for how it stores rows, and are about calls that don't
 panic. They stop at the values that a handler gives it, so signing in and JSON are only tested.

@@ -9,10 +9,10 @@ import web
 data Login is Json { name: Text, password: Text }
 data Session is Json { token: Text }
 data Area { x: Int, y: Int, width: Int, height: Int }
-data Shot { minute: Int, area: Area, brightness: Int }
+data Shot { minute: Int, area: Area, brightness: Int? = none, intensity: Int? = none }
 data Schedule is Json { shots: List<Shot> }
 data Spot { label: Text }
-data Picture { spots: List<Spot> }
+data Picture { shot: Shot, spots: List<Spot> }
 data Pictures is Json { pictures: List<Picture> }
 data Link { parent: Text, child: Text }
 data Answer is Json { links: List<Link> }
@@ -56,6 +56,14 @@ fn longest_schedule() -> Schedule {
   Schedule { shots }
 }
 
+// The most work that choosing brightnesses can take, since every shot has to count all before it.
+fn longest_by_intensity() -> Schedule {
+  area = Area { x: 0, y: 0, width: 1_000, height: 1_000 }
+  Schedule {
+    shots: List.filled_by(most_pictures, i => Shot { minute: 4 * i, area, intensity: 50 }),
+  }
+}
+
 fn main() {
   url = settings.url("URL") else panic("URL isn't set")
   var api = web.Client { site: web.site(url) }, server = start()
@@ -72,6 +80,14 @@ fn main() {
 
   score = api.post_json<Scored>("/dishes/{id}/submission", json.encode(Answer { links })).score
   if score.correct + score.wrong + score.repeats != most_links { panic("a link wasn't scored") }
+
+  other_id = api.post_json<Dish>("/dishes", `{}`).id
+  steady =
+    api.post_json<Pictures>("/dishes/{other_id}/pictures", json.encode(longest_by_intensity()))
+  used = steady.pictures.filter_map(picture => picture.shot.brightness)
+  if used.size != most_pictures or used[0] != 10 or used.last() != 100 or not used.is_sorted() {
+    panic("the brightness didn't rise from 10 to 100")
+  }
 
   // The round is really on the disk.
   _ = exec.stop(server, :kill, 0s)
