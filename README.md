@@ -55,9 +55,8 @@ divides after 16 to 24 hours.
 
 **A shot** has a minute, an area, and either a brightness from 1 to 100 or an intensity (below).
 Send one at a time or many at once, in order of time. Several may share a minute. Each returns spots
-such as
-`{"label": "p2s5", "x": 412, "y": 630, "intensity": 84, "size": 13}`, which is picture 2's fifth spot
-from the top.
+such as `{"label": "p2s5", "x": 412, "y": 630, "intensity": 84, "size": 13}`, which is picture 2's
+fifth spot from the top.
 - A fresh cell's intensity is 5 times the brightness, give or take 30. Under 50, it's missed.
 - Positions are less exact in wide pictures and for faint spots. Each way, they're off by up to
   1 + the area's longer side / 125 + 300 / intensity µm. Sizes are off by up to 2 µm.
@@ -79,8 +78,7 @@ or neither, gets 400 `bad_request`.
 **A link** says that one spot's cell is the mother of another's. Its verdict is `correct`, `wrong`,
 or `repeat` if an earlier link named the same two cells. Submitting ends the round and runs the dish
 to its last minute, and each true link that's left unclaimed is `missed`. The score is
-2 × correct / (2 × correct + wrong + missed). Intensity 80 every 180 minutes is a good
-start.
+2 × correct / (2 × correct + wrong + missed). Intensity 80 every 180 minutes is a good start.
 
 ## Who gets in
 

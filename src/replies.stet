@@ -66,10 +66,6 @@ spec fn has_not_looked() -> Bool {
     and scoring.mark never called
 }
 
-fn has_intensity(schedule: [WantedShot]) -> Bool {
-  schedule.any(wanted => wanted.intensity is not none)
-}
-
 // The shots that a schedule would take in this dish, which are for `take_pictures`.
 pub fn settle_schedule(
   state: State,
@@ -87,7 +83,8 @@ pub fn settle_schedule(
 
   // An intensity makes up for the shots of all of the dish's saved pictures.
   claim if succeeds and student.saved_dish(state, id) is some(saved) {
-    count = if has_intensity(schedule) { saved.picture_count } else { 0 }
+    is_all_by_brightness = every wanted in schedule { wanted.brightness is not none }
+    count = if is_all_by_brightness { 0 } else { saved.picture_count }
     result == exposure.settle_all(schedule, student.shots(state, id, count))
   }
 
@@ -95,7 +92,8 @@ pub fn settle_schedule(
   dish.check_schedule(schedule.map(wanted => wanted.minute)) catch refusal { fail explain(refusal) }
 
   // Without an intensity, the earlier shots make no difference, so they aren't read.
-  count = if has_intensity(schedule) { dish.picture_count } else { 0 }
+  has_intensity = schedule.any(wanted => wanted.intensity is not none)
+  count = if has_intensity { dish.picture_count } else { 0 }
   exposure.settle_all(schedule, student.shots(state, id, count))
 }
 
