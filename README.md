@@ -145,52 +145,55 @@ header with a schedule, so that a retry within a day spends no more light. An er
 
 **Proved**
 - **Light.** A picture fades each cell that's inside its area at that minute by the amount above,
-  adds to its dose, and leaves every other cell exactly as it was. A dose slows growth, by 40% at
-  most. Passing time neither fades a cell nor adds to its dose, and no daughter has more dye than her
-  mother. That an unlit family then lives just as it would have in the dark is only tested.
-- **Shots by intensity.** One lights the cells as any shot does, at the brightness that its picture
-  reports. That's the lowest that gives the estimated dye the intensity, or else 100, and it follows
-  from the shots of the dish's saved pictures and those before it in the schedule. A shot that gives
-  a brightness keeps it. The estimate itself is only tested: that it's every cell's real dye after
-  shots of the whole dish, and the mean that's described above after others.
-- **Spots.** Each is recorded as faint debris, or against a cell that was in the area at that minute
-  and has its place, intensity and size, within the noise. No cell makes two spots, and none is missed
+  adds to its dose of light, and leaves every other cell exactly as it was. A dose slows growth, by
+  40% at most. Passing time neither fades a cell nor adds to its dose, and no daughter has more dye
+  than her mother. That an unlit family then lives just as it would have in the dark is only tested.
+- **Shots by intensity.** Such a shot lights the cells as any shot does, at the brightness that its
+  picture reports. That brightness is the lowest that's enough for the estimated dye, or else 100, and
+  the estimate uses only the dish's earlier shots. A shot that gives a brightness keeps it. Working
+  out the estimate is only tested, including that it's exact after shots of the whole dish.
+- **Spots.** Each is either faint debris, or a cell that was in the area at that minute, with that
+  cell's place, intensity and size, give or take the noise. No cell makes two spots, and none is missed
   if its intensity before noise is 80 or more. Where two cells both fit a spot, that it's recorded
   against the right one is only tested.
 - **Labels.** Spots are listed in order of their visible measurements, and a label is only the
   picture's number and the spot's place in that list. That ties fall at random is only tested.
-- **Identity stays hidden.** Changing what's behind a picture's spots changes nothing that its
-  student is sent by any `/dishes` route, refusals included, until that dish's submission is accepted.
-  That the handlers add nothing to those replies is only tested. No reply gives the cells' true
-  places either, but that isn't proved.
+- **Identity stays hidden.** Until a dish is submitted, no reply or refusal from a `/dishes` route
+  tells its student which cell made a spot, beyond the spot's own measurements. No reply gives the
+  cells' true places either, but that isn't proved.
 - **No free looks.** A dish in play takes any schedule that runs forward in time and is within its
-  limit of pictures. When it refuses a schedule or a submission, it hasn't grown, lit, pictured or
-  scored any cell, or looked behind any spot, so a student can't time that work for free. Nothing
-  else about timing is proved, and a server with no room to save may refuse after doing the work.
+  limit of pictures. It refuses a schedule or a submission before doing any work on its cells, so
+  timing a refusal can't reveal that work. Nothing else about timing is proved, and a server with no
+  room to save may refuse after doing the work.
 - **Scores.** Each picture that a student is sent is saved under the number in its labels. Links
   between a dish's own spots are accepted once, and traced through its saved pictures to its own
   cells. Each gets one verdict: a pair of cells is judged against the true tree the first time that
   it's named, and is a repeat after that. Correct and missed links add up to the true ones, and the
-  score follows the formula above. The student and the instructor are shown those verdicts and that
-  score, and the instructor is shown each cell's real lifetime and its mother's name. That no two
-  cells share a name is only tested.
+  score follows the formula above. The student's submission and the instructor's comparison show
+  those verdicts and that score. The comparison also shows each cell's real lifetime and its mother's
+  name. That no two cells share a name is only tested, and so is the score wherever else it's shown,
+  as in the instructor's list of results.
 - **Nothing is taken back,** by any route. Students change only their own dishes. A dish is never
-  removed, rewound, given another colony, given back its dye, or changed once submitted. Its pictures
-  are just those that it counts, and are never changed or removed. These are also checked at every
+  removed, rewound, given other cells, given back its dye, or changed once submitted. A picture is
+  never changed or removed, and a dish's count of pictures is right. These are also checked at every
   save. A dish refuses a picture in its past, and gives out its true tree only once it's submitted.
-- **Seeds.** The routes give each new dish, and each picture's noise, a fresh seed from the system's
-  random bytes. That dishes and pictures then differ is only tested.
-- **Getting in.** No route but `POST /join` makes an account, and only after the code's check. While
-  the server holds a code's SHA-256, that check passes only a `code` with the same hash. Nothing is
-  served until the step that applies `SHUT_OUT` and `LET_IN` has succeeded, and no other lets an
-  account back in. Reading those three settings, and what that step does with them, are only tested.
+- **Chance.** A fresh seed is drawn from the system's random bytes for each new dish, and for each
+  picture's noise. That each then uses its seed, so that dishes and pictures differ, is only tested.
+- **Getting in.** No route but `POST /join` makes an account, and it checks the code first. Once the
+  server has read `JOIN_CODE`, only that code passes, as judged by its SHA-256. Nothing is served
+  until `SHUT_OUT` and `LET_IN` have been dealt with, and no route lets an account back in. Reading
+  those three settings, and shutting out or letting in the right account, are only tested.
 - **On the page,** a series' shots have its area, spacing and brightness or intensity, and the last
   is at the minute that the forecast works out. Adding a link puts it last, unless it's already
   listed or there are 2,000, and removing one keeps the others in order. Reading the fields, the
-  rest of the forecast, keeping the links and drawing any of it are only tested.
+  rest of the forecast, and keeping, sending or drawing any of it are only tested.
 
-The proofs take the server library's word for how it stores rows, and are about calls that don't
-panic. They stop at the values that a handler gives it, so signing in and JSON are only tested.
+**Where those proofs stop**
+- The rules on light and spots, by brightness or by intensity, are proved for one picture at a time.
+  That a schedule's fading and slowing then stay in the saved dish is only tested.
+- Signing in, reading a request and writing its reply are only tested. That includes handing over all
+  of a submission's links to be scored, and adding nothing to a reply.
+- The proofs trust the server library to store rows, and say nothing of a request that panics.
 
 **Checked by the compiler:** only the code that scores and compares can look up what a spot was,
 only src/replies.stet can photograph or submit a dish, and stored rows are read only through
@@ -213,3 +216,4 @@ and that sparing schedules score best.
 dead tokens, the next student at the same browser, and the limits. Their simulated browser has no
 layout, so **the page's appearance, and pressing or dragging on a picture of a dish in play, haven't
 been tried.** A drag's arithmetic is tested, and so is clicking a spot in a submitted dish.
+REVIEWS.md has a case that they miss, in which the page spends light twice after a late request.
