@@ -84,3 +84,69 @@ src/main.tests, so README now calls those parts only tested.
 - Every picture's noise has the same seed.
 - A dish's summary, and the lists of dishes and results, show every score as 100.
 - The submission's route scores only the first half of the links that it's sent.
+
+## 2027-01-08, a second review, of 5769f67
+
+One more bug, on the page. None was found in the routes. The code hasn't changed since the first
+review, so its bug and its questions are still open.
+
+### Bug: the page says "That was saved" of shots and submissions that weren't
+It takes only being offline, or a server that's down. Each case was seen in a scene with the real
+server, in a dish that had two pictures and one unsubmitted link.
+1. Ann's browser goes offline (`set_network(:offline)`).
+2. She presses "Submit…" and "Submit for good", or else "Take the shots", and waits five seconds.
+
+*Right:* the page says only that it failed, since nothing reached the server. "Start a new dish" does
+that, and its notice is just "This page couldn't be brought up to date."
+
+*It did:* it showed two alerts that contradict each other, and both were still there after ten minutes.
+- "The server can't be reached. Please try again."
+- "**That was saved,** but this page couldn't be brought up to date. It will keep trying."
+
+Nothing was saved, then or once the network was back: the dish had two pictures and no score. A student
+who believes the second alert leaves without having handed in her dish.
+
+Both buttons show the same false notice in two other cases:
+- With the server killed, it's beside "No reply came, so the dish may not be submitted", or the
+  shots' own "No reply came".
+- With the server's disk full and her reads failing, it's beside "The server is too full or busy".
+
+### For the owner to decide
+These aren't counted as bugs.
+1. **She can confirm one list of links and be shown the score of another, with no warning.** Ann
+   submits one link, and the request is held for a minute. Told that it's safe to submit again, she
+   replaces that link with two others, and confirms "Submit 2 links?" after the first has arrived. If
+   this request or its reply is lost, the page shows the first list's score, and no alert. The same
+   happens after one lost reply if the dish was submitted from elsewhere. With a reply, she's told that
+   it was already submitted. Should the page always say when the scored links aren't those she confirmed?
+2. **A window can drop "No reply came" without showing the picture.** With a dish open in windows A and
+   B, A's shot is held for a minute, and A offers "Try again". The shot arrives, and B is hidden and
+   shown, and says "Took 1 picture." A's warning goes, but five minutes later A still showed the old
+   pictures and no message, and pressing there took another. Is telling her in B enough?
+3. **Leaving a dish while a request is on its way hides its failure.** She sends a shot that's in the
+   past, and presses "My dishes" or Back before its slow refusal comes. Nothing says that it was
+   refused, even when she returns. Nor is she told of a lost submission after Back. Should she be?
+4. **Timing refusals tells roughly how many cells a dish has.** README leaves this unproved, but rule 8
+   says "no look at my cells, even if I time it". Twenty dishes were run to minute 4,320 by a shot that
+   lit no cell, and each was sent 30,000 to 45,000 `in_the_past` and as many `unknown_spot` requests, over
+   loopback. Each living cell added about 10 ns. The correlation with the true counts, of 53 to 78, was
+   0.8 in one run and 0.5 in another, and it was 0.4 at most at minute 2,000. That's no help with a
+   link. Should rule 8 allow it?
+5. **On a full 64 MB server nobody can log in,** not even an instructor, or after a restart. A login
+   and a change of password get 503, while tokens, logging out and `SHUT_OUT` still work. A full 256 MB
+   server did allow both. README says only that saving stops. Should it name a least amount of memory?
+
+### What was tried
+- **Older data.** Thirty dishes each were saved by the builds of fbbd43b and f2629cd. In this one they
+  gave the same replies, kept their tokens and idempotency keys, took the right brightness for an
+  intensity, and went on to live just as they did in the old build.
+- **The instructor's view.** In 190 random rounds, each cell's dose, dye and outcome matched a separate
+  model, each sighting was within its cell's life, and the drawing had the right counts and bounds.
+- **A class at once.** 120 students joined and logged in from one address. Sixty sent 1,000-shot
+  schedules through two kills and a SIGTERM, and all 1,231 that were answered were kept exactly. The
+  slowest took 2.2 seconds. Also a 201st dish, odd new passwords, and taken or faulty instructor settings.
+- **The page, in scenes.** A slow, full or failing disk; a restart between tries; logging out offline
+  or late; a student after an instructor, with Back and a hidden tab; two accounts in two windows; and
+  keys in a field, in the question about submitting, and held down on "Remove".
+- **Not tried.** There's still no real browser, so no dragging or double click on "Remove". As its
+  issue asked, this review didn't check what README calls proved.
