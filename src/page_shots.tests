@@ -1,31 +1,14 @@
 // Taking pictures on the page.
-import test_tabs { BrowserTab, css, open_tab, role, wait }
-import server/scenarios { TestClient }
+import test_tabs { css, open_tab, role, wait }
+import server/scenarios
 import ./page_steps {
-  joined, log_in, new_dish, password, photograph, play, refusals, saved_pictures, shown_numbers,
-  visit_as,
+  at_new_dish, brightnesses, count, fill, joined, log_in, password, photograph, play, refusals,
+  saved_pictures, shown_numbers, take_shots, visit_as,
 }
 import ../share/stage { Area, whole_dish }
 import ../share/wire { Shot }
 
 with scenarios, test_tabs
-
-const take_shots = "Take the shots"
-
-// Ann, at a new dish of hers.
-fn at_new_dish(scene: fn(TestClient, Text, BrowserTab)) {
-  play(() => {
-    ann = joined("ann")
-    id = new_dish(ann)
-    scene(ann, id, visit_as("ann", "/dish/{id}"))
-  })
-}
-
-fn count(student: TestClient, id: Str) -> Int { student.get("/dishes/{id}").int_at("pictures") }
-
-fn fill(tab: BrowserTab, entries: [(Str, Str)]) {
-  for (field, text) in entries { tab.type(field, text) }
-}
 
 test "a series is forecast, and is taken whole or not at all" {
   at_new_dish((ann, id, tab) => {
@@ -64,10 +47,6 @@ test "a series is forecast, and is taken whole or not at all" {
     tab.click(take_shots)
     expect count(ann, id) == 26 and shown_numbers(tab) == [25, 26]
   })
-}
-
-fn brightnesses(student: TestClient, id: Str) -> List<Int> {
-  saved_pictures(student, id).map(picture => picture.shot.brightness)
 }
 
 test "the page advises intensity 80, starts at it, and forecasts the brightnesses that are used" {

@@ -88,3 +88,24 @@ pub fn at_pictured_dish(scene: fn(TestClient, Text, BrowserTab)) {
     scene(ann, id, visit_as("ann", "/dish/{id}"))
   })
 }
+
+pub const take_shots = "Take the shots"
+
+// Ann, at a new dish of hers.
+pub fn at_new_dish(scene: fn(TestClient, Text, BrowserTab)) {
+  play(() => {
+    ann = joined("ann")
+    id = new_dish(ann)
+    scene(ann, id, visit_as("ann", "/dish/{id}"))
+  })
+}
+
+pub fn count(student: TestClient, id: Str) -> Int { student.get("/dishes/{id}").int_at("pictures") }
+
+pub fn fill(tab: BrowserTab, entries: [(Str, Str)]) {
+  for (field, text) in entries { tab.type(field, text) }
+}
+
+pub fn brightnesses(student: TestClient, id: Str) -> List<Int> {
+  saved_pictures(student, id).map(picture => picture.shot.brightness)
+}
