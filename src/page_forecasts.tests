@@ -2,7 +2,8 @@
 import test_tabs { css, open_tab, wait }
 import server/scenarios
 import ./page_steps {
-  at_new_dish, brightnesses, count, fill, log_in, photograph, refusals, shown_numbers, take_shots,
+  at_new_dish, brightnesses, count, Fault, fill, log_in, photograph, refusals, set_fault,
+  shown_numbers, take_shots, try_again_if_offered,
 }
 
 with scenarios, test_tabs
@@ -59,5 +60,55 @@ test "a late series that a full browser has forgotten isn't taken after the next
     tab.click(take_shots)
     wait(2m)
     expect count(ann, id) == 1
+  })
+}
+
+// The first two are in one browser.
+type Window = Int where 0 <= it <= 2
+
+type Step =
+  | press(Window, Fault)
+  | try_again(Window, Fault)
+  | reload(Window)
+  | fill_storage(Window)
+  | script_takes_one
+
+type Steps = List<Step> where it.size <= 6
+
+test "whatever happens, a press's picture comes right after those that its window showed" (
+  steps: Steps,
+) {
+  set_time_limit(120s)
+  at_new_dish((ann, id, first) => {
+    tabs = [first, open_tab("/dish/{id}", browser: "ann"), open_tab("/dish/{id}", browser: "phone")]
+    log_in(tabs[2], "ann")
+
+    // Each press has a brightness of its own, by which its picture is known.
+    var shown_at_press = Map<Int, Int>()
+    for step in steps + [:press(0, :no_fault)] {
+      match step {
+        :press(window, fault) => {
+          (tab, brightness) = (tabs[window], shown_at_press.size + 1)
+          fill(tab, [("Take by", "brightness"), ("Brightness", "{brightness}")])
+          shown_at_press[brightness] = shown_numbers(tab).last() else 0
+          set_fault(tab, fault)
+          tab.press_in("Shots", "enter")
+        }
+        :try_again(window, fault) => {
+          set_fault(tabs[window], fault)
+          try_again_if_offered(tabs[window])
+        }
+        :reload(window) => tabs[window].reload()
+        :fill_storage(window) => tabs[window].set_storage_full(true)
+        :script_takes_one => photograph(ann, id, [0], 100)
+      }
+
+      wait(28s)
+    }
+
+    wait(2m)
+    for at, brightness in brightnesses(ann, id) {
+      expect brightness == 100 or shown_at_press[brightness] == at
+    }
   })
 }

@@ -109,3 +109,25 @@ pub fn fill(tab: BrowserTab, entries: [(Str, Str)]) {
 pub fn brightnesses(student: TestClient, id: Str) -> List<Int> {
   saved_pictures(student, id).map(picture => picture.shot.brightness)
 }
+
+// What can become of one write.
+pub type Fault = no_fault | lost_request | lost_reply | late_request | late_reply | repeat
+
+// The page gives up on a request long before a late one ends, which takes a minute.
+pub fn set_fault(tab: BrowserTab, fault: Fault) {
+  tab.set_network(
+    mode: match fault {
+      :no_fault => :ok
+      :lost_request => :lost_request(1)
+      :lost_reply => :lost_reply(1)
+      :late_request => :late_request(60s)
+      :late_reply => :late_reply(60s)
+      :repeat => :repeat(60s)
+    },
+    optional: true,
+  )
+}
+
+pub fn try_again_if_offered(tab: BrowserTab) {
+  if tab.is_visible(role(:button, "Try again")) { tab.click("Try again") }
+}
