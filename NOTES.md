@@ -25,6 +25,8 @@ None.
     student, even one who uses the same browser after me.
 15. A shot by intensity lights my cells exactly as a shot at the brightness that its picture reports
     would.
+16. The page never spends my light on a dish that has gained pictures since the forecast that I
+    pressed on.
 
 ## Other rules
 - A student names a cell by any spot that showed it. A link to a grandmother, or to the same cell, is
@@ -42,6 +44,8 @@ None.
   cells, or it would tell a student about them (rule 2). So it's an estimate after any shot of a
   smaller area, even one that happened to light every cell or none.
 - A `brightness` or an `intensity` that's null counts as left out.
+- A schedule with the wrong `pictures_before` gets `dish_changed`, even if it's also in the past or
+  too long. A submitted dish still gets `already_submitted`.
 - At the minute of a division, the daughters are there and the mother is gone.
 - Cells never die, leave the dish or hide each other. Light can't stop them from dividing, so
   scorching a dish to leave less to find doesn't beat a sparing schedule.
@@ -77,7 +81,8 @@ None.
 - While it isn't known whether a series was taken, that dish takes no other from that browser. Trying
   again sends the same series, even after a reload or a new login.
 - A second press with the same entries, within 0.8 seconds of the first, takes nothing.
-- The shots' entries stay after they're taken, and through a reload or a dead token, but not a logout.
+- The shots' entries stay after they're taken or refused, and through a reload or a dead token, but
+  not a logout.
 - The form keeps both a brightness and an intensity, and reads only the one that's chosen. Entries
   that were kept before it had the choice are still by brightness.
 - A series that would need a brightness of more than 100 can still be taken.

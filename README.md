@@ -22,7 +22,8 @@ Open http://127.0.0.1:8080/ in a browser. The page is inside the program, and ne
    fades. A series can be taken by a fixed brightness instead. For a smaller area, type it or drag
    across a picture. The page first gives the last shot's minute and the dye that a cell would keep.
    For an intensity, it gives the first and last shots' brightness too, and says if any would need
-   more than 100.
+   more than 100. If the dish gains pictures from elsewhere before your series arrives, none of it is
+   taken. The page says so, and shows the new pictures and forecast for another press.
 3. **Look.** Two pictures stand side by side, and the left and right arrow keys step both. Click a
    spot for its measurements, and click again for one that it overlaps, or pick it from the list
    below its picture. Zooming closes in on the chosen spot.
@@ -136,10 +137,11 @@ code can make several, and shutting them out frees nothing.
 | `GET /results/:id/tree` | an instructor | A page that draws the true tree with the claims on it |
 
 Lists take `limit`, and `from`, which is the `next` of the page before. Send an `Idempotency-Key`
-header with a schedule, so that a retry within a day spends no more light. An error is
-`{"error", "message"}`, and the game's own are `in_the_past`, `too_many_pictures`, `unknown_spot`,
-`already_submitted` and `not_submitted`. A student may have 200 dishes, each with 1,000 pictures and
-2,000 links.
+header with a schedule, so that a retry within a day spends no more light. A schedule that gives
+`pictures_before` beside its `shots` is taken only if the dish has just that many pictures, and
+otherwise gets 409 `dish_changed`. An error is `{"error", "message"}`, and the game's others are
+`in_the_past`, `too_many_pictures`, `unknown_spot`, `already_submitted` and `not_submitted`. A student
+may have 200 dishes, each with 1,000 pictures and 2,000 links.
 
 ## How sure it is
 

@@ -20,6 +20,8 @@
 // - Someone is served, or let back in, against the operator's settings: the claims below.
 // - Managing an account changes a dish or a role: `State.rules` and the limits in package.stet.
 // - The page spends light twice: the stored order and its key, in site/src/shot_form.stet.
+// - It spends light on a dish that has changed since its forecast: the order's `pictures_before`,
+//   and the claims on `replies.settle_schedule`.
 // - It submits other links than it listed: site/src/submitting.stet, and the limits in
 //   package.stet.
 // - It gives a cell away, or shows one student's work to the next: it has only these routes, and

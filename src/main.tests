@@ -153,6 +153,48 @@ test "schedules that are sent together are taken whole, one after the other" wit
   })
 }
 
+fn take_after(student: TestClient, dish: Str, pictures_before: Int, shots: [Text]) -> Reply {
+  body = "\{\"shots\":[{shots.join(",")}],\"pictures_before\":{pictures_before}}"
+  student.post("{dish}/pictures", body)
+}
+
+test "a schedule that says how many pictures come before it is taken only there" with scenarios {
+  with_server(() => {
+    ann = sign_up("ann")
+    dish = pictured_dish(ann)
+    for (pictures_before, minute) in [(0, 1_500), (1, 1_500), (3, 1_500), (1, 0)] {
+      expect outcome_of(take_after(ann, dish, pictures_before, [shot(minute)]))
+        == "409 dish_changed"
+    }
+
+    expect take_after(ann, dish, -1, [shot(1_500)]).status() == 400
+    expect outcome_of(take_after(ann, dish, 2, [shot(0)])) == "409 in_the_past"
+
+    // Its own picture doesn't stop a repeat from getting the first reply.
+    retrier = ann.with_header("idempotency-key", "k")
+    taken = take_after(retrier, dish, 2, [shot(1_500)])
+    expect taken.int_at("pictures.0.number") == 3
+    expect take_after(retrier, dish, 2, [shot(1_500)]).body == taken.body
+
+    expect submit(ann, dish, []).status() == 201
+    expect outcome_of(take_after(ann, dish, 2, [shot(4_320)])) == "409 already_submitted"
+    expect ann.get(dish).int_at("pictures") == 3
+  })
+}
+
+test "of schedules that are sent together for the same place, just one is taken" with scenarios {
+  with_server(() => {
+    ann = sign_up("ann")
+    dish = start_dish(ann)
+    replies = simulate(only: [], () => {
+      tasks.map_index(3, _ => take_after(ann, dish, 0, [shot(60), shot(60)]))
+    })
+
+    expect replies.map(reply => reply.status()).sorted() == [201, 409, 409]
+    expect ann.get(dish).int_at("pictures") == 2
+  })
+}
+
 test "whatever fails, a picture that was sent is kept, and a retry spends no more light"
     with scenarios {
   with_server(() => {

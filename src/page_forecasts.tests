@@ -112,3 +112,14 @@ test "whatever happens, a press's picture comes right after those that its windo
     }
   })
 }
+
+test "a series that an older page sent, without its place, is still taken just once" {
+  area = `{"x":0,"y":0,"width":1000,"height":1000}`
+  series = "\{\"first_minute\":5,\"count\":1,\"gap\":0,\"brightness\":30,\"area\":{area}}"
+  at_new_dish((ann, id, tab) => {
+    if each(false, true) { photograph(ann.with_header("idempotency-key", "k"), id, [5]) }
+    tab.store(:unsent, "order/{id}", "\{\"key\":\"k\",\"series\":{series},\"pictures_before\":0}")
+    tab.click("Try again")
+    expect count(ann, id) == 1 and tab.is_visible("Took 1 picture.") and refusals(tab) == []
+  })
+}

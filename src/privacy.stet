@@ -114,6 +114,7 @@ pub fn settling_hides_identity(
   swap: Swap,
   id: Str,
   schedule: [WantedShot],
+  pictures_before: Size?,
 ) -> ProofOnly<Bool> fails nothing {
   claim result
 
@@ -122,8 +123,8 @@ pub fn settling_hides_identity(
     student.saved_picture(state, id, number)?.shot == student.saved_picture(other, id, number)?.shot
   }
 
-  ours = outcome(() => replies.settle_schedule(state, student, id, schedule))
-  theirs = outcome(() => replies.settle_schedule(other, student, id, schedule))
+  ours = outcome(() => replies.settle_schedule(state, student, id, schedule, pictures_before))
+  theirs = outcome(() => replies.settle_schedule(other, student, id, schedule, pictures_before))
   prove identical(ours, theirs)
   proof_only(identical(ours, theirs))
 }

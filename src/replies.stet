@@ -66,12 +66,14 @@ spec fn has_not_looked() -> Bool {
     and scoring.mark never called
 }
 
-// The shots that a schedule would take in this dish, which are for `take_pictures`.
+// The shots that a schedule would take in this dish, which are for `take_pictures`. If it says how
+// many pictures come before it, it's only for a dish that has just that many.
 pub fn settle_schedule(
   state: State,
   student: Student,
   id: Str,
   schedule: [WantedShot],
+  pictures_before: Size?,
 ) -> List<Shot> {
   claim has_not_looked()
 
@@ -79,6 +81,7 @@ pub fn settle_schedule(
   claim if fails { exposure.settle_all never called }
   claim succeeds
     == (student.saved_dish(state, id) is some(saved)
+      and (pictures_before is none or pictures_before == saved.picture_count)
       and saved.can_take(schedule.map(wanted => wanted.minute)))
 
   // An intensity makes up for the shots of all of the dish's saved pictures.
@@ -89,6 +92,10 @@ pub fn settle_schedule(
   }
 
   dish = student.dish(state, id)
+  if dish.submission is none and pictures_before is some(seen) and seen != dish.picture_count {
+    fail error.conflict("the dish has another number of pictures", code: "dish_changed")
+  }
+
   dish.check_schedule(schedule.map(wanted => wanted.minute)) catch refusal { fail explain(refusal) }
 
   // Without an intensity, the earlier shots make no difference, so they aren't read.

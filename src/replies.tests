@@ -8,7 +8,7 @@ fn played(seed: u64, schedule: [WantedShot]) -> (List<PictureView>, Dish) {
   var state = State {}, sent = List<PictureView>()
   _ = start_dish(edit state, student, "d", seed)
   for at, wanted in schedule {
-    shots = settle_schedule(state, student, "d", [wanted])
+    shots = settle_schedule(state, student, "d", [wanted], none)
     sent += take_pictures(edit state, student, "d", shots, [u64(at)]).pictures
   }
 

@@ -50,7 +50,7 @@ fn show_dish(caller: SignedIn<Text>, request: Request, id: Str) -> DishView {
 }
 
 type Shots = List<WantedShot> where 1 <= it.size <= max_pictures
-data Schedule is Json { shots: Shots }
+data Schedule is Json { shots: Shots, pictures_before: Size? = none }
 
 fn take_pictures(
   caller: SignedIn<Text>,
@@ -64,13 +64,14 @@ fn take_pictures(
     }
 
     claim before replies.take_pictures(_, _, _, shots, _) {
-      last replies.settle_schedule(_, _, _, wanted) returned settled
+      last replies.settle_schedule(_, _, _, wanted, pictures_before) returned settled
         and wanted == schedule.shots
+        and pictures_before == schedule.pictures_before
         and settled == shots
     }
 
     student = writer_for(tx)
-    shots = replies.settle_schedule(state, student, id, schedule.shots)
+    shots = replies.settle_schedule(state, student, id, schedule.shots, schedule.pictures_before)
     Created(replies.take_pictures(edit state, student, id, shots, fresh_seeds(shots.size)))
       .respond()
   })

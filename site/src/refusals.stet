@@ -11,6 +11,8 @@ fn sentence(problem: Problem) -> Text {
     "taken" => "That name is taken. If it's yours, log in."
     "not_found" => "That dish wasn't found."
     "in_the_past" => "The dish is already past that minute, and time only runs forward."
+    "dish_changed" => "The dish has changed since that forecast, so no shots were taken. "
+      + "Check its new pictures and forecast before you press again."
     "too_many_pictures" => "That's too many shots, since a dish can have only 1,000 pictures."
     "already_submitted" => "This dish has already been submitted, so it can't be changed."
     "not_submitted" => "That dish hasn't been submitted, so its true tree can't be shown yet."

@@ -148,6 +148,7 @@ pub fn Entries.series(self) -> Series {
 }
 
 // One request for a series. Every try of it has the same key, so the server takes it at most once.
+// It does that only while the dish has just the pictures that the forecast counted.
 pub data Order is Json { key: Text, series: Series, pictures_before: Size }
 
 // Whether a dish's pictures show that the order was carried out. Someone may have taken others just

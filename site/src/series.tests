@@ -112,8 +112,7 @@ test "an order by intensity is found by the brightnesses that it would have got 
 
 data Sent is Json { shots: List<WantedShot> }
 
-// The server refuses a key that comes again with another body.
-test "an order that the page stored before it had intensities is sent just as it was" {
+test "an order that the page stored before it had intensities has the same shots" {
   area = `{"x":0,"y":0,"width":1000,"height":1000}`
   series = "\{\"first_minute\":5,\"count\":1,\"gap\":0,\"brightness\":30,\"area\":{area}}"
   order = json.decode<Order>("\{\"key\":\"k\",\"series\":{series},\"pictures_before\":0}")

@@ -90,6 +90,8 @@ pub view ShotForm(round: Round, entries: Entries, on.enter: Entries) {
       return
     }
 
+    // Until they're entered, the first entries follow the dish's minute, which may have moved on.
+    on.enter(entries)
     order = Order { key: page.uuid(), series, pictures_before: round.pictures.size }
     @unsettled.set(order)
     send(order, true)

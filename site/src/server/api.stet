@@ -34,7 +34,7 @@ port Routes at "/" {
   dish(id: Str) -> DishView at "GET /dishes/{id}"
   pictures(id: Str, from: Str) -> PicturePage at "GET /dishes/{id}/pictures?limit=200"
 
-  take_pictures(header idempotency_key: Str, id: Str, shots: List<WantedShot>)
+  take_pictures(header idempotency_key: Str, id: Str, shots: List<WantedShot>, pictures_before: Int)
     at "POST /dishes/{id}/pictures"
 
   submit(id: Str, links: List<Link>) at "POST /dishes/{id}/submission"
@@ -111,7 +111,14 @@ export mutation take_pictures(id: Text, order: Order, is_first_try: Bool) -> Fat
   // The server forgets a key after a day, so look before sending it again.
   if not is_first_try and order.is_among(await all_pictures(id)) { return :done }
 
-  await Routes.take_pictures(order.key, id, order.series.shots()) catch error {
+  await Routes.take_pictures(
+    order.key,
+    id,
+    order.series.shots(),
+    order.pictures_before,
+  ) catch error {
+    // An older page sent this order without `pictures_before`. Only a save uses up a key.
+    if explained(error).code == "key_reused" { return :done }
     return fate_of(explained(error))
   }
 
