@@ -2,14 +2,11 @@
 import test_tabs { css, open_tab, wait }
 import server/scenarios
 import ./page_steps {
-  at_new_dish, brightnesses, count, Fault, fill, log_in, photograph, refusals, set_fault,
-  shown_numbers, take_shots, try_again_if_offered,
+  at_new_dish, brightnesses, count, dish_changed, Fault, fill, log_in, photograph, refusals,
+  set_fault, shown_numbers, take_shots, try_again_if_offered,
 }
 
 with scenarios, test_tabs
-
-const dish_changed = "The dish has changed since that forecast, so no shots were taken. "
-  + "Check its new pictures and forecast before you press again."
 
 test "a series isn't taken on an old forecast, and she can press again on the new one" {
   (measure, old_forecast, new_forecast, used) = each(

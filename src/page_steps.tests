@@ -91,6 +91,9 @@ pub fn at_pictured_dish(scene: fn(TestClient, Text, BrowserTab)) {
 
 pub const take_shots = "Take the shots"
 
+pub const dish_changed = "The dish has changed since that forecast, so no shots were taken. "
+  + "Check its new pictures and forecast before you press again."
+
 // Ann, at a new dish of hers.
 pub fn at_new_dish(scene: fn(TestClient, Text, BrowserTab)) {
   play(() => {
