@@ -2,8 +2,8 @@
 import test_tabs { BrowserTab, css, open_tab, role, wait }
 import server/scenarios { move_clock }
 import ./page_steps {
-  at_new_dish, brightnesses, count, dish_changed, Fault, fill, log_in, refusals, set_fault,
-  shown_numbers, take_shots, try_again_if_offered,
+  at_new_dish, brightnesses, count, dish_changed, Fault, fill, log_in, password, photograph,
+  refusals, set_fault, shown_numbers, take_shots, try_again_if_offered,
 }
 
 with scenarios, test_tabs
@@ -91,5 +91,53 @@ test "after two days the page says that it can't find out, and lets her go on" {
     fill(tab, [("First minute", "540"), ("Shots", "1")])
     tab.click(take_shots)
     expect brightnesses(ann, id) == [16, 17, 18, 18] and refusals(tab) == []
+  })
+}
+
+// When a script takes a shot that's just like hers.
+type Twin = no_twin | before_her_press | after_her_press
+
+test "whatever becomes of a series, what the page says of it is true, and she can go on" {
+  set_time_limit(120s)
+  (fault, twin) = (each(Fault.all), each(Twin.all))
+  meanwhile = each("nothing", "reload", "new password", "two days")
+  at_new_dish((first_login, id, tab) => {
+    var ann = first_login, said = ""
+    fill(tab, [("Take by", "brightness"), ("Brightness", "30")])
+    if twin is :before_her_press { photograph(ann, id, [0]) }
+    set_fault(tab, fault)
+    tab.click(take_shots)
+
+    // This keeps the page from finding out at once.
+    tab.set_network(:lost_request(1_000), only: "POST /dishes", optional: true)
+    if twin is :after_her_press { photograph(ann, id, [0]) }
+    wait(90s)
+    said += tab.screen()
+    match meanwhile {
+      "new password" => {
+        body = "old_password={password}&new_password={password}"
+        ann = ann.with_login(ann.post("/password", body, :form))
+      }
+      "two days" => move_clock(48h)
+      else => {}
+    }
+
+    wait(5s)
+    tab.set_network(:ok)
+    if meanwhile != "nothing" { tab.reload() }
+    if meanwhile == "new password" { log_in(tab, "ann") }
+    try_again_if_offered(tab)
+    said += tab.screen()
+
+    hers = count(ann, id) - if twin is :no_twin { 0 } else { 1 }
+    (said_taken, said_not_taken) = (said.contains("Took 1 picture."), said.contains(dish_changed))
+    expect if hers == 1 { not said_not_taken } else { hers == 0 and not said_taken }
+    expect said_taken or said_not_taken or said.contains(too_late)
+    expect meanwhile == "two days" or not said.contains(too_late)
+
+    before = count(ann, id)
+    tab.reload()
+    tab.click(take_shots)
+    expect count(ann, id) == before + 1
   })
 }
