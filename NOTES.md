@@ -27,6 +27,7 @@ None.
     would.
 16. The page never spends my light on a dish that has gained pictures since the forecast that I
     pressed on.
+17. The page says that my series was taken only if it was.
 
 ## Other rules
 - A student names a cell by any spot that showed it. A link to a grandmother, or to the same cell, is
@@ -79,7 +80,8 @@ None.
 - Unsubmitted links are the same in each tab of a browser. If another tab changes them during the
   question about submitting, the question's number and the list change too.
 - While it isn't known whether a series was taken, that dish takes no other from that browser. Trying
-  again sends the same series, even after a reload or a new login.
+  again sends the same series, even after a reload or a new login. The page does that by itself when
+  it sees that the dish has gained pictures, since the series can't be taken any more.
 - A second press with the same entries, within 0.8 seconds of the first, takes nothing.
 - The shots' entries stay after they're taken or refused, and through a reload or a dead token, but
   not a logout.

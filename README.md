@@ -50,6 +50,12 @@ tree. Any dish can be played through the routes too:
     ida=$(curl -s $api/login --json '{"name": "ida", "password": "choose a long one"}' | field token)
     curl -s $api/results/$dish/tree --oauth2-bearer "$ida" > tmp/tree.html
 
+**If no reply comes to a series,** the page offers "Try again", which can't spend the light twice. It
+says that the series was taken only if the server says so of that very request, which the server
+remembers for a day. So if the dish has gained pictures, and it's 23 hours or more since the page read
+it for your forecast, the page may no longer find out whether they're that series. It then says so,
+shows the dish and lets you go on.
+
 **The dish** is 1,000 µm square, starts with six cells, and runs from minute 0 to 4,320 (three days)
 on its own clock. In the dark a cell wanders about 15 µm in an hour, swells from 12 to 24 µm, and
 divides after 16 to 24 hours.
@@ -218,4 +224,3 @@ and that sparing schedules score best.
 dead tokens, the next student at the same browser, and the limits. Their simulated browser has no
 layout, so **the page's appearance, and pressing or dragging on a picture of a dish in play, haven't
 been tried.** A drag's arithmetic is tested, and so is clicking a spot in a submitted dish.
-REVIEWS.md has a case that they miss, in which the page spends light twice after a late request.

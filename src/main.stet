@@ -22,6 +22,8 @@
 // - The page spends light twice: the stored order and its key, in site/src/shot_form.stet.
 // - It spends light on a dish that has changed since its forecast: the order's `pictures_before`,
 //   and the claims on `replies.settle_schedule`.
+// - It says that a series was taken when it wasn't: only the server's answer to that order's key
+//   counts, in site/src/server/api.stet.
 // - It submits other links than it listed: site/src/submitting.stet, and the limits in
 //   package.stet.
 // - It gives a cell away, or shows one student's work to the next: it has only these routes, and

@@ -36,6 +36,20 @@ test "another window's shot isn't taken for one that got no reply" {
   })
 }
 
+test "the window that she pressed in says how it ended, even if another found out first" {
+  at_new_dish((ann, id, tab) => {
+    photograph(ann, id, [0])
+    set_fault(tab, :late_request)
+    tab.click(take_shots)
+    other = open_tab("/dish/{id}", browser: "ann")
+    expect refusals(other).has(dish_changed) and refusals(tab) == []
+    wait(30s)
+    expect refusals(tab) == [dish_changed] and shown_numbers(tab) == [1]
+    wait(1m)
+    expect count(ann, id) == 1
+  })
+}
+
 test "a tab's own earlier shot isn't taken for one that got no reply" {
   at_new_dish((ann, id, tab) => {
     tab.set_network(:lost_request(1_000), only: "GET /dishes")
@@ -78,8 +92,10 @@ test "after two days the page says that it can't find out, and lets her go on" {
     wait(1m)
     move_clock(48h)
     wait(1m)
+
+    // The page asks as soon as it's back online, so a later reload would clear what it said.
+    if each(false, true) { tab.reload() }
     tab.set_network(:ok)
-    tab.reload()
     try_again_if_offered(tab)
     expect brightnesses(ann, id) == [16, 17, 18] and shown_numbers(tab) == [2, 3]
     expect not says(tab, "Took")

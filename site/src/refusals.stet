@@ -41,7 +41,7 @@ pub fn explained(error: CallError) -> CallError {
 // uncertain, the page stops the next press even if it's meant.
 pub type Fate =
   | done
-  | refused(Text)  // It's about what was asked, so no earlier try was done either.
+  | refused(Text)  // It's about what was asked, so trying again won't help.
   | not_now(Text)  // It's only about this try.
   | unknown
 

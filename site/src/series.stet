@@ -1,9 +1,10 @@
 // A series of shots, as a student types it and as it's sent.
 import json { Json }
+import ./words
 import /share/dye { fading_divisor }
-import /share/exposure { needed_brightness, settle, settle_all }
+import /share/exposure { needed_brightness, settle_all }
 import /share/stage { Area, dish_side, last_minute, Minute, whole_dish }
-import /share/wire { Brightness, Intensity, max_pictures, PictureView, Shot, WantedShot }
+import /share/wire { Brightness, Intensity, max_pictures, Shot, WantedShot }
 
 type ShotCount = Int where 1 <= it <= max_pictures
 
@@ -19,6 +20,11 @@ pub data Series {
     and (brightness is none) != (intensity is none)
 
 pub fn Series.last_minute(self) -> Minute { @first_minute + (@count - 1) * @gap }
+
+// As in "3 shots from minute 1,500".
+pub fn Series.name(self) -> Text {
+  "{words.counted(@count, "shot")} from minute {@first_minute.with_commas()}"
+}
 
 pub fn Series.shots(self) -> List<WantedShot> {
   claim result.size == @count
@@ -149,17 +155,17 @@ pub fn Entries.series(self) -> Series {
 
 // One request for a series. Every try of it has the same key, so the server takes it at most once.
 // It does that only while the dish has just the pictures that the forecast counted.
-pub data Order is Json { key: Text, series: Series, pictures_before: Size }
+pub data Order is Json {
+  key: Text,
+  series: Series,
+  pictures_before: Size,
+  made_after: Moment? = none,  // by the server's clock
+}
 
-// Whether a dish's pictures show that the order was carried out. Someone may have taken others just
-// before it, which changes the brightness that an intensity gets.
-pub fn Order.is_among(self, pictures: [PictureView]) -> Bool {
-  (wanted, taken) = (@series.shots(), pictures.map(picture => picture.shot))
-  for start in @pictures_before..=taken.size - wanted.size {
-    if every at, shot in wanted { taken[start + at] == settle(shot, taken[..start + at]) } {
-      return true
-    }
-  }
+// The server keeps a key for a day. This leaves an hour to spare.
+const key_lifetime = 23h
 
-  false
+// Whether the server is sure to know the key at that time, if it has taken the order.
+pub fn Order.is_remembered_at(self, server_time: Moment?) -> Bool {
+  @made_after is some(start) and server_time is some(now) and start <= now < start + key_lifetime
 }

@@ -77,37 +77,12 @@ test "entries that were stored before there was a choice are still by brightness
   expect (series.brightness, series.intensity) == (30, none)
 }
 
-fn pictures_at(minutes: [Minute]) -> List<PictureView> {
-  List.filled_by(minutes.size, at => {
-    shot = Shot { minute: minutes[at], area: whole_dish, brightness: 16 }
-    PictureView { number: at + 1, shot, spots: [] }
-  })
-}
-
-test "an order is found only whole, and only among the pictures that came after it" {
-  series = Entries { first_minute: "60", count: "2", gap: "0" }.series()
-  order = Order { key: "k", series, pictures_before: 2 }
-  expect order.is_among(pictures_at([0, 0, 60, 60]))
-  expect order.is_among(pictures_at([0, 0, 30, 60, 60, 90]))
-  expect not order.is_among(pictures_at([60, 60]))
-  expect not order.is_among(pictures_at([60, 60, 60]))
-  expect not order.is_among(pictures_at([0, 0, 60, 61]))
-  expect not order.is_among([])
-}
-
-fn pictures_lit(brightnesses: [Brightness]) -> List<PictureView> {
-  List.filled_by(brightnesses.size, at => {
-    shot = Shot { minute: 60, area: whole_dish, brightness: brightnesses[at] }
-    PictureView { number: at + 1, shot, spots: [] }
-  })
-}
-
-test "an order by intensity is found by the brightnesses that it would have got there" {
-  order = Order { key: "k", series: by_intensity(80, 2), pictures_before: 0 }
-  expect order.is_among(pictures_lit([16, 17]))
-  expect order.is_among(pictures_lit([100, 20, 21, 5]))
-  expect not order.is_among(pictures_lit([16, 16]))
-  expect not order.is_among(pictures_lit([100, 16, 17]))
+test "an order counts as remembered only when the server's clock shows that it's under a day old" {
+  start = Moment.epoch() + 100h
+  order = Order { key: "k", series: usual.series(), pictures_before: 0, made_after: start }
+  expect order.is_remembered_at(start) and order.is_remembered_at(start + 22h)
+  expect not order.is_remembered_at(each<Moment?>(start + 23h, start + 48h, start - 1s, none))
+  expect not Order { ..order, made_after: none }.is_remembered_at(start)
 }
 
 data Sent is Json { shots: List<WantedShot> }

@@ -42,29 +42,36 @@ pub view ShotForm(round: Round, entries: Entries, on.enter: Entries) {
     })
   }
 
-  fn settle_as_taken(order: Order) {
-    forget(order)
-    @refusal = none
-    @news = "Took {words.counted(order.series.count, "picture")}."
-  }
-
-  // A lost reply is usually settled here, since the pictures are fetched again after any try.
+  // Once the dish has gained pictures, the order can't be taken any more, so sending it again only
+  // asks whether it was. That usually settles a lost reply, since any try fetches the pictures.
   task find_out {
-    run while @unsettled.value is some(order) and order.is_among(round.pictures)
+    restart on round.pictures.size
 
-    settle_as_taken(order)
+    await until not send.running
+    order = @unsettled.value else return
+    if round.submission is none and round.pictures.size > order.pictures_before {
+      send(order, false)
+    }
   }
 
   action send(order: Order, is_first_try: Bool) {
     skip if running
 
+    @news = ""
+    @refusal = none
     fate = await Server.api.take_pictures(round.dish.id, order, is_first_try) catch error {
       fate_of(error)
     }
 
     match fate {
-      :done => settle_as_taken(order)
-      :unknown => {}
+      :done => {
+        forget(order)
+        @news = "Took {words.counted(order.series.count, "picture")}."
+      }
+      // Another tab may have settled it meanwhile, but this one still has to say how it ended.
+      :unknown => @unsettled.change(stored => {
+        if stored is none { stored = order }
+      })
       :refused(sentence) | :not_now(sentence) => {
         if is_first_try or fate is :refused(_) { forget(order) }
         @refusal = sentence
@@ -83,16 +90,21 @@ pub view ShotForm(round: Round, entries: Entries, on.enter: Entries) {
     @unsettled.read_again()
     if send.running or @unsettled.value is not none or cool_off.running_for(entries) { return }
     cool_off(entries)
-    @news = ""
-    @refusal = none
     series = entries.series() catch mistake {
+      @news = ""
       @refusal = mistake.sentence
       return
     }
 
     // Until they're entered, the first entries follow the dish's minute, which may have moved on.
     on.enter(entries)
-    order = Order { key: page.uuid(), series, pictures_before: round.pictures.size }
+    order = Order {
+      key: page.uuid(),
+      series,
+      pictures_before: round.pictures.size,
+      made_after: round.read_at,
+    }
+
     @unsettled.set(order)
     send(order, true)
   }
@@ -182,19 +194,10 @@ pub view ShotForm(round: Round, entries: Entries, on.enter: Entries) {
     if @refusal is some(sentence) { <p class="refusal" role="alert">{sentence}</p> }
     if @unsettled.value is some(order) and not send.running {
       <p class="refusal" role="alert">
-        "No reply came, so it isn't known whether your {words.counted(order.series.count, "shot")} "
-        "from minute {order.series.first_minute.with_commas()} went through. Trying again can't "
-        "spend the light twice."
+        "No reply came, so it isn't known whether your {order.series.name()} went through. "
+        "Trying again can't spend the light twice."
       </p>
-      <button
-        type="button"
-        on.click={
-          @refusal = none
-          send(order, false)
-        }
-      >
-        "Try again"
-      </button>
+      <button type="button" on.click={send(order, false)}>"Try again"</button>
     }
     <p class="news" role="status">
       if send.running { "Taking the shots…" } else { "{@news}" }

@@ -1,7 +1,8 @@
 // All that the page asks of the server. This runs in the browser, and uses only the routes that a
 // script would, so the page can't show anything that they don't.
-import calls { CallError }
+import calls { CallError, Reply }
 import json { Json }
+import time
 import ../refusals { explained, Fate, fate_of }
 import ../series { Order }
 import /share/wire {
@@ -31,7 +32,7 @@ port Routes at "/" {
   log_out() at "POST /logout"
   dishes(from: Str) -> DishPage at "GET /dishes?limit=200"
   start_dish(header idempotency_key: Str) -> DishView at "POST /dishes"
-  dish(id: Str) -> DishView at "GET /dishes/{id}"
+  dish(id: Str) -> Reply<DishView> at "GET /dishes/{id}"
   pictures(id: Str, from: Str) -> PicturePage at "GET /dishes/{id}/pictures?limit=200"
 
   take_pictures(header idempotency_key: Str, id: Str, shots: List<WantedShot>, pictures_before: Int)
@@ -92,34 +93,52 @@ fn all_pictures(id: Str) -> List<PictureView> {
   }
 }
 
+// The time by the server's clock, which is the one that it forgets keys by.
+fn date_of(reply: Reply<DishView>) -> Moment? {
+  time.parse_http(try reply.header("date"), Clock.now())
+}
+
 // All that a student may know about one dish.
-pub data Round { dish: DishView, pictures: List<PictureView>, submission: SubmissionView? }
+pub data Round {
+  dish: DishView,
+  pictures: List<PictureView>,
+  submission: SubmissionView?,
+  read_at: Moment?,
+}
 
 export query round(id: Text) -> Round {
-  dish = await Routes.dish(id) catch error { fail explained(error) }
+  reply = await Routes.dish(id) catch error { fail explained(error) }
+  dish = reply.body
   submission = if dish.score is none {
     none
   } else {
     some(await Routes.submission(id) catch error { fail explained(error) })
   }
 
-  Round { dish, pictures: await all_pictures(id), submission }
+  Round { dish, pictures: await all_pictures(id), submission, read_at: date_of(reply) }
 }
 
-// The key is the order's own, and not the call's, so that it's the same after a reload.
+// Only the server's answer to the order's key says whether it was taken, since another series may
+// look just like it. The key isn't the call's, so that it's the same after a reload.
 export mutation take_pictures(id: Text, order: Order, is_first_try: Bool) -> Fate {
-  // The server forgets a key after a day, so look before sending it again.
-  if not is_first_try and order.is_among(await all_pictures(id)) { return :done }
+  shots = order.series.shots()
+  await Routes.take_pictures(order.key, id, shots, order.pictures_before) catch failure {
+    error = explained(failure)
 
-  await Routes.take_pictures(
-    order.key,
-    id,
-    order.series.shots(),
-    order.pictures_before,
-  ) catch error {
     // An older page sent this order without `pictures_before`. Only a save uses up a key.
-    if explained(error).code == "key_reused" { return :done }
-    return fate_of(explained(error))
+    if error.code == "key_reused" { return :done }
+
+    // Once the server has forgotten the key, an earlier try's own pictures get this refusal too.
+    if error.code == "dish_changed"
+        and not is_first_try
+        and not order.is_remembered_at(date_of(await Routes.dish(id))) {
+      return :refused(
+        "The dish has changed, and it's too late to find out whether your "
+          + "{order.series.name()} went through. Look at its pictures before you take more."
+      )
+    }
+
+    return fate_of(error)
   }
 
   :done
