@@ -1,11 +1,15 @@
 // The page says that something was saved only if it was.
 import test_tabs { BrowserTab, css, wait }
-import server/scenarios { kill, start }
-import ./page_steps { at_pictured_dish, count, link, listed_links, refusals, take_shots }
+import server/scenarios { kill, set_disk_fault }
+import ./page_steps { at_pictured_dish, link, listed_links, log_in, password, refusals, take_shots }
 
 with scenarios, test_tabs
 
-fn says_saved(tab: BrowserTab) -> Bool { tab.has_text(css("body"), "saved") }
+// Whether the page says so anywhere, in its own words or in Stet's.
+fn says_saved(tab: BrowserTab) -> Bool {
+  text = tab.screen().replace("may not have been saved", "")
+  ["saved", "Saved", "Took", "were submitted"].any(words => text.contains(words))
+}
 
 fn confirm(tab: BrowserTab) {
   tab.click("Submit…")
@@ -31,5 +35,54 @@ test "a submission that's made offline is only said to have failed, and can be m
     expect not ann.get("/dishes/{id}").contains("score") and listed_links(tab) == ["p1s1 → p2s1"]
     confirm(tab)
     expect tab.is_visible("You submitted 1 link.") and refusals(tab) == []
+  })
+}
+
+// Each write that a student can ask for while there's something on the screen to read again.
+type Write = shots | submission | new_dish | login
+
+// None of these lets a write be saved, or the page be read again.
+type Trouble = offline | server_down | all_lost | disk_full
+
+test "no write that fails is said to be saved, whatever stops it" {
+  set_time_limit(120s)
+  (write, trouble) = (each(Write.all), each(Trouble.all))
+  at_pictured_dish((ann, _, tab) => {
+    if write is :new_dish { tab.click("My dishes") }
+    if write is :login {
+      _ = ann.post("/password", "old_password={password}&new_password=a newer password", :form)
+      tab.click(take_shots)
+    }
+
+    match trouble {
+      :offline => tab.set_network(:offline)
+      :server_down => kill()
+      :all_lost => tab.set_network(:lost_request(1_000), only: "/")
+      :disk_full => {
+        set_disk_fault(:full, optional: true)
+        tab.set_network(:lost_request(1_000), only: "GET /dishes", optional: true)
+      }
+    }
+
+    always(
+      () => not says_saved(tab),
+      () => {
+        match write {
+          :shots => tab.click(take_shots)
+          :submission => confirm(tab)
+          :new_dish => tab.click("Start a new dish")
+          :login => log_in(tab, "ann")
+        }
+
+        wait(1m)
+        expect not refusals(tab).is_empty()
+
+        // A dialog covers the page, and draws notices afresh.
+        if write is :shots | :submission {
+          tab.click("Submit…")
+          wait(5s)
+        }
+      },
+    )
   })
 }
