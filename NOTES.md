@@ -27,7 +27,7 @@ None.
     would.
 16. The page never spends my light on a dish that has gained pictures since the forecast that I
     pressed on.
-17. The page says that my series was taken only if it was.
+17. The page says that my series was taken, or that anything was saved, only if it was.
 
 ## Other rules
 - A student names a cell by any spot that showed it. A link to a grandmother, or to the same cell, is

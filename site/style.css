@@ -34,7 +34,10 @@ button.quiet { padding: 0 0.3rem; color: var(--accent); background: none; border
 
 .card { display: grid; grid-template-columns: minmax(0, 1fr); gap: 0.6rem; padding: 1rem; background: white; border: 1px solid var(--line); border-radius: 10px; }
 .card p { margin: 0; }
-.refusal, .form-error { padding: 0.5rem 0.75rem; color: var(--bad); background: #fdeef1; border-left: 4px solid; }
+/* This floats, so that no button moves when it appears. */
+.frame > .save-notices { position: fixed; top: 0; left: 50%; z-index: 1; translate: -50%; }
+.save-notices p { margin: 0; }
+.refusal, .form-error, .save-notices { padding: 0.5rem 0.75rem; color: var(--bad); background: #fdeef1; border-left: 4px solid; }
 
 header { display: flex; flex-wrap: wrap; align-items: center; gap: 1.5rem; padding: 0.5rem 1.5rem; background: white; border-bottom: 1px solid var(--line); }
 header nav { display: flex; gap: 1rem; margin-right: auto; }

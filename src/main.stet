@@ -24,6 +24,7 @@
 //   and the claims on `replies.settle_schedule`.
 // - It says that a series was taken when it wasn't: only the server's answer to that order's key
 //   counts, in site/src/server/api.stet.
+// - It says that a failed write was saved: site/src/save_notices.stet, which is on every screen.
 // - It submits other links than it listed: site/src/submitting.stet, and the limits in
 //   package.stet.
 // - It gives a cell away, or shows one student's work to the next: it has only these routes, and

@@ -1,7 +1,9 @@
 // The page says that something was saved only if it was.
 import test_tabs { BrowserTab, css, wait }
 import server/scenarios { kill, set_disk_fault }
-import ./page_steps { at_pictured_dish, link, listed_links, log_in, password, refusals, take_shots }
+import ./page_steps {
+  at_pictured_dish, link, listed_links, log_in, password, refusals, shown_numbers, take_shots,
+}
 
 with scenarios, test_tabs
 
@@ -84,5 +86,29 @@ test "no write that fails is said to be saved, whatever stops it" {
         }
       },
     )
+  })
+}
+
+test "a write that's saved is said to be, even if the page can't then be read again" {
+  is_submission = each(false, true)
+  at_pictured_dish((_, _, tab) => {
+    tab.set_network(:lost_request(1_000), only: "GET /dishes")
+    if is_submission { confirm(tab) } else { tab.click(take_shots) }
+    wait(10s)
+    expect tab.is_visible(
+      if is_submission { "Your links were submitted." } else { "Took 1 picture." }
+    )
+    expect says_saved(tab)
+    expect refusals(tab)
+      == ["This page couldn't be brought up to date. It will keep trying. Dismiss"]
+
+    tab.set_network(:ok)
+    wait(1m)
+    expect refusals(tab) == []
+    expect if is_submission {
+      tab.is_visible("You submitted no links.")
+    } else {
+      shown_numbers(tab) == [2, 3]
+    }
   })
 }

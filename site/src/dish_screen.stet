@@ -9,7 +9,7 @@ import ./refusals { Fate }
 import ./series { Entries }
 import ./server/api
 import ./shot_form { ShotForm }
-import ./submitting { SubmitButton, SubmitRefusal, Verdicts }
+import ./submitting { SubmitButton, SubmitOutcome, Verdicts }
 import ./viewer { Viewer }
 import ./words
 import /share/wire { Link }
@@ -17,7 +17,7 @@ import /share/wire { Link }
 view DishScreen(id: Text) at "/dish/{id}" in Layout {
   live round = await Server.api.round(id)
   var look = Look {}
-  var submit_fate = Fate.done
+  var submit_fate: Fate? = none
 
   // These are stored, so that they outlast a dead token and the login that follows.
   live entries = storage.slot("entries/{id}", Entries(@round.dish.minute), area: :session)
@@ -75,12 +75,12 @@ view DishScreen(id: Text) at "/dish/{id}" in Layout {
       <aside>
         <ShotForm key={id} round={@round} entries={@entries.value} on.enter={@entries.set(value)}/>
         if @round.submission is some(submission) {
-          <SubmitRefusal fate={@submit_fate} is_in_play={false}/>
+          if @submit_fate is some(fate) { <SubmitOutcome fate={fate} is_in_play={false}/> }
           <Verdicts submission={submission}/>
         } else {
           <LinkList work={@work}>
             <SubmitButton id={id} links={@work.links} on.end={@submit_fate = value}/>
-            <SubmitRefusal fate={@submit_fate} is_in_play={true}/>
+            if @submit_fate is some(fate) { <SubmitOutcome fate={fate} is_in_play={true}/> }
           </LinkList>
         }
       </aside>

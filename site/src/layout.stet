@@ -1,12 +1,16 @@
 // What's around every screen.
 import calls
 import ./getting_in { GettingIn }
+import ./save_notices { SaveNotices }
 import ./server/api
 
 task end_token { await calls.at_sign_out(() => await Server.api.log_out()) }
 
 pub view Frame(children: view()) {
-  <div class="frame">children()</div>
+  <div class="frame">
+    <SaveNotices/>
+    children()
+  </div>
 }
 
 // The screens of someone who's logged in.

@@ -1,6 +1,7 @@
 // Handing in a dish's links, and what comes back.
 import widgets/dialog
 import ./refusals { Fate, fate_of }
+import ./save_notices { SaveNotices }
 import ./server/api
 import ./words
 import /share/wire { Link, SubmissionView, Verdict }
@@ -24,6 +25,7 @@ pub view SubmitButton(id: Text, links: [Link], on.end: Fate) {
     <dialog.AlertDialog aria-label="Submit" on.close={@is_asking = send.running}>
       <h2>"Submit {words.counted(links.size, "link")}?"</h2>
       <p>"This is final. The dish is scored once, and then takes no more shots or changes."</p>
+      <SaveNotices/>
       <div class="tools">
         <button autofocus disabled={send.running} on.click={@is_asking = false}>"Cancel"</button>
         <button class="primary" aria-disabled={send.running} on.click={send(copy links[..])}>
@@ -34,9 +36,10 @@ pub view SubmitButton(id: Text, links: [Link], on.end: Fate) {
   }
 }
 
-// Says why the last try didn't submit the links.
-pub view SubmitRefusal(fate: Fate, is_in_play: Bool) {
+// Says what became of the last try, unless the score does.
+pub view SubmitOutcome(fate: Fate, is_in_play: Bool) {
   match fate {
+    :done if is_in_play => <p role="status">"Your links were submitted."</p>
     :refused(sentence) => <p class="refusal" role="alert">{sentence}</p>
     :not_now(sentence) if is_in_play => <p class="refusal" role="alert">{sentence}</p>
     :unknown if is_in_play => {
