@@ -2,7 +2,8 @@
 import test_tabs { BrowserTab, css, wait }
 import server/scenarios { kill, set_disk_fault }
 import ./page_steps {
-  at_pictured_dish, link, listed_links, log_in, password, refusals, shown_numbers, take_shots,
+  at_pictured_dish, confirm, link, listed_links, log_in, password, refusals, shown_numbers,
+  take_shots,
 }
 
 with scenarios, test_tabs
@@ -11,11 +12,6 @@ with scenarios, test_tabs
 fn says_saved(tab: BrowserTab) -> Bool {
   text = tab.screen().replace("may not have been saved", "")
   ["saved", "Saved", "Took", "were submitted"].any(words => text.contains(words))
-}
-
-fn confirm(tab: BrowserTab) {
-  tab.click("Submit…")
-  tab.click("Submit for good")
 }
 
 test "a submission that's made offline is only said to have failed, and can be made again" {

@@ -77,6 +77,11 @@ pub fn link(tab: BrowserTab, mother: Str, daughter: Str) {
   tab.click("Link as daughter (D)")
 }
 
+pub fn confirm(tab: BrowserTab) {
+  tab.click("Submit…")
+  tab.click("Submit for good")
+}
+
 pub fn listed_links(tab: BrowserTab) -> List<Text> { tab.texts(css(".links li > span")) }
 
 // Ann, at a dish that has two pictures with six spots or more.

@@ -3,7 +3,8 @@ import json
 import test_tabs { css, open_tab, role, wait }
 import server/scenarios { TestClient }
 import ./page_steps {
-  at_pictured_dish, link, listed_links, log_in, password, refusals, shown_numbers,
+  at_pictured_dish, confirm, link, listed_links, log_in, password, refusals, set_fault,
+  shown_numbers,
 }
 import ../share/wire { SubmissionView }
 
@@ -129,5 +130,28 @@ test "she's told if the dish had been submitted from somewhere else" {
 
     expect refusals(tab) == ["This dish has already been submitted, so it can't be changed."]
     expect tab.is_visible("You submitted no links.")
+  })
+}
+
+const other_links = "This dish was already submitted with other links, "
+  + "so the ones that you confirmed here weren't scored."
+
+test "she's told if a late list was scored in place of the one that she confirmed after it" {
+  at_pictured_dish((ann, id, tab) => {
+    link(tab, "p1s1", "p2s1")
+    set_fault(tab, :late_request)
+    confirm(tab)
+    wait(30s)
+    expect tab.has_text(role(:alert), "No reply came")
+    link(tab, "p1s2", "p2s2")
+    wait(1m)
+    expect submitted_links(ann, id) == ["p1s1 → p2s1"]
+
+    set_fault(tab, :lost_request)
+    tab.click("Submit…")
+    expect tab.is_visible("Submit 2 links?")
+    tab.click("Submit for good")
+    wait(1m)
+    expect tab.is_visible("You submitted 1 link.") and refusals(tab) == [other_links]
   })
 }
