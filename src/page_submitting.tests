@@ -3,7 +3,7 @@ import json
 import test_tabs { css, open_tab, role, wait }
 import server/scenarios { TestClient }
 import ./page_steps {
-  at_pictured_dish, confirm, link, listed_links, log_in, password, refusals, set_fault,
+  at_pictured_dish, confirm, Fault, link, listed_links, log_in, password, refusals, set_fault,
   shown_numbers,
 }
 import ../share/wire { SubmissionView }
@@ -153,5 +153,49 @@ test "she's told if a late list was scored in place of the one that she confirme
     tab.click("Submit for good")
     wait(1m)
     expect tab.is_visible("You submitted 1 link.") and refusals(tab) == [other_links]
+  })
+}
+
+test "however she comes to see a score, she's warned just if it isn't of the links she confirmed" {
+  set_time_limit(120s)
+  (spots, is_hers) = each<(List<Int>, Bool)>(
+    ([1, 2], true),
+    ([2, 1], true),
+    ([1], false),
+    ([1, 3], false),
+    ([1, 2, 3], false),
+  )
+
+  fault = each<Fault>(:no_fault, :lost_reply, :lost_request, :late_request)
+  way_back = each("shown again", "reload", "new tab")
+  items = spots.map(spot => "\{\"parent\":\"p1s{spot}\",\"child\":\"p2s{spot}\"}")
+  elsewhere = "\{\"links\":[{items.join(",")}]}"
+  at_pictured_dish((ann, id, first_tab) => {
+    var tab = first_tab
+    link(tab, "p1s1", "p2s1")
+    link(tab, "p1s2", "p2s2")
+
+    // The other list gets there first, and after her press if hers is held up.
+    is_held_up = fault is :lost_request | :late_request
+    if not is_held_up { _ = ann.post("/dishes/{id}/submission", elsewhere) }
+    set_fault(tab, fault)
+    confirm(tab)
+    wait(30s)
+    if is_held_up {
+      _ = ann.post("/dishes/{id}/submission", elsewhere)
+    } else {
+      expect refusals(tab).has(other_links) == not is_hers
+    }
+
+    tab.hide()
+    match way_back {
+      "shown again" => tab.show()
+      "reload" => tab.reload()
+      else => tab = open_tab("/dish/{id}", browser: "ann")
+    }
+
+    wait(1m)
+    expect listed_links(tab) == spots.map(spot => "p1s{spot} → p2s{spot}")
+    expect refusals(tab).has(other_links) == not is_hers
   })
 }
