@@ -28,6 +28,7 @@ None.
 16. The page never spends my light on a dish that has gained pictures since the forecast that I
     pressed on.
 17. The page says that my series was taken, or that anything was saved, only if it was.
+18. If I confirm one list of links and am then shown another's score, the page tells me.
 
 ## Other rules
 - A student names a cell by any spot that showed it. A link to a grandmother, or to the same cell, is
@@ -88,6 +89,8 @@ None.
 - The form keeps both a brightness and an intensity, and reads only the one that's chosen. Entries
   that were kept before it had the choice are still by brightness.
 - A series that would need a brightness of more than 100 can still be taken.
+- A score is compared with the list that was last confirmed in that tab, or else in that browser, which
+  may keep it unencrypted. The same links in another order count as the same list.
 - A dish's unsubmitted links are dropped once the page sees that it's submitted, from anywhere.
 - An instructor's list has 200 dishes to a page.
 - Both pictures step only while both can, so they stay the same distance apart. New pictures bring

@@ -31,7 +31,8 @@ Open http://127.0.0.1:8080/ in a browser. The page is inside the program, and ne
    buttons. Until they're submitted, links are kept only in that browser, for that dish and account.
    They stay there unencrypted, even after a logout. The page shows them to nobody else, but someone
    with that browser's developer tools could read them.
-5. **Submit,** which is final, for the score and each link's verdict.
+5. **Submit,** which is final, for the score and each link's verdict. If other links got there first,
+   the page says that the ones you confirmed weren't scored.
 
 An instructor also has "Results", which lists every student's dishes and opens a submitted one's true
 tree. Any dish can be played through the routes too:

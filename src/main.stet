@@ -27,6 +27,7 @@
 // - It says that a failed write was saved: site/src/save_notices.stet, which is on every screen.
 // - It submits other links than it listed: site/src/submitting.stet, and the limits in
 //   package.stet.
+// - It passes off another list's score as that of the confirmed links: `submitting.submitter`.
 // - It gives a cell away, or shows one student's work to the next: it has only these routes, and
 //   stores nothing outside the account's own areas.
 

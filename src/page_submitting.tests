@@ -10,6 +10,9 @@ import ../share/wire { SubmissionView }
 
 with scenarios, test_tabs
 
+const other_links = "This dish was already submitted with other links, "
+  + "so the ones that you confirmed here weren't scored."
+
 fn submitted(student: TestClient, id: Str) -> SubmissionView {
   json.decode<SubmissionView>(student.get("/dishes/{id}/submission").body)
 }
@@ -124,17 +127,17 @@ test "she's told if the dish had been submitted from somewhere else" {
   at_pictured_dish((ann, id, tab) => {
     link(tab, "p1s1", "p2s1")
     _ = ann.post("/dishes/{id}/submission", `{"links":[]}`)
-    for control in each<List<Str>>(["Submit…", "Submit for good"], ["Take the shots"]) {
-      tab.click(control)
+    if each(false, true) {
+      confirm(tab)
+      expect refusals(tab) == [other_links]
+    } else {
+      tab.click("Take the shots")
+      expect refusals(tab) == ["This dish has already been submitted, so it can't be changed."]
     }
 
-    expect refusals(tab) == ["This dish has already been submitted, so it can't be changed."]
     expect tab.is_visible("You submitted no links.")
   })
 }
-
-const other_links = "This dish was already submitted with other links, "
-  + "so the ones that you confirmed here weren't scored."
 
 test "she's told if a late list was scored in place of the one that she confirmed after it" {
   at_pictured_dish((ann, id, tab) => {
@@ -197,5 +200,25 @@ test "however she comes to see a score, she's warned just if it isn't of the lin
     wait(1m)
     expect listed_links(tab) == spots.map(spot => "p1s{spot} → p2s{spot}")
     expect refusals(tab).has(other_links) == not is_hers
+  })
+}
+
+test "a tab knows which links it confirmed, whatever the browser's storage holds" {
+  at_pictured_dish((ann, id, tab) => {
+    other = open_tab("/dish/{id}", browser: "ann")
+    link(tab, "p1s1", "p2s1")
+    link(tab, "p1s2", "p2s2")
+    is_full = each(false, true)
+    tab.set_storage_full(is_full)
+    set_fault(tab, :lost_request)
+    confirm(tab)
+
+    tab.set_storage_full(false)
+    other.click("Remove p1s2 → p2s2")
+    confirm(other)
+    tab.hide()
+    tab.show()
+    expect submitted_links(ann, id) == ["p1s1 → p2s1"]
+    expect refusals(tab) == [other_links] and refusals(other) == []
   })
 }

@@ -5,11 +5,10 @@ import ./layout { Layout }
 import ./linking { LinkButtons, linker, LinkList }
 import ./look { Look }
 import ./primer { Primer }
-import ./refusals { Fate }
 import ./series { Entries }
 import ./server/api
 import ./shot_form { ShotForm }
-import ./submitting { SubmitButton, SubmitOutcome, Verdicts }
+import ./submitting { SubmitButton, SubmitOutcome, submitter, Verdicts }
 import ./viewer { Viewer }
 import ./words
 import /share/wire { Link }
@@ -17,13 +16,13 @@ import /share/wire { Link }
 view DishScreen(id: Text) at "/dish/{id}" in Layout {
   live round = await Server.api.round(id)
   var look = Look {}
-  var submit_fate: Fate? = none
 
   // These are stored, so that they outlast a dead token and the login that follows.
   live entries = storage.slot("entries/{id}", Entries(@round.dish.minute), area: :session)
 
   live is_in_play = @round.submission is none
   live work = linker(id, @is_in_play)
+  live handing_in = submitter(id, @round.submission)
   live roles = draft.roles(match @round.submission {
     some(submission) =>
       submission.links.map(link => Link { parent: link.parent, child: link.child })
@@ -75,12 +74,12 @@ view DishScreen(id: Text) at "/dish/{id}" in Layout {
       <aside>
         <ShotForm key={id} round={@round} entries={@entries.value} on.enter={@entries.set(value)}/>
         if @round.submission is some(submission) {
-          if @submit_fate is some(fate) { <SubmitOutcome fate={fate} is_in_play={false}/> }
+          <SubmitOutcome handing_in={@handing_in} is_in_play={false}/>
           <Verdicts submission={submission}/>
         } else {
           <LinkList work={@work}>
-            <SubmitButton id={id} links={@work.links} on.end={@submit_fate = value}/>
-            if @submit_fate is some(fate) { <SubmitOutcome fate={fate} is_in_play={true}/> }
+            <SubmitButton handing_in={@handing_in} links={@work.links}/>
+            <SubmitOutcome handing_in={@handing_in} is_in_play={true}/>
           </LinkList>
         }
       </aside>

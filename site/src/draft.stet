@@ -1,7 +1,7 @@
 // The links that a student has made in a dish, and hasn't submitted.
 import json { Json }
 import /share/label { Label }
-import /share/wire { Link, max_links }
+import /share/wire { Link, max_links, SubmissionView }
 
 pub data Draft is Json { links: List<Link> = [] }
 
@@ -23,6 +23,12 @@ pub fn Draft.remove(edit self, link: Link) {
   claim @links == (old @links).filter(other => other != link)
 
   @links = @links.filter(other => other != link)
+}
+
+// Whether these links and no others were scored. Their order makes no difference to the score.
+pub fn Draft.is_scored_by(self, submission: SubmissionView) -> Bool {
+  scored = submission.links.map(link => Link { parent: link.parent, child: link.child })
+  Set.of(scored) == Set.of(@links)
 }
 
 // What a spot is in some links, and how it's marked.

@@ -1,23 +1,51 @@
 // Handing in a dish's links, and what comes back.
+import storage
 import widgets/dialog
+import ./draft { Draft }
 import ./refusals { Fate, fate_of }
 import ./save_notices { SaveNotices }
 import ./server/api
 import ./words
 import /share/wire { Link, SubmissionView, Verdict }
 
+// What she last confirmed in a dish, and what became of it.
+pub helper submitter(id: Str, submission: SubmissionView?) {
+  // The score may not be seen until after a reload. But another tab may confirm other links, or the
+  // storage may be full, so this page's own come first.
+  live stored = storage.slot<Draft?>("confirmed/{id}", none, area: :unsent, shows_notice: false)
+  var confirmed_here: Draft? = none
+  pub var fate: Fate? = none
+
+  pub live is_other_score = submission is some(scored)
+    and (@confirmed_here else @stored.value) is some(confirmed)
+    and not confirmed.is_scored_by(scored)
+
+  task tidy_up {
+    run while submission is some(scored)
+      and @stored.value is some(confirmed)
+      and confirmed.is_scored_by(scored)
+
+    @stored.set(none)
+  }
+
+  pub fn submit(links: List<Link>) {
+    @confirmed_here = Draft { links }
+    @stored.set(@confirmed_here)
+    @fate = await Server.api.submit(id, links) catch error { fate_of(error) }
+  }
+}
+
 // `links` are those that the page lists. A handler gets them as they were last drawn, so those are
 // what's sent, even if another tab has just changed them.
-pub view SubmitButton(id: Text, links: [Link], on.end: Fate) {
+pub view SubmitButton(handing_in: submitter, links: [Link]) {
   var is_asking = false
 
   // The question stays until this ends, since it's too late to cancel.
   action send(confirmed: List<Link>) {
     skip if running
 
-    fate = await Server.api.submit(id, confirmed) catch error { fate_of(error) }
+    await handing_in.submit(confirmed)
     @is_asking = false
-    await on.end(fate)
   }
 
   <button class="primary" on.click={@is_asking = true}>"Submit…"</button>
@@ -37,7 +65,17 @@ pub view SubmitButton(id: Text, links: [Link], on.end: Fate) {
 }
 
 // Says what became of the last try, unless the score does.
-pub view SubmitOutcome(fate: Fate, is_in_play: Bool) {
+pub view SubmitOutcome(handing_in: submitter, is_in_play: Bool) {
+  if handing_in.is_other_score {
+    <p class="refusal" role="alert">
+      "This dish was already submitted with other links, so the ones that you confirmed here "
+      "weren't scored."
+    </p>
+    return
+  }
+
+  fate = handing_in.fate else return
+
   match fate {
     :done if is_in_play => <p role="status">"Your links were submitted."</p>
     :refused(sentence) => <p class="refusal" role="alert">{sentence}</p>
