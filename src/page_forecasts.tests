@@ -1,5 +1,5 @@
 // A series is taken only on the dish that its forecast was for.
-import test_tabs { css, open_tab, wait }
+import test_tabs { BrowserTab, css, open_tab, wait }
 import server/scenarios
 import ./page_steps {
   at_new_dish, brightnesses, count, dish_changed, Fault, fill, log_in, photograph, refusals,
@@ -118,5 +118,31 @@ test "a series that an older page sent, without its place, is still taken just o
     tab.store(:unsent, "order/{id}", "\{\"key\":\"k\",\"series\":{series},\"pictures_before\":0}")
     tab.click("Try again")
     expect count(ann, id) == 1 and tab.is_visible("Took 1 picture.") and refusals(tab) == []
+  })
+}
+
+fn warns_of_estimate(tab: BrowserTab) -> Bool { tab.has_text(css(".forecast"), "estimate") }
+
+test "the forecast says that an intensity's brightness is an estimate after a smaller area" {
+  at_new_dish((ann, id, tab) => {
+    tab.type("Shots", "25")
+    expect not warns_of_estimate(tab)
+    fill(tab, [("Shots", "1"), ("x", "130"), ("y", "130"), ("Width", "740"), ("Height", "740")])
+    expect not warns_of_estimate(tab)
+    tab.type("Shots", "24")
+    expect warns_of_estimate(tab)
+    tab.click(take_shots)
+    expect brightnesses(ann, id)[23..] == [64]
+
+    tab.click("Use the whole dish")
+    fill(tab, [("Shots", "1"), ("First minute", "4,320")])
+    expect tab.texts(css(".forecast")) == [
+      "Last shot: minute 4,320. Brightness: 20. "
+        + "After a smaller area that's only an estimate, and cells may be too faint to see. "
+        + "A cell that every shot lights keeps 96% of its present dye.",
+    ]
+
+    tab.type("Take by", "brightness")
+    expect not warns_of_estimate(tab)
   })
 }
