@@ -56,11 +56,17 @@ pub data Forecast {
   first_brightness: Brightness,
   last_brightness: Brightness,
   falls_short: Bool,  // Some shot would need more than full brightness.
+  is_estimate: Bool,  // Some shot's brightness is chosen for dye that isn't known.
   percent_kept: Int,
 }
 
 // What the series would do if it came right after those earlier shots.
 pub fn Series.forecast(self, earlier: [Shot]) -> Forecast {
+  // It's an estimate just if a shot by intensity follows any shot of less than the whole dish.
+  claim result.is_estimate
+    == (@intensity is not none
+      and (earlier.any(shot => shot.area != whole_dish) or (@count > 1 and @area != whole_dish)))
+
   (wanted, last) = (@shots(), @count - 1)
   shots = settle_all(wanted, earlier)
   Forecast {
@@ -69,6 +75,7 @@ pub fn Series.forecast(self, earlier: [Shot]) -> Forecast {
 
     // The dye only fades, so the last shot needs the most.
     falls_short: needed_brightness(wanted[last], earlier + shots[..last]) is none,
+    is_estimate: false,
     percent_kept: percent_kept(shots),
   }
 }
