@@ -81,7 +81,9 @@ or neither, gets 400 `bad_request`.
 - While every earlier shot was of the whole dish, that's exact.
 - Otherwise it's an estimate. The shot's area is cut into 4 × 4 equal parts, a cell is imagined to
   have sat at the center of each since the start, and the brightness is chosen for the mean of their
-  dye. Real cells wander, so each may come out fainter or brighter than you asked.
+  dye. Real cells wander, so each may come out fainter or brighter than you asked, or be too faint
+  to see, and the page's forecast says so. After 24 shots at intensity 80 of the middle 740 µm, one of
+  the whole dish at intensity 80 uses brightness 20, and may show under 5% of the cells.
 
 **A link** says that one spot's cell is the mother of another's. Its verdict is `correct`, `wrong`,
 or `repeat` if an earlier link named the same two cells. Submitting ends the round and runs the dish
@@ -193,9 +195,10 @@ may have 200 dishes, each with 1,000 pictures and 2,000 links.
   until `SHUT_OUT` and `LET_IN` have been dealt with, and no route lets an account back in. Reading
   those three settings, and shutting out or letting in the right account, are only tested.
 - **On the page,** a series' shots have its area, spacing and brightness or intensity, and the last
-  is at the minute that the forecast works out. Adding a link puts it last, unless it's already
-  listed or there are 2,000, and removing one keeps the others in order. Reading the fields, the
-  rest of the forecast, and keeping, sending or drawing any of it are only tested.
+  is at the minute that the forecast works out. The forecast counts a brightness as an estimate just
+  if a shot by intensity follows one of less than the whole dish. Adding a link puts it last, unless
+  it's already listed or there are 2,000, and removing one keeps the others in order. Reading the
+  fields, the rest of the forecast, and keeping, sending or drawing any of it are only tested.
 
 **Where those proofs stop**
 - The rules on light and spots, by brightness or by intensity, are proved for one picture at a time.

@@ -80,7 +80,7 @@ legend { padding: 0; font-weight: 600; }
 label input { width: 100%; }
 
 /* This keeps its height, so that the button below doesn't move as the numbers change. */
-.forecast { min-height: 7.3em; }
+.forecast { min-height: 10.2em; }
 .aim { pointer-events: none; fill: none; stroke: #ffd54a; stroke-width: 2; stroke-dasharray: 6 4; }
 
 .mark { pointer-events: none; color: #ffab40; }

@@ -69,13 +69,14 @@ pub fn Series.forecast(self, earlier: [Shot]) -> Forecast {
 
   (wanted, last) = (@shots(), @count - 1)
   shots = settle_all(wanted, earlier)
+  before_last = earlier + shots[..last]
   Forecast {
     first_brightness: shots[0].brightness,
     last_brightness: shots[last].brightness,
 
     // The dye only fades, so the last shot needs the most.
-    falls_short: needed_brightness(wanted[last], earlier + shots[..last]) is none,
-    is_estimate: false,
+    falls_short: needed_brightness(wanted[last], before_last) is none,
+    is_estimate: @intensity is not none and before_last.any(shot => shot.area != whole_dish),
     percent_kept: percent_kept(shots),
   }
 }

@@ -10,14 +10,21 @@ import /share/wire { PictureView }
 
 fn describe_brightness(expected: Forecast) -> Text {
   (first, last) = (expected.first_brightness, expected.last_brightness)
-  range = if first == last {
+  var text = if first == last {
     "Brightness: {first}. "
   } else {
     "Brightness: from {first} to {last}. "
   }
 
-  if not expected.falls_short { return range }
-  range + "That intensity would need more than 100, so cells will be fainter. "
+  if expected.is_estimate {
+    text += "After a smaller area that's only an estimate, and cells may be too faint to see. "
+  }
+
+  if expected.falls_short {
+    text += "That intensity would need more than 100, so cells will be fainter. "
+  }
+
+  text
 }
 
 fn forecast(entries: Entries, pictures: [PictureView]) -> Text {
