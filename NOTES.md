@@ -13,7 +13,8 @@ None.
 5. Only I can work on my dish, and no other student can see it.
 6. Only an instructor sees a dish's true tree, and only once it's submitted.
 7. Nobody can choose or predict my dish, or the noise in my pictures.
-8. A request that my dish refuses gives me no look at my cells, even if I time it.
+8. A request that my dish refuses gives me no look at my cells, even if I time it. Timing many may
+   tell me roughly how many cells it has, and no more.
 9. While a code is set, nobody joins without it.
 10. Once my password is changed or my account is shut out, no earlier token of mine works again, and
     while I'm shut out I can't get a new one.

@@ -14,6 +14,8 @@ It listens on `HOST` and `PORT` (127.0.0.1:8080), and keeps its data in the fold
 To add another instructor, start it again with a name that nobody has taken. Earlier instructors keep
 their passwords, and their access until they're shut out.
 
+Give the server 256 MB of memory at least, since a full 64 MB one lets nobody log in.
+
 ## A round
 
 Open http://127.0.0.1:8080/ in a browser. The page is inside the program, and needs no other host.
@@ -174,8 +176,9 @@ may have 200 dishes, each with 1,000 pictures and 2,000 links.
   cells' true places either, but that isn't proved.
 - **No free looks.** A dish in play takes any schedule that runs forward in time and is within its
   limit of pictures. It refuses a schedule or a submission before doing any work on its cells, so
-  timing a refusal can't reveal that work. Nothing else about timing is proved, and a server with no
-  room to save may refuse after doing the work.
+  timing a refusal can't reveal that work. Nothing else about timing is proved: timing many refusals
+  may tell roughly how many cells a dish has, and a server with no room to save may refuse after doing
+  the work.
 - **Scores.** Each picture that a student is sent is saved under the number in its labels. Links
   between a dish's own spots are accepted once, and traced through its saved pictures to its own
   cells. Each gets one verdict: a pair of cells is judged against the true tree the first time that

@@ -57,7 +57,8 @@ spec fn is_saved(shown: PictureView, state: State, student: Student, id: Str) ->
 }
 
 // A refusal costs no light, so a student can time as many as they like. It mustn't follow any work
-// whose length depends on where the cells are, how they'll grow or what's behind a spot.
+// whose length depends on where the cells are, how they'll grow or what's behind a spot. Only their
+// number may show, as it does in the time that it takes to read a dish.
 spec fn has_not_looked() -> Bool {
   colony.Colony.grow_until never called
     and colony.Colony.light never called
