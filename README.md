@@ -174,11 +174,13 @@ may have 200 dishes, each with 1,000 pictures and 2,000 links.
 - **Identity stays hidden.** Until a dish is submitted, no reply or refusal from a `/dishes` route
   tells its student which cell made a spot, beyond the spot's own measurements. No reply gives the
   cells' true places either, but that isn't proved.
-- **No free looks.** A dish in play takes any schedule that runs forward in time and is within its
-  limit of pictures. It refuses a schedule or a submission before doing any work on its cells, so
-  timing a refusal can't reveal that work. Nothing else about timing is proved: timing many refusals
-  may tell roughly how many cells a dish has, and a server with no room to save may refuse after doing
-  the work.
+- **No light on a changed dish.** A schedule that gives `pictures_before` is taken only if its dish
+  has just that many pictures. That the page gives the number that it showed is only tested.
+- **No free looks.** Apart from that, a dish in play takes any schedule that runs forward in time and
+  is within its limit of pictures. It refuses a schedule or a submission before doing any work on its
+  cells, so timing a refusal can't reveal that work. Nothing else about timing is proved: timing many
+  refusals may tell roughly how many cells a dish has, and a server with no room to save may refuse
+  after doing the work.
 - **Scores.** Each picture that a student is sent is saved under the number in its labels. Links
   between a dish's own spots are accepted once, and traced through its saved pictures to its own
   cells. Each gets one verdict: a pair of cells is judged against the true tree the first time that
@@ -227,7 +229,7 @@ earlier token, and leaves dishes and scores as they were; that someone who's shu
 and that sparing schedules score best.
 
 **The page is only tested,** apart from the above, by scenes that run it against the real server
-(src/page_*.tests). They cover double clicks, lost and late requests, what's submitted, two tabs,
-dead tokens, the next student at the same browser, and the limits. Their simulated browser has no
-layout, so **the page's appearance, and pressing or dragging on a picture of a dish in play, haven't
-been tried.** A drag's arithmetic is tested, and so is clicking a spot in a submitted dish.
+(src/page_*.tests). They cover double clicks, lost and late requests, what's submitted, what the
+page says was taken, saved or scored, two tabs, dead tokens, the next student at the same browser, and
+the limits. Their simulated browser has no layout, so **the page's appearance, and pressing or dragging
+on a picture of a dish in play, haven't been tried.** A drag's arithmetic is tested, and so is clicking a spot in a submitted dish.

@@ -70,6 +70,12 @@ fn take_pictures(
         and settled == shots
     }
 
+    // No light falls on a dish that has gained pictures since the schedule was planned.
+    claim before replies.take_pictures(stored, owner, dish_id, _, _) {
+      schedule.pictures_before is none
+        or owner.saved_dish(stored, dish_id)?.picture_count == schedule.pictures_before
+    }
+
     student = writer_for(tx)
     shots = replies.settle_schedule(state, student, id, schedule.shots, schedule.pictures_before)
     Created(replies.take_pictures(edit state, student, id, shots, fresh_seeds(shots.size)))

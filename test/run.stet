@@ -10,7 +10,7 @@ data Login is Json { name: Text, password: Text }
 data Session is Json { token: Text }
 data Area { x: Int, y: Int, width: Int, height: Int }
 data Shot { minute: Int, area: Area, brightness: Int? = none, intensity: Int? = none }
-data Schedule is Json { shots: List<Shot> }
+data Schedule is Json { shots: List<Shot>, pictures_before: Int? = none }
 data Spot { label: Text }
 data Picture { shot: Shot, spots: List<Spot> }
 data Pictures is Json { pictures: List<Picture> }
@@ -61,6 +61,7 @@ fn longest_by_intensity() -> Schedule {
   area = Area { x: 0, y: 0, width: 1_000, height: 1_000 }
   Schedule {
     shots: List.filled_by(most_pictures, i => Shot { minute: 4 * i, area, intensity: 50 }),
+    pictures_before: 0,
   }
 }
 
