@@ -81,9 +81,10 @@ None.
   about what the page shows, and not about the developer tools.
 - Unsubmitted links are the same in each tab of a browser. If another tab changes them during the
   question about submitting, the question's number and the list change too.
-- While it isn't known whether a series was taken, that dish takes no other from that browser. Trying
-  again sends the same series, even after a reload or a new login. The page does that by itself when
-  it sees that the dish has gained pictures, since the series can't be taken any more.
+- Until the page finds out whether a series was taken, or that it's too late to, that dish takes no
+  other from that browser. Trying again sends the same series, even after a reload or a new login. The
+  page does that by itself when it sees that the dish has gained pictures, since the series can't be
+  taken any more.
 - A second press with the same entries, within 0.8 seconds of the first, takes nothing.
 - The shots' entries stay after they're taken or refused, and through a reload or a dead token, but
   not a logout.
