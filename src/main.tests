@@ -6,8 +6,7 @@ import server/access_test { Customer }
 import server/private_rows { Private }
 import server/request_search
 import server/scenarios {
-  Reply, TestClient, anonymous, as_user, becomes_true, checkpoint, count_writes_containing, kill,
-  start, start_command, wait,
+  anonymous, as_user, checkpoint, count_writes_containing, kill, Reply, start, TestClient, wait,
 }
 import server/two_worlds
 import server/verbs { Verbs }
@@ -15,22 +14,13 @@ import ./camera { Spot }
 import ./cell { Cell }
 import ./colony { Colony }
 import ./player
+import ./route_steps {
+  change_password, join_with, log_in, outcome_of, pictured_dish, renew_token, result_of, serving,
+  shot, shot_by_intensity, shot_with, sign_up, start_dish, stopped_start, submit, take_pictures,
+  try_login, with_machine, with_server,
+}
 import ../share/stage
 import ../share/wire { Comparison, Shot }
-
-fn with_server(scenario: fn()) {
-  instructor = ["INSTRUCTOR_NAME=ida", "INSTRUCTOR_PASSWORD=ida password"]
-  scenarios.run(main, settings: instructor, scenario)
-}
-
-fn sign_up(name: Str) -> TestClient {
-  as_user(name).with_login(anonymous().post("/join", "name={name}&password={name}+password", :form))
-}
-
-fn log_in(name: Str) -> TestClient {
-  as_user(name)
-    .with_login(anonymous().post("/login", "name={name}&password={name}+password", :form))
-}
 
 test "a dish is started once for each idempotency key, even across a crash" with scenarios {
   with_server(() => {
@@ -42,19 +32,6 @@ test "a dish is started once for each idempotency key, even across a crash" with
     start([])
     expect ann.post("/dishes", "").text_at("id") == first.text_at("id")
   })
-}
-
-const whole_dish = `{"x":0,"y":0,"width":1000,"height":1000}`
-
-fn shot(minute: Int, brightness: Int = 20, area: Str = whole_dish) -> Text {
-  "\{\"minute\":{minute},\"area\":{area},\"brightness\":{brightness}}"
-}
-
-// Returns the new dish's path.
-fn start_dish(student: TestClient) -> Text { "/dishes/{student.post("/dishes", "").text_at("id")}" }
-
-fn take_pictures(student: TestClient, dish: Str, shots: [Text]) -> Reply {
-  student.post("{dish}/pictures", "\{\"shots\":[{shots.join(",")}]}")
 }
 
 test "a schedule returns a numbered picture for each shot" with scenarios {
@@ -153,31 +130,27 @@ test "schedules that are sent together are taken whole, one after the other" wit
   })
 }
 
-fn take_after(student: TestClient, dish: Str, pictures_before: Int, shots: [Text]) -> Reply {
-  body = "\{\"shots\":[{shots.join(",")}],\"pictures_before\":{pictures_before}}"
-  student.post("{dish}/pictures", body)
-}
-
 test "a schedule that says how many pictures come before it is taken only there" with scenarios {
   with_server(() => {
     ann = sign_up("ann")
     dish = pictured_dish(ann)
     for (pictures_before, minute) in [(0, 1_500), (1, 1_500), (3, 1_500), (1, 0)] {
-      expect outcome_of(take_after(ann, dish, pictures_before, [shot(minute)]))
+      expect outcome_of(take_pictures(ann, dish, [shot(minute)], pictures_before))
         == "409 dish_changed"
     }
 
-    expect take_after(ann, dish, -1, [shot(1_500)]).status() == 400
-    expect outcome_of(take_after(ann, dish, 2, [shot(0)])) == "409 in_the_past"
+    expect take_pictures(ann, dish, [shot(1_500)], pictures_before: -1).status() == 400
+    expect outcome_of(take_pictures(ann, dish, [shot(0)], pictures_before: 2)) == "409 in_the_past"
 
     // Its own picture doesn't stop a repeat from getting the first reply.
     retrier = ann.with_header("idempotency-key", "k")
-    taken = take_after(retrier, dish, 2, [shot(1_500)])
+    taken = take_pictures(retrier, dish, [shot(1_500)], pictures_before: 2)
     expect taken.int_at("pictures.0.number") == 3
-    expect take_after(retrier, dish, 2, [shot(1_500)]).body == taken.body
+    expect take_pictures(retrier, dish, [shot(1_500)], pictures_before: 2).body == taken.body
 
     expect submit(ann, dish, []).status() == 201
-    expect outcome_of(take_after(ann, dish, 2, [shot(4_320)])) == "409 already_submitted"
+    expect outcome_of(take_pictures(ann, dish, [shot(4_320)], pictures_before: 2))
+      == "409 already_submitted"
     expect ann.get(dish).int_at("pictures") == 3
   })
 }
@@ -187,7 +160,7 @@ test "of schedules that are sent together for the same place, just one is taken"
     ann = sign_up("ann")
     dish = start_dish(ann)
     replies = simulate(only: [], () => {
-      tasks.map_index(3, _ => take_after(ann, dish, 0, [shot(60), shot(60)]))
+      tasks.map_index(3, _ => take_pictures(ann, dish, [shot(60), shot(60)], pictures_before: 0))
     })
 
     expect replies.map(reply => reply.status()).sorted() == [201, 409, 409]
@@ -210,19 +183,6 @@ test "whatever fails, a picture that was sent is kept, and a retry spends no mor
       expect saved.json_at("pictures") == first.json_at("pictures")
     }
   })
-}
-
-fn submit(student: TestClient, dish: Str, links: [(Text, Text)]) -> Reply {
-  items =
-    links.map(((parent, child)) => json.object().put("parent", parent).put("child", child).finish())
-  student.post("{dish}/submission", "\{\"links\":[{items.join(",")}]}")
-}
-
-// Returns the path of a new dish that has two pictures, each with six spots or more.
-fn pictured_dish(student: TestClient) -> Text {
-  dish = start_dish(student)
-  expect take_pictures(student, dish, [shot(0), shot(1_500)]).status() == 201
-  dish
 }
 
 test "a submission is scored, kept and final" with scenarios {
@@ -378,9 +338,6 @@ test "each result has the name of whoever played it, even an instructor" with sc
   })
 }
 
-// The instructor's path for a student's dish.
-fn result_of(dish: Str) -> Text { dish.replace("/dishes/", "/results/") }
-
 test "no two dishes have the same true tree, whoever starts them and when" with scenarios {
   with_server(() => {
     (ann, bo, ida) = (sign_up("ann"), sign_up("bo"), log_in("ida"))
@@ -488,10 +445,6 @@ test "a student who follows the spots earns their links, each in their own dish"
   })
 }
 
-fn shot_by_intensity(minute: Int, intensity: Int) -> Text {
-  "\{\"minute\":{minute},\"area\":{whole_dish},\"intensity\":{intensity}}"
-}
-
 fn brightnesses(reply: Reply) -> List<Int> {
   List.filled_by(reply.int_at("pictures.size"), at => reply.int_at("pictures.{at}.shot.brightness"))
 }
@@ -569,8 +522,7 @@ test "a shot needs either a brightness or an intensity that's in range" with sce
       `,"intensity":null,"brightness":null`,
       "",
     ] {
-      bad = "\{\"minute\":0,\"area\":{whole_dish}{light}}"
-      refused = take_pictures(ann, dish, [shot_by_intensity(0, 80), bad])
+      refused = take_pictures(ann, dish, [shot_by_intensity(0, 80), shot_with(0, light)])
       expect refused.status() == 400 and refused.text_at("error") == "bad_request"
       expect ann.get(dish).int_at("pictures") == 0
     }
@@ -587,12 +539,6 @@ test "shots by intensity that are sent together each make up for those before" w
 
     expect brightnesses(ann.get("{dish}/pictures")) == [80, 96, 100]
   })
-}
-
-// Changes a password to what it already is, so that `log_in` still works.
-fn renew_token(client: TestClient) -> TestClient {
-  password = "{client.name} password"
-  as_user(client.name).with_login(change_password(client, password, password))
 }
 
 // The tests below find each route by themselves. If one can't make a request work, send that route
@@ -714,48 +660,6 @@ test "until she submits, Ann can't tell what's behind her spots" with scenarios 
   )
 }
 
-// Who gets in. These scenes give each start its own settings, which `start` would carry over.
-fn with_machine(scenario: fn()) {
-  usual = ["PORT=8090", "DATA=data", "INSTRUCTOR_NAME=ida", "INSTRUCTOR_PASSWORD=ida password"]
-  scenarios.run(main, autostart: false, settings: usual, scenario)
-}
-
-// Starts the server with these settings too, takes some steps and kills it.
-fn serving<T: Owned>(variables: Str, steps: fn() -> T) -> T {
-  server = start_command(variables)
-  expect becomes_true(10s, () => server.stderr().contains("listening on"))
-  outcome = steps()
-  server.signal(:kill)
-  _ = server.wait_for_exit(10s)
-  outcome
-}
-
-// Returns the message of a start that these settings have to stop.
-fn stopped_start(variables: Str) -> Text {
-  server = start_command(variables)
-  expect server.wait_for_exit(10s) == 2 and not server.stderr().contains("listening on")
-  server.stderr()
-}
-
-// A status, with the error's code if there is one, as in "409 taken".
-fn outcome_of(reply: Reply) -> Text {
-  if reply.status() < 400 {
-    "{reply.status()}"
-  } else {
-    "{reply.status()} {reply.text_at("error")}"
-  }
-}
-
-// `code` is JSON, so it needn't be a text.
-fn join_with(name: Str, code: Str) -> Reply {
-  anonymous()
-    .post("/join", "\{\"name\":\"{name}\",\"password\":\"{name} password\",\"code\":{code}}")
-}
-
-fn try_login(name: Str, password: Str) -> Reply {
-  anonymous().post("/login", json.object().put("name", name).put("password", password).finish())
-}
-
 const spring = `"spring-class"`
 
 test "while a code is set, joining needs it, and it's never shown" with scenarios {
@@ -847,11 +751,6 @@ test "a code of under 8 characters stops the start" with scenarios {
       })
     }
   })
-}
-
-fn change_password(client: TestClient, old_password: Str, new_password: Str) -> Reply {
-  body = json.object().put("old_password", old_password).put("new_password", new_password)
-  client.post("/password", body.finish())
 }
 
 test "a new password ends the old one and every earlier token, for good" with scenarios {
