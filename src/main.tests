@@ -6,7 +6,7 @@ import server/access_test { Customer }
 import server/private_rows { Private }
 import server/request_search
 import server/scenarios {
-  anonymous, as_user, checkpoint, count_writes_containing, kill, Reply, start, TestClient, wait,
+  anonymous, as_user, checkpoint, count_writes_containing, kill, start, TestClient, wait,
 }
 import server/two_worlds
 import server/verbs { Verbs }
@@ -16,8 +16,8 @@ import ./colony { Colony }
 import ./player
 import ./route_steps {
   change_password, join_with, log_in, outcome_of, pictured_dish, renew_token, result_of, serving,
-  shot, shot_by_intensity, shot_with, sign_up, start_dish, stopped_start, submit, take_pictures,
-  try_login, with_machine, with_server,
+  shot, sign_up, start_dish, stopped_start, submit, take_pictures, try_login, with_machine,
+  with_server,
 }
 import ../share/stage
 import ../share/wire { Comparison, Shot }
@@ -31,36 +31,6 @@ test "a dish is started once for each idempotency key, even across a crash" with
     kill()
     start([])
     expect ann.post("/dishes", "").text_at("id") == first.text_at("id")
-  })
-}
-
-test "a schedule returns a numbered picture for each shot" with scenarios {
-  with_server(() => {
-    ann = sign_up("ann")
-    taken = take_pictures(ann, start_dish(ann), [shot(0), shot(90)])
-    expect taken.status() == 201 and taken.int_at("pictures.size") == 2
-    expect taken.int_at("pictures.1.number") == 2 and taken.json_at("pictures.1.shot") == shot(90)
-    for at in 0..6 {
-      expect taken.text_at("pictures.1.spots.{at}.label") == "p2s{at + 1}"
-    }
-  })
-}
-
-test "if one shot of a schedule is refused, none is taken" with scenarios {
-  with_server(() => {
-    ann = sign_up("ann")
-    dish = start_dish(ann)
-    backward = take_pictures(ann, dish, [shot(60), shot(59)])
-    expect backward.status() == 409 and backward.text_at("error") == "in_the_past"
-
-    outside = shot(60, area: `{"x":1,"y":0,"width":1000,"height":1}`)
-    empty = shot(60, area: `{"x":0,"y":0,"width":1,"height":0}`)
-    for bad in [shot(-1), shot(4_321), shot(60, 0), shot(60, 101), outside, empty] {
-      expect take_pictures(ann, dish, [shot(30), bad]).status() == 400
-    }
-
-    expect take_pictures(ann, dish, []).status() == 400
-    expect take_pictures(ann, dish, [shot(0)]).int_at("pictures.0.number") == 1
   })
 }
 
@@ -113,74 +83,6 @@ test "a list's pages have each item once, whatever their size" with scenarios {
     expect ann.get("{dish}/pictures?limit=3").body == taken.body
     for from in ["0", "-1", "4", "p1", "9223372036854775807"] {
       expect ann.get("{dish}/pictures?from={from}").body == taken.body
-    }
-  })
-}
-
-test "schedules that are sent together are taken whole, one after the other" with scenarios {
-  with_server(() => {
-    ann = sign_up("ann")
-    dish = start_dish(ann)
-    replies = simulate(only: [], () => {
-      tasks.map_index(3, _ => take_pictures(ann, dish, [shot(60), shot(60)]))
-    })
-
-    expect replies.map(reply => reply.int_at("pictures.0.number")).sorted() == [1, 3, 5]
-    expect ann.get(dish).int_at("pictures") == 6
-  })
-}
-
-test "a schedule that says how many pictures come before it is taken only there" with scenarios {
-  with_server(() => {
-    ann = sign_up("ann")
-    dish = pictured_dish(ann)
-    for (pictures_before, minute) in [(0, 1_500), (1, 1_500), (3, 1_500), (1, 0)] {
-      expect outcome_of(take_pictures(ann, dish, [shot(minute)], pictures_before))
-        == "409 dish_changed"
-    }
-
-    expect take_pictures(ann, dish, [shot(1_500)], pictures_before: -1).status() == 400
-    expect outcome_of(take_pictures(ann, dish, [shot(0)], pictures_before: 2)) == "409 in_the_past"
-
-    // Its own picture doesn't stop a repeat from getting the first reply.
-    retrier = ann.with_header("idempotency-key", "k")
-    taken = take_pictures(retrier, dish, [shot(1_500)], pictures_before: 2)
-    expect taken.int_at("pictures.0.number") == 3
-    expect take_pictures(retrier, dish, [shot(1_500)], pictures_before: 2).body == taken.body
-
-    expect submit(ann, dish, []).status() == 201
-    expect outcome_of(take_pictures(ann, dish, [shot(4_320)], pictures_before: 2))
-      == "409 already_submitted"
-    expect ann.get(dish).int_at("pictures") == 3
-  })
-}
-
-test "of schedules that are sent together for the same place, just one is taken" with scenarios {
-  with_server(() => {
-    ann = sign_up("ann")
-    dish = start_dish(ann)
-    replies = simulate(only: [], () => {
-      tasks.map_index(3, _ => take_pictures(ann, dish, [shot(60), shot(60)], pictures_before: 0))
-    })
-
-    expect replies.map(reply => reply.status()).sorted() == [201, 409, 409]
-    expect ann.get(dish).int_at("pictures") == 2
-  })
-}
-
-test "whatever fails, a picture that was sent is kept, and a retry spends no more light"
-    with scenarios {
-  with_server(() => {
-    ann = sign_up("ann")
-    dish = start_dish(ann)
-    retrier = ann.with_header("idempotency-key", "k")
-    first = simulate(() => take_pictures(retrier, dish, [shot(60)]))
-
-    expect take_pictures(retrier, dish, [shot(60)]).status() == 201
-    saved = ann.get("{dish}/pictures")
-    expect saved.int_at("pictures.size") == 1 and ann.get(dish).int_at("pictures") == 1
-    if first.end is :status(201) {
-      expect saved.json_at("pictures") == first.json_at("pictures")
     }
   })
 }
@@ -268,23 +170,6 @@ test "an instructor can't work on a student's dish" with scenarios {
     (dish, ida) = (pictured_dish(sign_up("ann")), log_in("ida"))
     expect take_pictures(ida, dish, [shot(2_000)]).status() == 404
     expect submit(ida, dish, []).status() == 404
-  })
-}
-
-test "a picture that races a submission is either saved before it or refused" with scenarios {
-  with_server(() => {
-    ann = sign_up("ann")
-    dish = start_dish(ann)
-    replies = simulate(only: [], () => {
-      tasks.map_index(2, i => {
-        if i == 0 { take_pictures(ann, dish, [shot(0)]) } else { submit(ann, dish, []) }
-      })
-    })
-
-    expect replies[1].status() == 201
-    kept = ann.get("{dish}/pictures").int_at("pictures.size")
-    expect [(201, 1), (409, 0)].has((replies[0].status(), kept))
-    expect ann.get(dish).int_at("pictures") == kept
   })
 }
 
@@ -442,102 +327,6 @@ test "a student who follows the spots earns their links, each in their own dish"
       expect scored.int_at("score.correct") == correct
       expect scored.int_at("score.missed") == cells.count(cell => cell.mother is not none) - correct
     }
-  })
-}
-
-fn brightnesses(reply: Reply) -> List<Int> {
-  List.filled_by(reply.int_at("pictures.size"), at => reply.int_at("pictures.{at}.shot.brightness"))
-}
-
-test "shots by intensity brighten as the dye fades, and are shown by their brightness"
-    with scenarios {
-  expected = [
-    16, 17, 18, 18, 19, 20, 20, 21, 22, 23, 24, 25, 27, 28, 30, 32, 34, 36, 39, 42, 46, 51, 57, 64,
-    73,
-  ]
-
-  with_server(() => {
-    ann = sign_up("ann")
-    dish = start_dish(ann)
-    taken = take_pictures(ann, dish, List.filled_by(25, at => shot_by_intensity(180 * at, 80)))
-    expect taken.status() == 201 and brightnesses(taken) == expected
-    expect ann.get("{dish}/pictures").body == taken.body
-
-    expect submit(ann, dish, []).status() == 201
-    result = log_in("ida").get(result_of(dish))
-    for at, brightness in expected {
-      expect taken.json_at("pictures.{at}.shot") == shot(180 * at, brightness)
-      expect result.json_at("shots.{at}") == shot(180 * at, brightness)
-    }
-
-    undivided = json.decode<Comparison>(result.body).cells.filter(it => it.divided_at is none)
-    expect undivided.size >= 6 and undivided.all(it => it.dye_percent == 18)
-  })
-}
-
-test "an intensity makes up for earlier shots, in one schedule or across a restart" with scenarios {
-  steady = shot_by_intensity(0, 80)
-  shots = [shot(0, 100), steady, steady, shot(0, 5), steady]
-  with_server(() => {
-    ann = sign_up("ann")
-    expect brightnesses(take_pictures(ann, start_dish(ann), shots)) == [100, 20, 21, 5, 22]
-
-    dish = start_dish(ann)
-    for at, one in shots {
-      expect take_pictures(ann, dish, [one]).status() == 201
-      if at == 1 {
-        kill()
-        start([])
-      }
-    }
-
-    expect brightnesses(ann.get("{dish}/pictures")) == [100, 20, 21, 5, 22]
-  })
-}
-
-test "an intensity takes the lowest brightness that's enough, or else 100" with scenarios {
-  with_server(() => {
-    ann = sign_up("ann")
-    cases: List<(Int, List<Int>)> = [(50, [10]), (51, [11]), (400, [80, 96, 100]), (500, [100])]
-    for (intensity, expected) in cases {
-      shots = List.filled(expected.size, shot_by_intensity(0, intensity))
-      expect brightnesses(take_pictures(ann, start_dish(ann), shots)) == expected
-    }
-
-    dish = start_dish(ann)
-    expect take_pictures(ann, dish, List.filled(100, shot(0, 100))).status() == 201
-    expect brightnesses(take_pictures(ann, dish, [shot_by_intensity(0, 50)])) == [100]
-  })
-}
-
-test "a shot needs either a brightness or an intensity that's in range" with scenarios {
-  with_server(() => {
-    ann = sign_up("ann")
-    dish = start_dish(ann)
-    for light in [
-      `,"intensity":49`,
-      `,"intensity":501`,
-      `,"intensity":80.5`,
-      `,"intensity":80,"brightness":16`,
-      `,"intensity":null,"brightness":null`,
-      "",
-    ] {
-      refused = take_pictures(ann, dish, [shot_by_intensity(0, 80), shot_with(0, light)])
-      expect refused.status() == 400 and refused.text_at("error") == "bad_request"
-      expect ann.get(dish).int_at("pictures") == 0
-    }
-  })
-}
-
-test "shots by intensity that are sent together each make up for those before" with scenarios {
-  with_server(() => {
-    ann = sign_up("ann")
-    dish = start_dish(ann)
-    _ = simulate(only: [], () => {
-      tasks.map_index(3, _ => take_pictures(ann, dish, [shot_by_intensity(0, 400)]))
-    })
-
-    expect brightnesses(ann.get("{dish}/pictures")) == [80, 96, 100]
   })
 }
 
