@@ -2,6 +2,7 @@
 // clock.
 import json
 import server/scenarios { anonymous, as_user, becomes_true, Reply, start_command, TestClient }
+import ./camera { Spot }
 import ./main
 
 pub fn with_server(scenario: fn()) {
@@ -102,6 +103,17 @@ pub fn take_pictures(
 ) -> Reply {
   place = if pictures_before is some(count) { ",\"pictures_before\":{count}" } else { "" }
   student.post("{dish}/pictures", "\{\"shots\":[{shots.join(",")}]{place}}")
+}
+
+fn read_spot(spot: json.Node) -> Spot {
+  (x, y) = (spot.at("x").int(), spot.at("y").int())
+  Spot { x, y, intensity: spot.at("intensity").int(), size: spot.at("size").int() }
+}
+
+// Takes pictures, and returns each one's spots.
+pub fn look(student: TestClient, dish: Str, shots: [Text]) -> List<List<Spot>> {
+  taken = json.parse(take_pictures(student, dish, shots).body)
+  taken.at("pictures").items().map(picture => picture.at("spots").items().map(read_spot))
 }
 
 // Returns the path of a new dish that has two pictures, each with six spots or more.
