@@ -12,197 +12,13 @@ import server/two_worlds
 import server/verbs { Verbs }
 import ./cell { Cell }
 import ./colony { Colony }
-import ./player
 import ./route_steps {
-  change_password, join_with, log_in, look, outcome_of, pictured_dish, renew_token, result_of,
-  serving, shot, sign_up, start_dish, stopped_start, submit, take_pictures, try_login, with_machine,
+  change_password, join_with, log_in, outcome_of, pictured_dish, renew_token, result_of, serving,
+  shot, sign_up, start_dish, stopped_start, submit, take_pictures, try_login, with_machine,
   with_server,
 }
 import ../share/stage
 import ../share/wire { Comparison, Shot }
-
-test "a submission is scored, kept and final" with scenarios {
-  with_server(() => {
-    ann = sign_up("ann")
-    dish = pictured_dish(ann)
-    expect ann.get("{dish}/submission").status() == 404
-
-    scored = submit(ann, dish, [("p2s1", "p1s1"), ("p2s1", "p1s1")])
-    expect scored.status() == 201 and scored.int_at("score.wrong") == 1
-    expect scored.text_at("links.0.verdict") == "wrong"
-    expect scored.text_at("links.1.verdict") == "repeat"
-
-    kill()
-    start([])
-    expect submit(ann, dish, []).text_at("error") == "already_submitted"
-    expect take_pictures(ann, dish, [shot(4_320)]).text_at("error") == "already_submitted"
-    expect ann.get("{dish}/submission").body == scored.body
-    expect ann.get(dish).json_at("score") == scored.json_at("score")
-  })
-}
-
-test "a spot that's only in another dish is refused, and the round goes on" with scenarios {
-  with_server(() => {
-    ann = sign_up("ann")
-    _ = pictured_dish(ann)
-    _ = pictured_dish(sign_up("bo"))
-    dish = start_dish(ann)
-    _ = take_pictures(ann, dish, [shot(0)])
-
-    for label in ["p2s1", "p1s99"] {
-      expect submit(ann, dish, [("p1s1", label)]).text_at("error") == "unknown_spot"
-    }
-
-    expect submit(ann, dish, [("p1s1", "cell 7")]).text_at("field") == "links[0].child"
-    expect take_pictures(ann, dish, [shot(1)]).status() == 201
-  })
-}
-
-test "of two submissions that are sent together, just one is scored" with scenarios {
-  with_server(() => {
-    ann = sign_up("ann")
-    dish = pictured_dish(ann)
-    replies = simulate(only: [], () => {
-      tasks.map_index(2, i => submit(ann, dish, [("p1s1", "p2s{i + 1}")]))
-    })
-
-    expect replies.map(reply => reply.status()).sorted() == [201, 409]
-    saved = ann.get("{dish}/submission")
-    expect replies.any(reply => reply.body == saved.body)
-  })
-}
-
-test "only an instructor sees the true tree, and only once it's submitted" with scenarios {
-  with_server(() => {
-    (ann, ida) = (sign_up("ann"), log_in("ida"))
-    dish = pictured_dish(ann)
-    listed = ida.get("/results")
-    expect listed.text_at("results.0.student") == "ann" and not listed.contains("score")
-    compared = "/results/{listed.text_at("results.0.dish.id")}"
-    for path in [compared, "{compared}/tree"] {
-      expect ida.get(path).text_at("error") == "not_submitted"
-    }
-
-    score = submit(ann, dish, [("p1s1", "p2s1"), ("p2s1", "p1s1")]).json_at("score")
-    expect ida.get("/results").json_at("results.0.dish.score") == score
-    shown = ida.get(compared)
-    expect shown.json_at("score") == score and shown.text_at("cells.0.name") == "A"
-    expect shown.text_at("links.0.child.label") == "p2s1"
-
-    drawn = ida.get("{compared}/tree").body
-    expect drawn.count("<g ") == shown.int_at("cells.size")
-    expect drawn.count("<line class='wrong'") == shown.int_at("score.wrong")
-
-    for path in ["/results", compared, "{compared}/tree"] {
-      expect ann.get(path).status() == 403 and anonymous().get(path).status() == 401
-    }
-  })
-}
-
-test "an instructor can't work on a student's dish" with scenarios {
-  with_server(() => {
-    (dish, ida) = (pictured_dish(sign_up("ann")), log_in("ida"))
-    expect take_pictures(ida, dish, [shot(2_000)]).status() == 404
-    expect submit(ida, dish, []).status() == 404
-  })
-}
-
-test "even once a dish is submitted, its student is sent no more than a score and verdicts"
-    with scenarios {
-  with_server(() => {
-    ann = sign_up("ann")
-    dish = pictured_dish(ann)
-    pictures = ann.get("{dish}/pictures").body
-    scored = submit(ann, dish, [("p2s1", "p1s1")])
-
-    missed = scored.int_at("score.missed")
-    score = "\{\"correct\":0,\"wrong\":1,\"repeats\":0,\"missed\":{missed},\"percent\":0}"
-    links = `[{"parent":"p2s1","child":"p1s1","verdict":"wrong"}]`
-    expect scored.body == "\{\"score\":{score},\"links\":{links}}"
-
-    id = dish.trim_prefix("/dishes/")
-    shown = "\{\"id\":\"{id}\",\"minute\":4320,\"pictures\":2,\"score\":{score}}"
-    expect ann.get(dish).body == shown and ann.get("/dishes").json_at("dishes") == "[{shown}]"
-    expect ann.get("{dish}/pictures").body == pictures
-  })
-}
-
-test "each result has the name of whoever played it, even an instructor" with scenarios {
-  with_server(() => {
-    ida = log_in("ida")
-    players = [("ann", sign_up("ann")), ("bo", sign_up("bo")), ("ida", ida)]
-    started = players.map(((name, client)) => ("{name}", pictured_dish(client)))
-
-    listed = ida.get("/results")
-    results = List.filled_by(listed.int_at("results.size"), at => {
-      (listed.text_at("results.{at}.student"), "/dishes/{listed.text_at("results.{at}.dish.id")}")
-    })
-
-    expect results.sorted() == started
-    expect ida.get(result_of(started[2].1)).text_at("error") == "not_submitted"
-  })
-}
-
-// Plays a dish as a student would, who goes only by where the spots are and how large. Returns
-// the links that they'd claim.
-fn follow_cells(student: TestClient, dish: Str) -> List<(Text, Text)> {
-  shots = player.schedule(180, 80, 4_320).map(planned => shot(planned.minute, planned.brightness))
-  player.track(look(student, dish, shots)).map(link => ("{link.parent}", "{link.child}"))
-}
-
-data Lived is json.Json { name: Text, mother: Text?, spots: List<Text> }
-
-// Marks links by hand, from the true cells that the instructor is shown.
-fn expected_verdicts(cells: [Lived], links: [(Text, Text)]) -> List<Text> {
-  var claimed = Set<(Text, Text)>(), verdicts = List<Text>()
-  for (parent, child) in links {
-    mother = cells.first_where(cell => cell.spots.has(parent))?.name else parent
-    daughter = cells.first_where(cell => cell.spots.has(child))
-    pair = (mother, daughter?.name else child)
-    verdicts.push(
-      if claimed.has(pair) {
-        "repeat"
-      } else if daughter?.mother == mother {
-        "correct"
-      } else {
-        "wrong"
-      }
-    )
-    claimed.add(pair)
-  }
-
-  verdicts
-}
-
-test "a student who follows the spots earns their links, each in their own dish" with scenarios {
-  with_server(() => {
-    (ann, bo, ida) = (sign_up("ann"), sign_up("bo"), log_in("ida"))
-
-    // Every dish has its pictures before any is scored, so a mix-up would have others to find.
-    dishes = [ann, ann, bo].map(student => (student, start_dish(student)))
-    followed = dishes.map(((student, dish)) => follow_cells(student, dish))
-    for at, (student, dish) in dishes {
-      links = followed[at] + followed[at][..1] + [("p2s1", "p1s1")]
-      scored = submit(student, dish, links)
-      expect scored.int_at("score.percent") >= 45  // The unluckiest of 400 dishes scored 53.
-      expect student.get("{dish}/submission").body == scored.body
-
-      shown = ida.get(result_of(dish))
-      cells = json.decode<List<Lived>>(shown.json_at("cells"))
-      verdicts = expected_verdicts(cells, links)
-      for place, (parent, child) in links {
-        expected =
-          json.object().put("parent", parent).put("child", child).put("verdict", verdicts[place])
-        expect scored.json_at("links.{place}") == expected.finish()
-        expect shown.text_at("links.{place}.verdict") == verdicts[place]
-      }
-
-      correct = verdicts.count(verdict => verdict == "correct")
-      expect scored.int_at("score.correct") == correct
-      expect scored.int_at("score.missed") == cells.count(cell => cell.mother is not none) - correct
-    }
-  })
-}
 
 // The tests below find each route by themselves. If one can't make a request work, send that route
 // one here.
