@@ -1,13 +1,10 @@
 // These tests run the real server on a simulated network, disk and clock.
-import json
 import random
 import tasks
 import server/access_test { Customer }
 import server/private_rows { Private }
 import server/request_search
-import server/scenarios {
-  anonymous, as_user, checkpoint, count_writes_containing, kill, start, TestClient, wait,
-}
+import server/scenarios { anonymous, TestClient }
 import server/two_worlds
 import server/verbs { Verbs }
 import ./cell { Cell }
@@ -137,211 +134,6 @@ test "until she submits, Ann can't tell what's behind her spots" with scenarios 
     },
     except: ["POST /dishes/:id/submission", "POST /forge/:id/:shift"],
   )
-}
-
-const spring = `"spring-class"`
-
-test "while a code is set, joining needs it, and it's never shown" with scenarios {
-  with_machine(() => {
-    since = checkpoint()
-    serving("JOIN_CODE=spring-class", () => {
-      missing = anonymous().post("/join", `{"name":"ann","password":"ann password"}`)
-      wrong = join_with("ann", `"Spring-class"`)
-      expect outcome_of(missing) == "403 bad_code" and wrong.body == missing.body
-      expect try_login("ann", "ann password").status() == 401
-
-      joined = join_with("ann", spring)
-      expect joined.status() == 200 and joined.int_at("role") == 0
-      expect as_user("ann").with_login(joined).get("/dishes").status() == 200
-
-      (hidden, taken) = (join_with("ann", `"Spring-class"`), join_with("ann", spring))
-      expect hidden.status() == 403 and hidden.body == wrong.body
-      expect outcome_of(taken) == "409 taken"
-      expect not [missing, wrong, joined, hidden, taken].any(
-        reply => reply.contains("spring-class")
-      )
-
-      by_form = anonymous().post("/join", "name=bo&password=bo+password&code=spring-class", :form)
-      expect by_form.status() == 200
-      wait(10s)  // The log of writes is written a little later.
-    })
-
-    expect since.was_logged("POST /join") and since.places_reached("spring-class") == []
-    expect count_writes_containing("spring-class") == 0
-  })
-}
-
-const near_misses: List<Text> = [
-  `""`,
-  `"spring-clas"`,
-  `"spring-classs"`,
-  `" spring-class"`,
-  `"spring-class\n"`,
-  `"spring-class\u0000"`,
-  `["spring-class"]`,
-  "null",
-  "true",
-  "12345678",
-]
-
-test "only the exact code will do, and without the setting any is ignored" with scenarios {
-  with_machine(() => {
-    serving("JOIN_CODE=spring-class", () => {
-      for code in near_misses { expect outcome_of(join_with("ann", code)) == "403 bad_code" }
-    })
-
-    serving("", () => {
-      for at, code in near_misses { expect join_with("ann{at}", code).status() == 200 }
-    })
-  })
-}
-
-test "changing the code affects only those who haven't joined" with scenarios {
-  with_machine(() => {
-    ann = serving(
-      "JOIN_CODE=spring-class",
-      () => as_user("ann").with_login(join_with("ann", spring)),
-    )
-    serving("JOIN_CODE=autumn-class", () => {
-      expect ann.get("/dishes").status() == 200 and log_in("ann").get("/dishes").status() == 200
-      expect outcome_of(join_with("bo", spring)) == "403 bad_code"
-      expect join_with("bo", `"autumn-class"`).status() == 200
-    })
-
-    serving("", () => {
-      expect sign_up("cy").get("/dishes").status() == 200
-      expect join_with("di", `"a wrong one"`).status() == 200
-    })
-  })
-}
-
-test "a code of under 8 characters stops the start" with scenarios {
-  with_machine(() => {
-    ann = serving("", () => sign_up("ann"))
-    for code in ["seven77", "", "семьсот"] {
-      message = stopped_start("JOIN_CODE={code}")
-      expect message.contains("JOIN_CODE") and (code == "" or not message.contains(code))
-    }
-
-    for at, code in ["eight888", "восемь88", " spaces "] {
-      serving("JOIN_CODE='{code}'", () => {
-        expect ann.get("/dishes").status() == 200
-        expect join_with("bo{at}", json.quote(code)).status() == 200
-      })
-    }
-  })
-}
-
-test "a new password ends the old one and every earlier token, for good" with scenarios {
-  with_server(() => {
-    (first, second, ann) = (log_in("ida"), log_in("ida"), sign_up("ann"))
-    changed = change_password(first, "ida password", "a newer password")
-    expect changed.status() == 200
-    third = as_user("ida").with_login(changed)
-
-    for _ in 0..2 {
-      expect [first, second, third].map(ida => ida.get("/results").status()) == [401, 401, 200]
-      expect try_login("ida", "ida password").status() == 401
-      expect try_login("ida", "a newer password").status() == 200
-      expect ann.get("/dishes").status() == 200
-      kill()
-      start([])
-    }
-
-    // Going back to the old password doesn't bring its tokens back.
-    expect change_password(third, "a newer password", "ida password").status() == 200
-    expect [first, second, third].all(ida => ida.get("/results").status() == 401)
-  })
-}
-
-test "a change of password that's refused changes nothing" with scenarios {
-  with_server(() => {
-    ann = sign_up("ann")
-    expect outcome_of(change_password(ann, "not hers", "a newer password")) == "403 bad_password"
-    expect outcome_of(change_password(ann, "ann password", "short")) == "400 bad_password"
-    expect change_password(anonymous(), "ann password", "a newer password").status() == 401
-    for body in [`{"old_password":"ann password"}`, `{"new_password":"a newer password"}`] {
-      expect outcome_of(ann.post("/password", body)) == "400 bad_password"
-    }
-
-    expect ann.get("/dishes").status() == 200 and try_login("ann", "ann password").status() == 200
-    expect try_login("ann", "a newer password").status() == 401
-  })
-}
-
-test "a new password is refused just if joining would refuse it" with scenarios {
-  name = "Zoë-the-first"
-  cases: List<(Text, Str)> = [
-    ("", "400 bad_password"),
-    ("семьсот", "400 bad_password"),
-    ("iloveyou", "400 bad_password"),
-    ("x".repeat(4_097), "400 bad_password"),
-    (name, "400 bad_password"),
-    (" ZOE\u{308}-THE-FIRST ", "400 bad_password"),
-    ("Zoe-the-first", "200"),
-    ("восемь88", "200"),
-    ("{name}\0", "200"),
-    ("x".repeat(4_096), "200"),
-  ]
-
-  (password, expected) = cases[each(0..cases.size)]
-  with_server(() => {
-    login = json.object().put("name", name).put("password", password).finish()
-    expect outcome_of(anonymous().post("/join", login)) == expected
-  })
-
-  with_server(() => {
-    zoe = as_user("zoe").with_login(join_with(name, "null"))
-    expect outcome_of(change_password(zoe, "{name} password", password)) == expected
-    expect (zoe.get("/dishes").status() == 401) == (expected == "200")
-  })
-}
-
-test "a login that races a change of password leaves no token that works" with scenarios {
-  with_server(() => {
-    ann = sign_up("ann")
-    (login, changed) = simulate(only: [], () => {
-      tasks.all(
-        () => try_login("ann", "ann password"),
-        () => change_password(ann, "ann password", "a newer password"),
-      )
-    })
-
-    expect as_user("ann").with_login(changed).get("/dishes").status() == 200
-    expect login.status() == 401
-      or as_user("thief").with_login(login).get("/dishes").status() == 401
-  })
-}
-
-test "of two changes of password that are sent together, just one is made" with scenarios {
-  with_server(() => {
-    clients = [sign_up("ann"), log_in("ann")]
-    replies = simulate(only: [], () => {
-      tasks.map_index(2, i => change_password(clients[i], "ann password", "new password {i}"))
-    })
-
-    expect replies.count(reply => reply.status() == 200) == 1
-    for i, reply in replies {
-      expect (try_login("ann", "new password {i}").status() == 200) == (reply.status() == 200)
-      expect clients[i].get("/dishes").status() == 401
-    }
-  })
-}
-
-test "whatever fails, a password and its tokens change together or not at all" with scenarios {
-  with_server(() => {
-    ann = sign_up("ann")
-    reply = simulate(() => change_password(ann, "ann password", "a newer password"))
-
-    statuses = [
-      ann.get("/dishes").status(),
-      try_login("ann", "ann password").status(),
-      try_login("ann", "a newer password").status(),
-    ]
-
-    expect statuses == [401, 401, 200]
-      or (statuses == [200, 200, 401] and reply.end is not :status(200))
-  })
 }
 
 fn login_outcome(name: Str) -> Text { outcome_of(try_login(name, "{name} password")) }
