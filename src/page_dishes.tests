@@ -1,7 +1,10 @@
 // Listing and starting dishes on the page.
 import test_tabs { css, wait }
 import server/scenarios
-import ./page_steps { joined, log_in, name_of, new_dish, password, play, refusals, visit_as }
+import ./page_steps {
+  change_password, joined, log_in, name_of, new_dish, newer_password, play, refusals, submit,
+  visit_as,
+}
 
 with scenarios, test_tabs
 
@@ -39,7 +42,7 @@ test "the list has each dish's minute, pictures and score, and nobody else's" {
     (first, second, his) = (new_dish(ann), new_dish(ann), new_dish(bo))
     shot = `{"minute":1500,"brightness":9,"area":{"x":0,"y":0,"width":9,"height":9}}`
     _ = ann.post("/dishes/{first}/pictures", "\{\"shots\":[{shot},{shot}]}")
-    _ = ann.post("/dishes/{second}/submission", `{"links":[]}`)
+    submit(ann, second, [])
 
     tab = visit_as("ann", "/")
     expect tab.texts(css("tbody tr"))
@@ -55,12 +58,12 @@ test "a dead token leads to logging in, and then back to the same address" {
     ann = joined("ann")
     id = new_dish(ann)
     tab = visit_as("ann", "/")
-    _ = ann.post("/password", "old_password={password}&new_password=a newer password", :form)
+    _ = change_password(ann)
 
     control = each("Start a new dish", name_of(id))
     tab.click(control)
     expect tab.is_visible("Log in") and not tab.is_visible("Log out")
-    log_in(tab, "ann", "a newer password")
+    log_in(tab, "ann", newer_password)
     expect tab.texts(css("h1")) == [if control == name_of(id) { name_of(id) } else { "My dishes" }]
   })
 }

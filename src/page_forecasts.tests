@@ -88,11 +88,11 @@ test "whatever happens, a press's picture comes right after those that its windo
           (tab, brightness) = (tabs[window], shown_at_press.size + 1)
           fill(tab, [("Take by", "brightness"), ("Brightness", "{brightness}")])
           shown_at_press[brightness] = shown_numbers(tab).last() else 0
-          set_fault(tab, fault)
+          set_fault(tab, fault, optional: true)
           tab.press_in("Shots", "enter")
         }
         :try_again(window, fault) => {
-          set_fault(tabs[window], fault)
+          set_fault(tabs[window], fault, optional: true)
           try_again_if_offered(tabs[window])
         }
         :reload(window) => tabs[window].reload()

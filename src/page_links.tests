@@ -2,8 +2,8 @@
 import test_tabs { css, open_tab }
 import server/scenarios
 import ./page_steps {
-  at_pictured_dish, choose, joined, link, listed_links, log_in, name_of, new_dish, password,
-  photograph, refusals, saved_pictures,
+  at_pictured_dish, change_password, choose, confirm, joined, link, listed_links, log_in, name_of,
+  new_dish, newer_password, photograph, refusals, saved_pictures, take_shots,
 }
 
 with scenarios, test_tabs
@@ -40,13 +40,13 @@ test "the keyboard links spots of any pictures, and never a spot to itself" {
     tab.type("Take by", "brightness")
     tab.type("Brightness", "30")
     tab.type("Shots", "2")
-    tab.click("Take the shots")
+    tab.click(take_shots)
     for daughter in ["p4s2", "p4s1"] {
       choose(tab, daughter)
       tab.press("d")
     }
 
-    tab.click("Take the shots")
+    tab.click(take_shots)
     expect listed_links(tab) == ["p1s4 → p4s2", "p1s4 → p4s1"]
   })
 }
@@ -101,8 +101,8 @@ test "if her token dies and Bo logs in, none of her tabs goes on showing her wor
     _ = joined("bo")
     link(tab, "p1s1", "p2s1")
     left_open = open_tab("/dish/{id}", browser: "ann")
-    _ = ann.post("/password", "old_password={password}&new_password=a newer password", :form)
-    tab.click("Take the shots")
+    _ = change_password(ann)
+    tab.click(take_shots)
     log_in(tab, "bo")
     expect refusals(tab) == ["That dish wasn't found."]
     for either in [tab, left_open] {
@@ -110,7 +110,7 @@ test "if her token dies and Bo logs in, none of her tabs goes on showing her wor
     }
 
     tab.click("Log out")
-    log_in(tab, "ann", "a newer password")
+    log_in(tab, "ann", newer_password)
     tab.click(name_of(id))
     expect listed_links(tab) == ["p1s1 → p2s1"]
   })
@@ -134,8 +134,7 @@ test "a 2,001st link is refused, and the 2,000 are submitted" {
     }
 
     expect tab.is_visible("That link wasn't added, since a dish can have only 2,000.")
-    tab.click("Submit…")
-    tab.click("Submit for good")
+    confirm(tab)
     sent = ann.get("/dishes/{id}/submission")
     expect sent.int_at("links.size") == 2_000 and sent.text_at("links.1999.child") == "p9s2"
   })

@@ -1,7 +1,9 @@
 // Looking at pictures on the page.
 import test_tabs { BrowserTab, css }
 import server/scenarios
-import ./page_steps { joined, new_dish, photograph, play, saved_pictures, shown_numbers, visit_as }
+import ./page_steps {
+  joined, new_dish, photograph, play, saved_pictures, shown_numbers, submit, visit_as,
+}
 import ../share/wire { PictureView }
 
 with scenarios, test_tabs
@@ -91,7 +93,7 @@ test "a click chooses a spot, and zooming shows the same region in both pictures
     photograph(ann, id, [0, 60])
 
     // In play, a press also notes where a drag would start, which the simulated browser can't say.
-    _ = ann.post("/dishes/{id}/submission", `{"links":[]}`)
+    submit(ann, id, [])
     tab = visit_as("ann", "/dish/{id}")
     tab.click("Zoom in")
     expect regions(tab) == ["250 250 500 500", "250 250 500 500"]

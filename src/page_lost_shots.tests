@@ -1,9 +1,10 @@
 // What the page says of a series that got no reply.
-import test_tabs { BrowserTab, css, open_tab, role, wait }
+import test_tabs { BrowserTab, css, open_tab, wait }
 import server/scenarios { move_clock }
 import ./page_steps {
-  at_new_dish, brightnesses, count, dish_changed, Fault, fill, log_in, password, photograph,
-  refusals, set_fault, shown_numbers, take_shots, try_again_if_offered,
+  at_new_dish, brightnesses, change_password, count, dish_changed, Fault, fill, log_in,
+  newer_password, password, photograph, refusals, set_fault, shown_numbers, take_shots,
+  try_again_if_offered,
 }
 
 with scenarios, test_tabs
@@ -130,10 +131,7 @@ test "whatever becomes of a series, what the page says of it is true, and she ca
     wait(90s)
     said += tab.screen()
     match meanwhile {
-      "new password" => {
-        body = "old_password={password}&new_password={password}"
-        ann = ann.with_login(ann.post("/password", body, :form))
-      }
+      "new password" => ann = change_password(ann)
       "two days" => move_clock(48h)
       else => {}
     }
@@ -141,7 +139,7 @@ test "whatever becomes of a series, what the page says of it is true, and she ca
     wait(5s)
     tab.set_network(:ok)
     if meanwhile != "nothing" { tab.reload() }
-    if meanwhile == "new password" { log_in(tab, "ann") }
+    if meanwhile == "new password" { log_in(tab, "ann", newer_password) }
     try_again_if_offered(tab)
     said += tab.screen()
 

@@ -1,8 +1,8 @@
 // The page says that something was saved only if it was.
-import test_tabs { BrowserTab, css, wait }
+import test_tabs { BrowserTab, wait }
 import server/scenarios { kill, set_disk_fault }
 import ./page_steps {
-  at_pictured_dish, confirm, link, listed_links, log_in, password, refusals, shown_numbers,
+  at_pictured_dish, change_password, confirm, link, listed_links, log_in, refusals, shown_numbers,
   take_shots,
 }
 
@@ -48,7 +48,7 @@ test "no write that fails is said to be saved, whatever stops it" {
   at_pictured_dish((ann, _, tab) => {
     if write is :new_dish { tab.click("My dishes") }
     if write is :login {
-      _ = ann.post("/password", "old_password={password}&new_password=a newer password", :form)
+      _ = change_password(ann)
       tab.click(take_shots)
     }
 

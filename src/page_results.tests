@@ -1,19 +1,12 @@
 // What an instructor sees on the page, and the page at the limits.
-import test_tabs { css, in_row }
-import server/scenarios { anonymous, as_user, TestClient }
+import test_tabs { css }
+import server/scenarios { anonymous, as_user }
 import ./page_steps {
-  joined, name_of, new_dish, password, photograph, play, refusals, saved_pictures, shown_numbers,
+  joined, name_of, new_dish, password, photograph, play, refusals, shown_numbers, submit, submitted,
   visit_as,
 }
 
 with scenarios, test_tabs
-
-// Returns the score.
-fn submit(student: TestClient, id: Str, links: [(Text, Text)]) -> Int {
-  items = links.map(((parent, child)) => "\{\"parent\":\"{parent}\",\"child\":\"{child}\"}")
-  student.post("/dishes/{id}/submission", "\{\"links\":[{items.join(",")}]}")
-    .int_at("score.percent")
-}
 
 // Each of a document's tags of this kind, as a selector, such as line[x1='40'][y1='47'].
 fn selectors(document: Str, tag: Str) -> List<Text> {
@@ -28,7 +21,8 @@ test "an instructor sees every dish, and a submitted one's tree as its route dra
     (bo, ann) = (joined("bo"), joined("ann"))
     (his, first, second) = (new_dish(bo), new_dish(ann), new_dish(ann))
     photograph(ann, second, [0, 1_500])
-    percent = submit(ann, second, List.filled_by(6, at => ("p1s1", "p2s{at + 1}")))
+    submit(ann, second, List.filled_by(6, at => ("p1s1", "p2s{at + 1}")))
+    percent = submitted(ann, second).score.percent
 
     tab = visit_as("ida", "/")
     tab.click("Results")
@@ -65,7 +59,7 @@ test "a student is offered no results, and is refused at their addresses" {
   play(() => {
     ann = joined("ann")
     id = new_dish(ann)
-    _ = submit(ann, id, [])
+    submit(ann, id, [])
     tab = visit_as("ann", "/")
     expect tab.texts(css("nav a")) == ["My dishes"]
     for address in ["/class/results", "/class/trees/{id}"] {
@@ -89,7 +83,7 @@ test "everything can be reached at the limits, and a name is shown as it's writt
     photograph(cy, id, [0, 1_500])
     photograph(cy, id, List.filled(998, 1_500), brightness: 1)
     links: List<(Text, Text)> = List.filled(1_999, ("p1s1", "p2s1"))
-    _ = submit(cy, id, links + [("p2s2", "p1s2")])
+    submit(cy, id, links + [("p2s2", "p1s2")])
 
     tab = visit_as(name, "/")
     expect tab.texts(css("tbody a")) == ids.map(name_of) and tab.texts(css(".account")) == [name]

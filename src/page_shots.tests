@@ -2,8 +2,9 @@
 import test_tabs { css, open_tab, role, wait }
 import server/scenarios
 import ./page_steps {
-  at_new_dish, brightnesses, count, fill, joined, log_in, password, photograph, play, refusals,
-  saved_pictures, shown_numbers, take_shots, visit_as,
+  at_new_dish, brightnesses, change_password, count, Fault, fill, joined, log_in, newer_password,
+  photograph, play, refusals, saved_pictures, set_fault, shown_numbers, take_shots,
+  try_again_if_offered, visit_as,
 }
 import ../share/stage { Area, whole_dish }
 import ../share/wire { Shot }
@@ -182,20 +183,13 @@ test "two quick presses, or Enter held down, take one shot" {
 
 test "whatever becomes of a request, trying again takes the series just once" {
   set_time_limit(120s)
-  (fault, measure) = (each(0..5), each("brightness", "intensity"))
+  (fault, measure) = (each(Fault.all), each("brightness", "intensity"))
   meanwhile = each("nothing", "reload", "new tab", "new login", "full storage")
   at_new_dish((ann, id, first_tab) => {
     var tab = first_tab
     fill(tab, [("Take by", measure), ("Shots", "2"), ("Minutes apart", "0")])
     if meanwhile == "full storage" { tab.set_storage_full(true) }
-    tab.set_network(match fault {
-      0 => :lost_request(1)
-      1 => :lost_reply(1)
-      2 => :late_request(40s)
-      3 => :late_reply(40s)
-      else => :repeat(40s)
-    })
-
+    set_fault(tab, fault)
     tab.click(take_shots)
     tab.set_network(:offline)
     wait(30s)
@@ -211,7 +205,7 @@ test "whatever becomes of a request, trying again takes the series just once" {
       else => {}
     }
 
-    if tab.is_visible(role(:button, "Try again")) { tab.click("Try again") }
+    try_again_if_offered(tab)
     wait(2m)
     expect count(ann, id) == 2 and shown_numbers(tab) == [1, 2]
     expect not tab.is_visible(role(:button, "Try again"))
@@ -248,10 +242,9 @@ test "shots that weren't sent can be changed, and a new login keeps the entries"
 
     tab.set_network(:ok)
     tab.type("Brightness", "42")
-    body = "old_password={password}&new_password=a newer password"
-    renewed = ann.with_login(ann.post("/password", body, :form))
+    renewed = change_password(ann)
     tab.click(take_shots)
-    log_in(tab, "ann", "a newer password")
+    log_in(tab, "ann", newer_password)
     expect tab.value("Brightness") == "42" and count(renewed, id) == 0 and refusals(tab) == []
     tab.click(take_shots)
     expect count(renewed, id) == 1
@@ -274,7 +267,7 @@ test "whatever fails, the page ends up knowing whether its one shot was taken" {
   at_new_dish((ann, id, tab) => {
     simulate(() => tab.click(take_shots))
     wait(2m)
-    if tab.is_visible(role(:button, "Try again")) { tab.click("Try again") }
+    try_again_if_offered(tab)
     wait(1m)
     expect not tab.is_visible(role(:button, "Try again"))
     expect count(ann, id) == if tab.is_visible("Took 1 picture.") { 1 } else { 0 }

@@ -3,8 +3,9 @@ import json
 import test_tabs { BrowserTab, css, open_tab, role }
 import server/scenarios { TestClient, anonymous, as_user }
 import ./main
+import ./route_steps
 import ../share/stage { whole_dish }
-import ../share/wire { Brightness, PicturePage, PictureView, Shot }
+import ../share/wire { Brightness, PicturePage, PictureView, Shot, SubmissionView }
 
 pub const join_code = "spring-class"
 
@@ -23,6 +24,14 @@ pub const password = "a long password"
 pub fn joined(name: Str) -> TestClient {
   body = json.object().put("name", name).put("password", password).put("code", join_code)
   as_user(name).with_login(anonymous().post("/join", body.finish()))
+}
+
+pub const newer_password = "a newer password"
+
+// Changes it to `newer_password` through the routes, which kills the token of every tab. Returns a
+// client that has the new token.
+pub fn change_password(student: TestClient) -> TestClient {
+  student.with_login(route_steps.change_password(student, password, newer_password))
 }
 
 pub fn log_in(tab: BrowserTab, name: Str, secret: Str = password) {
@@ -56,6 +65,15 @@ pub fn photograph(student: TestClient, id: Str, minutes: [Int], brightness: Brig
 
 pub fn saved_pictures(student: TestClient, id: Str) -> List<PictureView> {
   json.decode<PicturePage>(student.get("/dishes/{id}/pictures").body).pictures
+}
+
+// Submits through the routes. Each link is a mother's label and a daughter's.
+pub fn submit(student: TestClient, id: Str, links: [(Text, Text)]) {
+  expect route_steps.submit(student, "/dishes/{id}", links).status() == 201
+}
+
+pub fn submitted(student: TestClient, id: Str) -> SubmissionView {
+  json.decode<SubmissionView>(student.get("/dishes/{id}/submission").body)
 }
 
 // The numbers of the pictures that are shown, from left to right.
@@ -121,8 +139,9 @@ pub fn brightnesses(student: TestClient, id: Str) -> List<Int> {
 // What can become of one write.
 pub type Fault = no_fault | lost_request | lost_reply | late_request | late_reply | repeat
 
-// The page gives up on a request long before a late one ends, which takes a minute.
-pub fn set_fault(tab: BrowserTab, fault: Fault) {
+// The page gives up on a request long before a late one ends, which takes a minute. The scene fails
+// if no request meets the fault, unless it's optional.
+pub fn set_fault(tab: BrowserTab, fault: Fault, optional: Bool = false) {
   tab.set_network(
     mode: match fault {
       :no_fault => :ok
@@ -132,7 +151,7 @@ pub fn set_fault(tab: BrowserTab, fault: Fault) {
       :late_reply => :late_reply(60s)
       :repeat => :repeat(60s)
     },
-    optional: true,
+    optional: optional,
   )
 }
 

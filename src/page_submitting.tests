@@ -1,10 +1,9 @@
 // Submitting on the page.
-import json
 import test_tabs { css, open_tab, role, wait }
 import server/scenarios { TestClient }
 import ./page_steps {
-  at_pictured_dish, confirm, Fault, link, listed_links, log_in, password, refusals, set_fault,
-  shown_numbers,
+  at_pictured_dish, change_password, confirm, Fault, link, listed_links, log_in, newer_password,
+  refusals, set_fault, shown_numbers, submit, submitted, take_shots,
 }
 import ../share/wire { SubmissionView }
 
@@ -12,10 +11,6 @@ with scenarios, test_tabs
 
 const other_links = "This dish was already submitted with other links, "
   + "so the ones that you confirmed here weren't scored."
-
-fn submitted(student: TestClient, id: Str) -> SubmissionView {
-  json.decode<SubmissionView>(student.get("/dishes/{id}/submission").body)
-}
 
 fn submitted_links(student: TestClient, id: Str) -> List<Text> {
   submitted(student, id).links.map(link => "{link.parent} → {link.child}")
@@ -25,12 +20,10 @@ test "links outlast a dead token, and are submitted only once she confirms" {
   at_pictured_dish((first_login, id, tab) => {
     link(tab, "p1s1", "p2s1")
     link(tab, "p1s2", "p2s3")
-    body = "old_password={password}&new_password=a newer password"
-    ann = first_login.with_login(first_login.post("/password", body, :form))
-    tab.click("Submit…")
-    tab.click("Submit for good")
+    ann = change_password(first_login)
+    confirm(tab)
     expect listed_links(tab) == [] and tab.count(css(".spot")) == 0
-    log_in(tab, "ann", "a newer password")
+    log_in(tab, "ann", newer_password)
     expect listed_links(tab) == ["p1s1 → p2s1", "p1s2 → p2s3"]
 
     tab.click("Submit…")
@@ -39,8 +32,7 @@ test "links outlast a dead token, and are submitted only once she confirms" {
     expect not ann.get("/dishes/{id}").contains("score")
 
     wait(1s)
-    tab.click("Submit…")
-    tab.click("Submit for good")
+    confirm(tab)
     expect submitted_links(ann, id) == ["p1s1 → p2s1", "p1s2 → p2s3"]
     expect listed_links(tab) == submitted_links(ann, id) and refusals(tab) == []
   })
@@ -49,19 +41,17 @@ test "links outlast a dead token, and are submitted only once she confirms" {
 test "a submitted dish shows its score, verdicts and pictures, and offers no change" {
   at_pictured_dish((ann, id, tab) => {
     // These links have a different count of each verdict.
-    var links = List<Text>()
+    var links = List<(Text, Text)>()
     for mother in 1..=6 {
-      for daughter in 1..=6 {
-        links.push("\{\"parent\":\"p1s{mother}\",\"child\":\"p2s{daughter}\"}")
-      }
+      for daughter in 1..=6 { links.push(("p1s{mother}", "p2s{daughter}")) }
     }
 
     links += List.filled(11, links[0])
-    _ = ann.post("/dishes/{id}/submission", "\{\"links\":[{links.join(",")}]}")
+    submit(ann, id, links)
     SubmissionView { score, links: judged } = submitted(ann, id)
     expect Set.of([score.correct, score.wrong, score.repeats, score.missed, 0]).size == 5
 
-    controls = ["Take the shots", "Use as mother (M)", "Link as daughter (D)", "Submit…"]
+    controls = [take_shots, "Use as mother (M)", "Link as daughter (D)", "Submit…"]
     expect controls.all(control => tab.is_visible(control))
     tab.reload()
     expect not controls.any(control => tab.is_visible(control))
@@ -108,15 +98,13 @@ test "a submission that's lost keeps its links, and one whose reply is lost show
   at_pictured_dish((ann, id, tab) => {
     link(tab, "p1s1", "p2s1")
     tab.set_network(:lost_request(1))
-    tab.click("Submit…")
-    tab.click("Submit for good")
+    confirm(tab)
     wait(1m)
     expect refusals(tab)
       == ["No reply came, so the dish may not be submitted. It's safe to submit again."]
 
     tab.set_network(:lost_reply(1))
-    tab.click("Submit…")
-    tab.click("Submit for good")
+    confirm(tab)
     wait(1m)
     expect submitted_links(ann, id) == ["p1s1 → p2s1"]
     expect tab.is_visible("You submitted 1 link.") and refusals(tab) == []
@@ -126,12 +114,12 @@ test "a submission that's lost keeps its links, and one whose reply is lost show
 test "she's told if the dish had been submitted from somewhere else" {
   at_pictured_dish((ann, id, tab) => {
     link(tab, "p1s1", "p2s1")
-    _ = ann.post("/dishes/{id}/submission", `{"links":[]}`)
+    submit(ann, id, [])
     if each(false, true) {
       confirm(tab)
       expect refusals(tab) == [other_links]
     } else {
-      tab.click("Take the shots")
+      tab.click(take_shots)
       expect refusals(tab) == ["This dish has already been submitted, so it can't be changed."]
     }
 
@@ -171,8 +159,7 @@ test "however she comes to see a score, she's warned just if it isn't of the lin
 
   fault = each<Fault>(:no_fault, :lost_reply, :lost_request, :late_request)
   way_back = each("shown again", "reload", "new tab")
-  items = spots.map(spot => "\{\"parent\":\"p1s{spot}\",\"child\":\"p2s{spot}\"}")
-  elsewhere = "\{\"links\":[{items.join(",")}]}"
+  elsewhere = spots.map(spot => ("p1s{spot}", "p2s{spot}"))
   at_pictured_dish((ann, id, first_tab) => {
     var tab = first_tab
     link(tab, "p1s1", "p2s1")
@@ -180,12 +167,12 @@ test "however she comes to see a score, she's warned just if it isn't of the lin
 
     // The other list gets there first, and after her press if hers is held up.
     is_held_up = fault is :lost_request | :late_request
-    if not is_held_up { _ = ann.post("/dishes/{id}/submission", elsewhere) }
+    if not is_held_up { submit(ann, id, elsewhere) }
     set_fault(tab, fault)
     confirm(tab)
     wait(30s)
     if is_held_up {
-      _ = ann.post("/dishes/{id}/submission", elsewhere)
+      submit(ann, id, elsewhere)
     } else {
       expect refusals(tab).has(other_links) == not is_hers
     }
