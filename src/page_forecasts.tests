@@ -47,19 +47,6 @@ test "a changed dish keeps even the entries that she hasn't touched" {
   })
 }
 
-test "a late series that a full browser has forgotten isn't taken after the next" {
-  at_new_dish((ann, id, tab) => {
-    tab.set_storage_full(true)
-    tab.set_network(:late_request(60s))
-    tab.click(take_shots)
-    wait(30s)
-    tab.reload()
-    tab.click(take_shots)
-    wait(2m)
-    expect count(ann, id) == 1
-  })
-}
-
 // The first two are in one browser.
 type Window = Int where 0 <= it <= 2
 
@@ -107,17 +94,6 @@ test "whatever happens, a press's picture comes right after those that its windo
     for at, brightness in brightnesses(ann, id) {
       expect brightness == 100 or shown_at_press[brightness] == at
     }
-  })
-}
-
-test "a series that an older page sent, without its place, is still taken just once" {
-  area = `{"x":0,"y":0,"width":1000,"height":1000}`
-  series = "\{\"first_minute\":5,\"count\":1,\"gap\":0,\"brightness\":30,\"area\":{area}}"
-  at_new_dish((ann, id, tab) => {
-    if each(false, true) { photograph(ann.with_header("idempotency-key", "k"), id, [5]) }
-    tab.store(:unsent, "order/{id}", "\{\"key\":\"k\",\"series\":{series},\"pictures_before\":0}")
-    tab.click("Try again")
-    expect count(ann, id) == 1 and tab.is_visible("Took 1 picture.") and refusals(tab) == []
   })
 }
 

@@ -1,5 +1,6 @@
-// What the page says of a series that got no reply.
-import test_tabs { BrowserTab, css, open_tab, wait }
+// A series whose request or reply is lost, late or repeated. It's taken at most once, and what the
+// page says of it is true.
+import test_tabs { BrowserTab, css, open_tab, role, wait }
 import server/scenarios { move_clock }
 import ./page_steps {
   at_new_dish, brightnesses, change_password, count, dish_changed, Fault, fill, log_in,
@@ -12,6 +13,56 @@ with scenarios, test_tabs
 fn says(tab: BrowserTab, words: Str) -> Bool { tab.has_text(css("body"), words) }
 
 const too_late = "it's too late to find out whether"
+
+test "whatever becomes of a request, trying again takes the series just once" {
+  set_time_limit(120s)
+  (fault, measure) = (each(Fault.all), each("brightness", "intensity"))
+  meanwhile = each("nothing", "reload", "new tab", "new login", "full storage")
+  at_new_dish((ann, id, first_tab) => {
+    var tab = first_tab
+    fill(tab, [("Take by", measure), ("Shots", "2"), ("Minutes apart", "0")])
+    if meanwhile == "full storage" { tab.set_storage_full(true) }
+    set_fault(tab, fault)
+    tab.click(take_shots)
+    tab.set_network(:offline)
+    wait(30s)
+    tab.set_network(:ok)
+    match meanwhile {
+      "reload" => tab.reload()
+      "new tab" => tab = open_tab("/dish/{id}", browser: "ann")
+      "new login" => {
+        tab.click("Log out")
+        log_in(tab, "ann")
+        tab.visit("/dish/{id}")
+      }
+      else => {}
+    }
+
+    try_again_if_offered(tab)
+    wait(2m)
+    expect count(ann, id) == 2 and shown_numbers(tab) == [1, 2]
+    expect not tab.is_visible(role(:button, "Try again"))
+  })
+}
+
+test "while a series may be on its way, no tab takes another, and a day doesn't matter" {
+  at_new_dish((ann, id, tab) => {
+    tab.type("Take by", each("brightness", "intensity"))
+    other = open_tab("/dish/{id}", browser: "ann")
+    tab.set_network(:late_request(60s))
+    tab.click(take_shots)
+    wait(30s)
+    for either in [tab, other] {
+      expect either.is_visible(role(:button, "Try again")) and either.is_disabled(take_shots)
+      either.press_in("Shots", "enter")
+    }
+
+    expect count(ann, id) == 0
+    wait(48h)  // The request arrives, and then the server forgets its key.
+    tab.click("Try again")
+    expect count(ann, id) == 1 and shown_numbers(tab) == [1] and refusals(other) == []
+  })
+}
 
 test "another window's shot isn't taken for one that got no reply" {
   (fault, browser) = (each<Fault>(:late_request, :lost_request), each("ann", "phone"))
@@ -84,6 +135,30 @@ test "a series whose reply alone is lost is found to be taken" {
   })
 }
 
+test "a late series that a full browser has forgotten isn't taken after the next" {
+  at_new_dish((ann, id, tab) => {
+    tab.set_storage_full(true)
+    tab.set_network(:late_request(60s))
+    tab.click(take_shots)
+    wait(30s)
+    tab.reload()
+    tab.click(take_shots)
+    wait(2m)
+    expect count(ann, id) == 1
+  })
+}
+
+test "a series that an older page sent, without its place, is still taken just once" {
+  area = `{"x":0,"y":0,"width":1000,"height":1000}`
+  series = "\{\"first_minute\":5,\"count\":1,\"gap\":0,\"brightness\":30,\"area\":{area}}"
+  at_new_dish((ann, id, tab) => {
+    if each(false, true) { photograph(ann.with_header("idempotency-key", "k"), id, [5]) }
+    tab.store(:unsent, "order/{id}", "\{\"key\":\"k\",\"series\":{series},\"pictures_before\":0}")
+    tab.click("Try again")
+    expect count(ann, id) == 1 and tab.is_visible("Took 1 picture.") and refusals(tab) == []
+  })
+}
+
 test "after two days the page says that it can't find out, and lets her go on" {
   at_new_dish((ann, id, tab) => {
     tab.type("Shots", "3")
@@ -153,5 +228,18 @@ test "whatever becomes of a series, what the page says of it is true, and she ca
     tab.reload()
     tab.click(take_shots)
     expect count(ann, id) == before + 1
+  })
+}
+
+test "whatever fails, the page ends up knowing whether its one shot was taken" {
+  set_time_limit(120s)
+  at_new_dish((ann, id, tab) => {
+    simulate(() => tab.click(take_shots))
+    wait(2m)
+    try_again_if_offered(tab)
+    wait(1m)
+    expect not tab.is_visible(role(:button, "Try again"))
+    expect count(ann, id) == if tab.is_visible("Took 1 picture.") { 1 } else { 0 }
+    expect count(ann, id) == 1 or refusals(tab).size == 1
   })
 }

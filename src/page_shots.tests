@@ -1,10 +1,9 @@
 // Taking pictures on the page.
-import test_tabs { css, open_tab, role, wait }
+import test_tabs { css, role, wait }
 import server/scenarios
 import ./page_steps {
-  at_new_dish, brightnesses, change_password, count, Fault, fill, joined, log_in, newer_password,
-  photograph, play, refusals, saved_pictures, set_fault, shown_numbers, take_shots,
-  try_again_if_offered, visit_as,
+  at_new_dish, brightnesses, change_password, count, fill, joined, log_in, newer_password,
+  photograph, play, refusals, saved_pictures, shown_numbers, take_shots, visit_as,
 }
 import ../share/stage { Area, whole_dish }
 import ../share/wire { Shot }
@@ -181,56 +180,6 @@ test "two quick presses, or Enter held down, take one shot" {
   })
 }
 
-test "whatever becomes of a request, trying again takes the series just once" {
-  set_time_limit(120s)
-  (fault, measure) = (each(Fault.all), each("brightness", "intensity"))
-  meanwhile = each("nothing", "reload", "new tab", "new login", "full storage")
-  at_new_dish((ann, id, first_tab) => {
-    var tab = first_tab
-    fill(tab, [("Take by", measure), ("Shots", "2"), ("Minutes apart", "0")])
-    if meanwhile == "full storage" { tab.set_storage_full(true) }
-    set_fault(tab, fault)
-    tab.click(take_shots)
-    tab.set_network(:offline)
-    wait(30s)
-    tab.set_network(:ok)
-    match meanwhile {
-      "reload" => tab.reload()
-      "new tab" => tab = open_tab("/dish/{id}", browser: "ann")
-      "new login" => {
-        tab.click("Log out")
-        log_in(tab, "ann")
-        tab.visit("/dish/{id}")
-      }
-      else => {}
-    }
-
-    try_again_if_offered(tab)
-    wait(2m)
-    expect count(ann, id) == 2 and shown_numbers(tab) == [1, 2]
-    expect not tab.is_visible(role(:button, "Try again"))
-  })
-}
-
-test "while a series may be on its way, no tab takes another, and a day doesn't matter" {
-  at_new_dish((ann, id, tab) => {
-    tab.type("Take by", each("brightness", "intensity"))
-    other = open_tab("/dish/{id}", browser: "ann")
-    tab.set_network(:late_request(60s))
-    tab.click(take_shots)
-    wait(30s)
-    for either in [tab, other] {
-      expect either.is_visible(role(:button, "Try again")) and either.is_disabled(take_shots)
-      either.press_in("Shots", "enter")
-    }
-
-    expect count(ann, id) == 0
-    wait(48h)  // The request arrives, and then the server forgets its key.
-    tab.click("Try again")
-    expect count(ann, id) == 1 and shown_numbers(tab) == [1] and refusals(other) == []
-  })
-}
-
 test "shots that weren't sent can be changed, and a new login keeps the entries" {
   at_new_dish((ann, id, tab) => {
     fill(tab, [("Take by", "brightness"), ("Brightness", "41")])
@@ -259,18 +208,5 @@ test "the next shots' area is outlined on both pictures" {
     expect tab.count(css(".aim")) == 0
     fill(tab, [("Width", "400"), ("Height", "100"), ("x", "200"), ("y", "300")])
     expect tab.count(css(`.aim[x="200"][y="300"][width="400"][height="100"]`)) == 2
-  })
-}
-
-test "whatever fails, the page ends up knowing whether its one shot was taken" {
-  set_time_limit(120s)
-  at_new_dish((ann, id, tab) => {
-    simulate(() => tab.click(take_shots))
-    wait(2m)
-    try_again_if_offered(tab)
-    wait(1m)
-    expect not tab.is_visible(role(:button, "Try again"))
-    expect count(ann, id) == if tab.is_visible("Took 1 picture.") { 1 } else { 0 }
-    expect count(ann, id) == 1 or refusals(tab).size == 1
   })
 }
