@@ -1,16 +1,17 @@
-// Taking pictures on the page.
+// Entering a series on the page, and pressing to take it. page_forecasts.tests has its forecast,
+// and page_lost_shots.tests has what happens if no reply comes.
 import test_tabs { css, role, wait }
 import server/scenarios
 import ./page_steps {
-  at_new_dish, brightnesses, change_password, count, fill, joined, log_in, newer_password,
-  photograph, play, refusals, saved_pictures, shown_numbers, take_shots, visit_as,
+  at_new_dish, change_password, count, fill, log_in, newer_password, photograph, refusals,
+  saved_pictures, shown_numbers, take_shots,
 }
 import ../share/stage { Area, whole_dish }
 import ../share/wire { Shot }
 
 with scenarios, test_tabs
 
-test "a series is forecast, and is taken whole or not at all" {
+test "a series is taken whole or not at all" {
   at_new_dish((ann, id, tab) => {
     fill(tab, [
       ("First minute", "0"),
@@ -25,8 +26,6 @@ test "a series is forecast, and is taken whole or not at all" {
     expect count(ann, id) == 0
 
     tab.type("Shots", "25")
-    expect tab.texts(css(".forecast"))
-      == ["Last shot: minute 4,320. A cell that every shot lights keeps 44% of its present dye."]
     tab.click(take_shots)
     expect saved_pictures(ann, id).map(picture => picture.shot)
       == List.filled_by(25, at => Shot { minute: 180 * at, area: whole_dish, brightness: 16 })
@@ -49,89 +48,9 @@ test "a series is forecast, and is taken whole or not at all" {
   })
 }
 
-test "the page advises intensity 80, starts at it, and forecasts the brightnesses that are used" {
-  play(() => {
-    ann = joined("ann")
-    tab = visit_as("ann", "/")
-    expect tab.has_text(css(".primer"), "intensity 80 every 180 minutes")
-    tab.click("Start a new dish")
-    id = tab.address().trim_prefix("/dish/")
-    expect tab.value("Intensity") == "80" and tab.has_text(css(".forecast"), "Brightness: 16. ")
-
-    tab.type("Shots", "25")
-    expect tab.texts(css(".forecast")) == [
-      "Last shot: minute 4,320. Brightness: from 16 to 73. "
-        + "A cell that every shot lights keeps 19% of its present dye.",
-    ]
-
-    wait(1s)
-    tab.click(take_shots)
-    expect brightnesses(ann, id) == [
-      16, 17, 18, 18, 19, 20, 20, 21, 22, 23, 24, 25, 27, 28, 30, 32, 34, 36, 39, 42, 46, 51, 57,
-      64, 73,
-    ]
-    expect shown_numbers(tab) == [24, 25]
-    expect tab.has_text(css("figure.right"), "Minute 4,320, brightness 73, the whole dish.")
-  })
-}
-
-test "an intensity's forecast counts the earlier shots, and says if it needs more than 100" {
-  at_new_dish((ann, id, tab) => {
-    fill(tab, [
-      ("Take by", "brightness"),
-      ("Brightness", "100"),
-      ("Shots", "2"),
-      ("Minutes apart", "0"),
-    ])
-    expect tab.texts(css(".forecast"))
-      == ["Last shot: minute 0. A cell that every shot lights keeps 64% of its present dye."]
-    tab.click(take_shots)
-
-    fill(tab, [("Take by", "intensity"), ("Intensity", "400"), ("Shots", "3")])
-    fill(tab, [("First minute", "60"), ("Minutes apart", "60")])
-    expect tab.has_text(
-      css(".forecast"),
-      "Brightness: 100. That intensity would need more than 100",
-    )
-
-    tab.type("Intensity", "80")
-    expect tab.texts(css(".forecast")) == [
-      "Last shot: minute 180. Brightness: from 25 to 28. "
-        + "A cell that every shot lights keeps 85% of its present dye.",
-    ]
-
-    tab.click(take_shots)
-    expect brightnesses(ann, id) == [100, 100, 25, 27, 28]
-  })
-}
-
-test "the forecast is right for a smaller area too, in a dish that has faded unevenly" {
-  at_new_dish((ann, id, tab) => {
-    fill(tab, [("Intensity", "500"), ("Width", "500")])
-    tab.click(take_shots)
-
-    // Half of this area has 80% of its dye, and half has all of it.
-    fill(tab, [("Intensity", "90"), ("x", "250"), ("Shots", "2")])
-    expect tab.has_text(css(".forecast"), "Brightness: from 20 to 21. ")
-    tab.click(take_shots)
-    expect brightnesses(ann, id) == [100, 20, 21]
-  })
-}
-
-test "the longest series by intensity is forecast and taken" {
-  set_time_limit(120s)
-  at_new_dish((ann, id, tab) => {
-    fill(tab, [("Minutes apart", "0"), ("Shots", "1000")])
-    expect tab.has_text(css(".forecast"), "Brightness: from 16 to 100. That intensity would need")
-    tab.click(take_shots)
-    expect count(ann, id) == 1_000 and tab.is_visible("Took 1,000 pictures.")
-  })
-}
-
 test "light is spent once for each shot that's asked for on purpose" {
   at_new_dish((ann, id, tab) => {
     fill(tab, [("Take by", "brightness"), ("Brightness", "30")])
-    expect tab.has_text(css(".forecast"), "minute 0. A cell that every shot lights keeps 94% of")
     tab.double_click(take_shots)
     wait(1s)
     expect count(ann, id) == 1
