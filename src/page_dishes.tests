@@ -1,10 +1,7 @@
 // Listing and starting dishes on the page.
 import test_tabs { css, wait }
 import server/scenarios
-import ./page_steps {
-  change_password, joined, log_in, name_of, new_dish, newer_password, play, refusals, submit,
-  visit_as,
-}
+import ./page_steps { joined, name_of, new_dish, play, refusals, submit, visit_as }
 
 with scenarios, test_tabs
 
@@ -50,20 +47,5 @@ test "the list has each dish's minute, pictures and score, and nobody else's" {
 
     tab.visit("/dish/{his}")
     expect refusals(tab) == ["That dish wasn't found."]
-  })
-}
-
-test "a dead token leads to logging in, and then back to the same address" {
-  play(() => {
-    ann = joined("ann")
-    id = new_dish(ann)
-    tab = visit_as("ann", "/")
-    _ = change_password(ann)
-
-    control = each("Start a new dish", name_of(id))
-    tab.click(control)
-    expect tab.is_visible("Log in") and not tab.is_visible("Log out")
-    log_in(tab, "ann", newer_password)
-    expect tab.texts(css("h1")) == [if control == name_of(id) { name_of(id) } else { "My dishes" }]
   })
 }

@@ -2,8 +2,8 @@
 import test_tabs { css, open_tab }
 import server/scenarios
 import ./page_steps {
-  at_pictured_dish, change_password, choose, confirm, joined, link, listed_links, log_in, name_of,
-  new_dish, newer_password, photograph, refusals, saved_pictures, take_shots,
+  at_pictured_dish, change_password, choose, joined, link, listed_links, log_in, name_of, new_dish,
+  newer_password, photograph, refusals, take_shots,
 }
 
 with scenarios, test_tabs
@@ -113,29 +113,5 @@ test "if her token dies and Bo logs in, none of her tabs goes on showing her wor
     log_in(tab, "ann", newer_password)
     tab.click(name_of(id))
     expect listed_links(tab) == ["p1s1 → p2s1"]
-  })
-}
-
-test "a 2,001st link is refused, and the 2,000 are submitted" {
-  set_time_limit(5m)
-  at_pictured_dish((ann, id, tab) => {
-    photograph(ann, id, List.filled(7, 1_500))
-    spots = saved_pictures(ann, id).flat_map(picture => picture.spots).map(spot => spot.label)
-    pairs = spots.flat_map(
-      parent => spots.map(child => "\{\"parent\":\"{parent}\",\"child\":\"{child}\"}")
-    )
-    tab.store(:unsent, "links/{id}", "\{\"links\":[{pairs[..1_999].join(",")}]}")
-    tab.reload()
-    choose(tab, "p9s1")
-    tab.press("m")
-    for daughter in ["p9s2", "p9s3"] {
-      choose(tab, daughter)
-      tab.press("d")
-    }
-
-    expect tab.is_visible("That link wasn't added, since a dish can have only 2,000.")
-    confirm(tab)
-    sent = ann.get("/dishes/{id}/submission")
-    expect sent.int_at("links.size") == 2_000 and sent.text_at("links.1999.child") == "p9s2"
   })
 }

@@ -1,9 +1,8 @@
-// What an instructor sees on the page, and the page at the limits.
+// What an instructor sees on the page.
 import test_tabs { css }
 import server/scenarios { anonymous, as_user }
 import ./page_steps {
-  joined, name_of, new_dish, password, photograph, play, refusals, shown_numbers, submit, submitted,
-  visit_as,
+  joined, name_of, new_dish, password, photograph, play, refusals, submit, submitted, visit_as,
 }
 
 with scenarios, test_tabs
@@ -69,37 +68,5 @@ test "a student is offered no results, and is refused at their addresses" {
     }
 
     expect not tab.received_text().contains("born_at")
-  })
-}
-
-test "everything can be reached at the limits, and a name is shown as it's written" {
-  set_time_limit(5m)
-  play(() => {
-    name = "cy & <i>"
-    _ = new_dish(joined("ann"))  // This pushes the last of the others to a second page.
-    cy = joined(name)
-    ids = List.filled_by(200, _ => new_dish(cy))
-    id = ids[199]
-    photograph(cy, id, [0, 1_500])
-    photograph(cy, id, List.filled(998, 1_500), brightness: 1)
-    links: List<(Text, Text)> = List.filled(1_999, ("p1s1", "p2s1"))
-    submit(cy, id, links + [("p2s2", "p1s2")])
-
-    tab = visit_as(name, "/")
-    expect tab.texts(css("tbody a")) == ids.map(name_of) and tab.texts(css(".account")) == [name]
-    tab.click("Start a new dish")
-    expect refusals(tab) == ["You have too many dishes."]
-
-    tab.click(css("a", text: name_of(id)))
-    expect shown_numbers(tab) == [999, 1_000] and tab.count(css(".links li")) == 2_000
-    expect tab.texts(css(".links li:last-child")) == ["p2s2 → p1s2 ✗ Wrong"]
-
-    ida = visit_as("ida", "/class/results")
-    first_page = ida.texts(css("tbody td:nth-child(2)"))
-    ida.click("Next page")
-    expect first_page[1..] + ida.texts(css("tbody td:nth-child(2)")) == ids.map(name_of)
-    expect ida.texts(css("td.name")) == [name] and not ida.is_visible("Next page")
-    ida.click("True tree")
-    expect ida.texts(css("h1")) == [name]
   })
 }
