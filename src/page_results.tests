@@ -1,11 +1,15 @@
 // What an instructor sees on the page.
 import test_tabs { css }
-import server/scenarios { anonymous, as_user }
+import server/scenarios { anonymous, as_user, TestClient }
 import ./page_steps {
   joined, name_of, new_dish, password, photograph, play, refusals, submit, submitted, visit_as,
 }
 
 with scenarios, test_tabs
+
+fn instructor() -> TestClient {
+  as_user("ida").with_login(anonymous().post("/login", "name=ida&password={password}", :form))
+}
 
 // Each of a document's tags of this kind, as a selector, such as line[x1='40'][y1='47'].
 fn selectors(document: Str, tag: Str) -> List<Text> {
@@ -34,9 +38,7 @@ test "an instructor sees every dish, and a submitted one's tree as its route dra
     tab.click("True tree")
     tab.reload()
     expect tab.texts(css("h1, h2")) == ["ann", "{name_of(second)}. Score: {percent}%"]
-    ida = as_user("ida")
-      .with_login(anonymous().post("/login", "name=ida&password={password}", :form))
-    drawn = ida.get("/results/{second}/tree").body
+    drawn = instructor().get("/results/{second}/tree").body
     for tag in ["line", "circle", "text", "g"] {
       wanted = selectors(drawn, tag)
       expect wanted.size > 0 and tab.count(css(tag)) == wanted.size
@@ -51,6 +53,44 @@ test "an instructor sees every dish, and a submitted one's tree as its route dra
     tab.visit("/class/trees/{first}")
     expect refusals(tab)
       == ["That dish hasn't been submitted, so its true tree can't be shown yet."]
+  })
+}
+
+test "the page and the route sum up a dish that was never lit alike, but for how they write 0" {
+  play(() => {
+    ann = joined("ann")
+    id = new_dish(ann)
+    submit(ann, id, [])
+    (ida, tab) = (instructor(), visit_as("ida", "/class/trees/{id}"))
+    divisions = ida.get("/results/{id}").int_at("divisions")
+    drawn = ida.get("/results/{id}/tree").body.replace("\n", " ")
+
+    rest = "taken, the dish had {divisions} divisions. In the dark it would have had {divisions}. "
+      + "Each line is a true cell, and each dot is a sighting of it."
+    expect tab.texts(css(".tree p")) == ["With no pictures {rest}"]
+    expect drawn.contains("<p>With 0 pictures {rest}</p>")
+
+    for (kind, words) in [
+      ("found", "0 found"),
+      ("missed", "0 seen but missed"),
+      ("unseen", "{2 * divisions} with mother or daughter never seen"),
+      ("wrong", "0 claimed wrongly"),
+    ] {
+      expect tab.texts(css(".tree li.{kind}")) == [words]
+      expect drawn.contains("<li class='{kind}'>{words}</li>")
+    }
+  })
+}
+
+test "the page and the route count a tree's pictures alike" {
+  (pictures, opening) = each((1, "With 1 picture taken"), (1_000, "With 1,000 pictures taken"))
+  play(() => {
+    ann = joined("ann")
+    id = new_dish(ann)
+    photograph(ann, id, List.filled(pictures, 0))
+    submit(ann, id, [])
+    expect visit_as("ida", "/class/trees/{id}").texts(css(".tree p"))[0].starts_with(opening)
+    expect instructor().get("/results/{id}/tree").contains("<p>{opening}")
   })
 }
 

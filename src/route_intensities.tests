@@ -93,6 +93,20 @@ test "a shot needs either a brightness or an intensity that's in range" {
   })
 }
 
+test "a brightness, an intensity or a `pictures_before` that's null counts as left out" {
+  shots = [
+    shot_with(60, `,"intensity":80,"brightness":null`),
+    shot_with(60, `,"brightness":30,"intensity":null`),
+  ]
+
+  with_server(() => {
+    ann = sign_up("ann")
+    body = "\{\"pictures_before\":null,\"shots\":[{shots.join(",")}]}"
+    taken = ann.post("{start_dish(ann)}/pictures", body)
+    expect taken.status() == 201 and brightnesses(taken) == [16, 30]
+  })
+}
+
 test "shots by intensity that are sent together each make up for those before" {
   with_server(() => {
     ann = sign_up("ann")

@@ -62,6 +62,20 @@ test "a schedule that says how many pictures come before it is taken only there"
   })
 }
 
+test "a schedule that's too long for a changed dish is refused because the dish has changed" {
+  with_server(() => {
+    ann = sign_up("ann")
+    dish = start_dish(ann)
+    expect take_pictures(ann, dish, [shot(60), shot(60)]).status() == 201
+
+    shots = List.filled(999, shot(60))
+    expect outcome_of(take_pictures(ann, dish, shots, pictures_before: 0)) == "409 dish_changed"
+    expect outcome_of(take_pictures(ann, dish, shots, pictures_before: 2))
+      == "409 too_many_pictures"
+    expect ann.get(dish).int_at("pictures") == 2
+  })
+}
+
 test "schedules that are sent together are taken whole, one after the other" {
   with_server(() => {
     ann = sign_up("ann")
