@@ -2,8 +2,8 @@
 import test_tabs { css, open_tab, wait }
 import server/scenarios { anonymous }
 import ./page_steps {
-  change_password, join_code, joined, log_in, name_of, new_dish, newer_password, password, play,
-  refusals, visit_as,
+  at_pictured_dish, change_password, join_code, joined, link, listed_links, log_in, name_of,
+  new_dish, newer_password, password, play, refusals, visit_as,
 }
 
 with scenarios, test_tabs
@@ -105,5 +105,19 @@ test "logging out ends the token, in every tab" {
     if is_lost { wait(15s) }
     expect holder.get("/dishes").status() == 401
     expect tab.is_visible("Log in") and other.is_visible("Log in") and refusals(tab) == []
+  })
+}
+
+test "a logout that never reaches the server says so, and keeps her links" {
+  at_pictured_dish((_, id, tab) => {
+    link(tab, "p1s1", "p2s1")
+    tab.set_network(:lost_request(1_000), only: "POST /logout")
+    tab.click("Log out")
+    wait(1m)
+    expect tab.is_visible("Log in") and tab.has_text(css("body"), "may still be signed in")
+
+    log_in(tab, "ann")
+    tab.visit("/dish/{id}")
+    expect listed_links(tab) == ["p1s1 → p2s1"]
   })
 }

@@ -3,9 +3,9 @@
 import test_tabs { BrowserTab, css, open_tab, role, wait }
 import server/scenarios { move_clock }
 import ./page_steps {
-  at_new_dish, brightnesses, change_password, count, dish_changed, Fault, fill, log_in,
-  newer_password, password, photograph, refusals, set_fault, shown_numbers, take_shots,
-  try_again_if_offered,
+  at_new_dish, at_pictured_dish, brightnesses, change_password, confirm, count, dish_changed, Fault,
+  fill, log_in, newer_password, password, photograph, refusals, set_fault, shown_numbers,
+  take_shots, try_again_if_offered,
 }
 
 with scenarios, test_tabs
@@ -183,6 +183,39 @@ test "after two days the page says that it can't find out, and lets her go on" {
     fill(tab, [("First minute", "540"), ("Shots", "1")])
     tab.click(take_shots)
     expect brightnesses(ann, id) == [16, 17, 18, 18] and refusals(tab) == []
+  })
+}
+
+test "a series is taken once, whether two days pass before her press or before her next try" {
+  waits_first = each(false, true)
+  at_new_dish((ann, id, tab) => {
+    if waits_first { wait(48h) }
+    set_fault(tab, if waits_first { :lost_reply } else { :lost_request })
+    tab.click(take_shots)
+    if waits_first {
+      try_again_if_offered(tab)
+    } else {
+      wait(48h)
+      tab.click("Try again")
+    }
+
+    expect tab.is_visible("Took 1 picture.") and count(ann, id) == 1 and refusals(tab) == []
+  })
+}
+
+test "submitting ends the question of a series that got no reply" {
+  (fault, pictures) = each<(Fault, Int)>((:late_request, 4), (:lost_request, 2))
+  at_pictured_dish((_, _, tab) => {
+    tab.type("Shots", "2")
+    set_fault(tab, fault)
+    tab.click(take_shots)
+    wait(2m)
+    expect says(tab, "No reply came") and tab.is_visible("Try again")
+
+    confirm(tab)
+    expect tab.is_visible("Score: 0%")
+      and tab.is_visible("At minute 4,320, with {pictures} pictures")
+    expect refusals(tab) == [] and not tab.is_visible("Try again")
   })
 }
 

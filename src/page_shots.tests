@@ -119,6 +119,39 @@ test "shots that weren't sent can be changed, and a new login keeps the entries"
   })
 }
 
+test "each field keeps its own entry through a reload, but not through a logout" {
+  at_new_dish((ann, id, tab) => {
+    fill(tab, [("Intensity", "120"), ("Take by", "brightness")])
+    expect tab.value("Brightness") == "16"
+    tab.type("Brightness", "abc")
+    expect tab.texts(css(".forecast")) == ["The brightness has to be a whole number from 1 to 100."]
+
+    tab.type("Take by", "intensity")
+    fill(tab, [("First minute", "60"), ("Shots", "2"), ("Minutes apart", "90")])
+    fill(tab, [("x", "10"), ("y", "20"), ("Width", "300"), ("Height", "400")])
+    tab.reload()
+    fields = ["Intensity", "First minute", "Shots", "Minutes apart", "x", "y", "Width", "Height"]
+    expect fields.map(field => tab.value(field))
+      == ["120", "60", "2", "90", "10", "20", "300", "400"]
+    expect tab.texts(css(".forecast")) == [
+      "Last shot: minute 150. Brightness: from 24 to 26. "
+        + "After a smaller area that's only an estimate, and cells may be too faint to see. "
+        + "A cell that every shot lights keeps 90% of its present dye.",
+    ]
+
+    tab.click(take_shots)
+    area = Area { x: 10, y: 20, width: 300, height: 400 }
+    expect saved_pictures(ann, id).map(picture => picture.shot)
+      == [Shot { minute: 60, area, brightness: 24 }, Shot { minute: 150, area, brightness: 26 }]
+
+    tab.click("Log out")
+    log_in(tab, "ann")
+    tab.visit("/dish/{id}")
+    expect fields.map(field => tab.value(field))
+      == ["80", "150", "1", "180", "0", "0", "1000", "1000"]
+  })
+}
+
 // The simulated browser has no layout, so site/src/look.tests tries the dragging.
 test "the next shots' area is outlined on both pictures" {
   at_new_dish((ann, id, tab) => {

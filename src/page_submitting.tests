@@ -209,3 +209,26 @@ test "a tab knows which links it confirmed, whatever the browser's storage holds
     expect refusals(tab) == [other_links] and refusals(other) == []
   })
 }
+
+test "a browser whose submission failed shows the links that another submitted, and says so" {
+  at_pictured_dish((_, id, tab) => {
+    link(tab, "p1s1", "p2s1")
+    tab.set_network(:offline)
+    confirm(tab)
+    wait(1m)
+    expect refusals(tab).has("The server can't be reached. Please try again.")
+
+    other = open_tab("/dish/{id}", browser: "phone")
+    log_in(other, "ann")
+    link(other, "p1s2", "p2s2")
+    confirm(other)
+    expect other.is_visible("You submitted 1 link.") and refusals(other) == []
+
+    tab.set_network(:ok)
+    tab.reload()
+    expect listed_links(tab) == ["p1s2 → p2s2"] and refusals(tab) == [other_links]
+    expect tab.count(css(".mark")) == 2
+    expect tab.texts(css("[data-marks=p1s2]")) == ["M"]
+      and tab.texts(css("[data-marks=p2s2]")) == ["D"]
+  })
+}
