@@ -1,11 +1,11 @@
 // The screen on which one dish is played.
 import storage
 import ./draft
+import ./entries { Entries }
 import ./layout { Layout }
 import ./linking { LinkButtons, linker, LinkList }
 import ./look { Look }
 import ./primer { Primer }
-import ./series { Entries }
 import ./server/api
 import ./shot_form { ShotForm }
 import ./submitting { SubmitButton, SubmitOutcome, submitter, Verdicts }

@@ -1,8 +1,10 @@
 // Taking pictures, without ever spending their light twice.
 import page
 import storage
+import ./entries { Entries, Measure }
+import ./order { Order }
 import ./refusals { fate_of }
-import ./series { Entries, Forecast, Measure, Order }
+import ./series { Forecast }
 import ./server/api { Round }
 import ./words
 import /share/stage { whole_dish }

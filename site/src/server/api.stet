@@ -3,8 +3,8 @@
 import calls { CallError, Reply }
 import json { Json }
 import time
+import ../order { Order }
 import ../refusals { explained, Fate, fate_of }
-import ../series { Order }
 import /share/wire {
   Comparison, DishPage, DishView, Link, PicturePage, PictureView, ResultPage, SubmissionView,
   WantedShot,
