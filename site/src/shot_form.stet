@@ -2,46 +2,18 @@
 import page
 import storage
 import ./entries { Entries, Measure }
+import ./forecast
 import ./order { Order }
 import ./refusals { fate_of }
-import ./series { Forecast }
 import ./server/api { Round }
 import ./words
 import /share/stage { whole_dish }
-import /share/wire { PictureView }
-
-fn describe_brightness(expected: Forecast) -> Text {
-  (first, last) = (expected.first_brightness, expected.last_brightness)
-  var text = if first == last {
-    "Brightness: {first}. "
-  } else {
-    "Brightness: from {first} to {last}. "
-  }
-
-  if expected.is_estimate {
-    text += "After a smaller area that's only an estimate, and cells may be too faint to see. "
-  }
-
-  if expected.falls_short {
-    text += "That intensity would need more than 100, so cells will be fainter. "
-  }
-
-  text
-}
-
-fn forecast(entries: Entries, pictures: [PictureView]) -> Text {
-  series = entries.series() catch mistake { return mistake.sentence }
-  expected = series.forecast(pictures.map(picture => picture.shot))
-  "Last shot: minute {series.last_minute().with_commas()}. "
-    + (if series.intensity is none { "" } else { describe_brightness(expected) })
-    + "A cell that every shot lights keeps {expected.percent_kept}% of its present dye."
-}
 
 pub view ShotForm(round: Round, entries: Entries, on.enter: Entries) {
   // An order is stored before it's sent, and stays until its fate is known. Meanwhile no other can
   // be made, in any tab, even after a reload or a new login.
   live unsettled = storage.slot<Order?>("order/{round.dish.id}", none, area: :unsent)
-  live outlook = forecast(entries, round.pictures)
+  live outlook = forecast.describe(entries, round.pictures)
   var news = ""
   var refusal: Text? = none
 
