@@ -1,5 +1,5 @@
 // Joining and logging in.
-import ./refusals { fate_of }
+import ./fate { fate_of }
 import ./server/api
 
 pub view GettingIn() {

@@ -37,23 +37,6 @@ pub fn explained(error: CallError) -> CallError {
   CallError { ..error, message: sentence(problem), code: problem.error }
 }
 
-// What became of a write. A mutation returns this and doesn't fail, since after one that fails as
-// uncertain, the page stops the next press even if it's meant.
-pub type Fate =
-  | done
-  | refused(Text)  // It's about what was asked, so trying again won't help.
-  | not_now(Text)  // It's only about this try.
-  | unknown
-
-pub fn fate_of(error: CallError) -> Fate {
-  if error.code == "already_done" { return :done }
-  match error.kind {
-    :invalid | :not_found => :refused(error.message)
-    :signed_out | :forbidden | :unreachable | :failed => :not_now(error.message)
-    :uncertain => :unknown
-  }
-}
-
 test "a full server's refusal says that nothing was saved, and a fault's doesn't" {
   reply = `{"error":"any","message":"it went wrong"}`
   (status, retry_after, kind) = each<(Int, Int?, CallErrorKind)>(

@@ -2,9 +2,9 @@
 import page
 import storage
 import ./entries { Entries, Measure }
+import ./fate { fate_of }
 import ./forecast
 import ./order { Order }
-import ./refusals { fate_of }
 import ./server/api { Round }
 import ./words
 import /share/stage { whole_dish }

@@ -2,7 +2,7 @@
 import storage
 import widgets/dialog
 import ./draft { Draft }
-import ./refusals { Fate, fate_of }
+import ./fate { Fate, fate_of }
 import ./save_notices { SaveNotices }
 import ./server/api
 import ./words

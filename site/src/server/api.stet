@@ -3,8 +3,9 @@
 import calls { CallError, Reply }
 import json { Json }
 import time
+import ../fate { Fate, fate_of }
 import ../order { Order }
-import ../refusals { explained, Fate, fate_of }
+import ../refusals { explained }
 import /share/wire {
   Comparison, DishPage, DishView, Link, PicturePage, PictureView, ResultPage, SubmissionView,
   WantedShot,
