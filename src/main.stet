@@ -23,7 +23,7 @@
 // - It spends light on a dish that has changed since its forecast: the order's `pictures_before`,
 //   and the claims in `student_routes.take_pictures`.
 // - It says that a series was taken when it wasn't: only the server's answer to that order's key
-//   counts, in site/src/server/api.stet.
+//   counts, in `Order.fate_after`.
 // - It says that a failed write was saved: site/src/save_notices.stet, which is on every screen.
 // - It submits other links than it listed: site/src/submitting.stet, and the limits in
 //   package.stet.

@@ -11,6 +11,22 @@ test "an order counts as remembered only when the server's clock shows that it's
   expect not Order { ..order, made_after: none }.is_remembered_at(start)
 }
 
+test "only a retry that the server may have forgotten is too late to find out about" {
+  start = Moment.epoch() + 100h
+  order = Order { key: "k", series: three_shots, pictures_before: 0, made_after: start }
+  too_late = refusals.too_late_to_find_out(three_shots)
+  (attempt, code, age, expected) = each<(Attempt, Str, Duration, Fate)>(
+    (:retry, "dish_changed", 48h, :refused(too_late)),
+    (:retry, "dish_changed", 1h, :refused("No.")),
+    (:first, "dish_changed", 48h, :refused("No.")),
+    (:retry, "in_the_past", 48h, :refused("No.")),
+    (:retry, "key_reused", 1h, :done),
+  )
+
+  error = CallError { kind: :invalid, message: "No.", code }
+  expect order.fate_after(attempt, error, () => start + age) == expected
+}
+
 data Sent is Json { shots: List<WantedShot> }
 
 test "an order that the page stored before it had intensities has the same shots" {

@@ -1,6 +1,7 @@
 // Puts the server's refusals in plain sentences.
 import calls { CallError, CallErrorKind }
 import json { Json }
+import ./series { Series }
 
 data Problem is Json { error: Text, message: Text }
 
@@ -23,6 +24,12 @@ fn sentence(problem: Problem) -> Text {
       "{first.upper_ascii()}{message.trim_prefix(first)}."
     }
   }
+}
+
+// What's said in place of `dish_changed`, if it may be that series' own pictures that changed it.
+pub fn too_late_to_find_out(series: Series) -> Text {
+  "The dish has changed, and it's too late to find out whether your {series.name()} went through. "
+    + "Look at its pictures before you take more."
 }
 
 // An error that the server didn't word, such as a lost reply, keeps its usual message.

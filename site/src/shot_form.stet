@@ -4,7 +4,7 @@ import storage
 import ./entries { Entries, Measure }
 import ./fate { fate_of }
 import ./forecast
-import ./order { Order }
+import ./order { Attempt, Order }
 import ./server/api { Round }
 import ./words
 import /share/stage { whole_dish }
@@ -31,16 +31,16 @@ pub view ShotForm(round: Round, entries: Entries, on.enter: Entries) {
     await until not send.running
     order = @unsettled.value else return
     if round.submission is none and round.pictures.size > order.pictures_before {
-      send(order, false)
+      send(order, :retry)
     }
   }
 
-  action send(order: Order, is_first_try: Bool) {
+  action send(order: Order, attempt: Attempt) {
     skip if running
 
     @news = ""
     @refusal = none
-    fate = await Server.api.take_pictures(round.dish.id, order, is_first_try) catch error {
+    fate = await Server.api.take_pictures(round.dish.id, order, attempt) catch error {
       fate_of(error)
     }
 
@@ -54,7 +54,7 @@ pub view ShotForm(round: Round, entries: Entries, on.enter: Entries) {
         if stored is none { stored = order }
       })
       :refused(sentence) | :not_now(sentence) => {
-        if is_first_try or fate is :refused(_) { forget(order) }
+        if attempt is :first or fate is :refused(_) { forget(order) }
         @refusal = sentence
       }
     }
@@ -87,7 +87,7 @@ pub view ShotForm(round: Round, entries: Entries, on.enter: Entries) {
     }
 
     @unsettled.set(order)
-    send(order, true)
+    send(order, :first)
   }
 
   // A refusal may be how the page learns that the dish was submitted somewhere else.
@@ -178,7 +178,7 @@ pub view ShotForm(round: Round, entries: Entries, on.enter: Entries) {
         "No reply came, so it isn't known whether your {order.series.name()} went through. "
         "Trying again can't spend the light twice."
       </p>
-      <button type="button" on.click={send(order, false)}>"Try again"</button>
+      <button type="button" on.click={send(order, :retry)}>"Try again"</button>
     }
     <p class="news" role="status">
       if send.running { "Taking the shots…" } else { "{@news}" }

@@ -4,7 +4,7 @@ import calls { CallError, Reply }
 import json { Json }
 import time
 import ../fate { Fate, fate_of }
-import ../order { Order }
+import ../order { Attempt, Order }
 import ../refusals { explained }
 import /share/wire {
   Comparison, DishPage, DishView, Link, PicturePage, PictureView, ResultPage, SubmissionView,
@@ -119,27 +119,15 @@ export query round(id: Text) -> Round {
   Round { dish, pictures: await all_pictures(id), submission, read_at: date_of(reply) }
 }
 
-// Only the server's answer to the order's key says whether it was taken, since another series may
-// look just like it. The key isn't the call's, so that it's the same after a reload.
-export mutation take_pictures(id: Text, order: Order, is_first_try: Bool) -> Fate {
-  shots = order.series.shots()
-  await Routes.take_pictures(order.key, id, shots, order.pictures_before) catch failure {
-    error = explained(failure)
-
-    // An older page sent this order without `pictures_before`. Only a save uses up a key.
-    if error.code == "key_reused" { return :done }
-
-    // Once the server has forgotten the key, an earlier try's own pictures get this refusal too.
-    if error.code == "dish_changed"
-        and not is_first_try
-        and not order.is_remembered_at(date_of(await Routes.dish(id))) {
-      return :refused(
-        "The dish has changed, and it's too late to find out whether your "
-          + "{order.series.name()} went through. Look at its pictures before you take more."
-      )
-    }
-
-    return fate_of(error)
+// The key is the order's and not the call's, so that it's the same after a reload.
+export mutation take_pictures(id: Text, order: Order, attempt: Attempt) -> Fate {
+  await Routes.take_pictures(
+    order.key,
+    id,
+    order.series.shots(),
+    order.pictures_before,
+  ) catch error {
+    return await order.fate_after(attempt, explained(error), () => date_of(await Routes.dish(id)))
   }
 
   :done
