@@ -214,8 +214,8 @@ may have 200 dishes, each with 1,000 pictures and 2,000 links.
 
 **Checked by the compiler:** only the code that scores and compares can look up what a spot was,
 only src/replies.stet can photograph or submit a dish, and stored rows are read only through
-src/access.stet. No code changes an account's role. The page reaches no other host, and only its
-shot form can ask for pictures, and only its confirmation's file can submit.
+src/access.stet. No code changes an account's role. The page reaches no other host, and only the
+file that stores its orders can ask for pictures, and only its confirmation's file can submit.
 
 **Checked at every save:** a student's quota of dishes.
 

@@ -29,7 +29,7 @@ limits src/main.stet
 limits site
   may connect to self
   // Light is spent only by a stored order, and links are sent only from the question about them.
-  only site/src/shot_form may use site/src/server/api.take_pictures
+  only site/src/ordering may use site/src/server/api.take_pictures
   only site/src/submitting may use site/src/server/api.submit
 
 ui site/

@@ -19,7 +19,7 @@
 // - A token outlives a new password or a shutting out: server/members ends them in the same change.
 // - Someone is served, or let back in, against the operator's settings: the claims below.
 // - Managing an account changes a dish or a role: `State.rules` and the limits in package.stet.
-// - The page spends light twice: the stored order and its key, in site/src/shot_form.stet.
+// - The page spends light twice: the stored order and its key, in site/src/ordering.stet.
 // - It spends light on a dish that has changed since its forecast: the order's `pictures_before`,
 //   and the claims in `student_routes.take_pictures`.
 // - It says that a series was taken when it wasn't: only the server's answer to that order's key

@@ -1,105 +1,25 @@
-// Taking pictures, without ever spending their light twice.
-import page
-import storage
+// The form in which a student enters a series of shots, and reads what became of it.
 import ./entries { Entries, Measure }
-import ./fate { fate_of }
 import ./forecast
-import ./order { Attempt, Order }
+import ./ordering { orderer }
 import ./server/api { Round }
-import ./words
 import /share/stage { whole_dish }
 
 pub view ShotForm(round: Round, entries: Entries, on.enter: Entries) {
-  // An order is stored before it's sent, and stays until its fate is known. Meanwhile no other can
-  // be made, in any tab, even after a reload or a new login.
-  live unsettled = storage.slot<Order?>("order/{round.dish.id}", none, area: :unsent)
+  // Until they're entered, the first entries follow the dish's minute, which an order may move on.
+  live orders = orderer(round, on.order: on.enter(value))
   live outlook = forecast.describe(entries, round.pictures)
-  var news = ""
-  var refusal: Text? = none
-
-  fn forget(order: Order) {
-    @unsettled.change(stored => {
-      if stored == order { stored = none }
-    })
-  }
-
-  // Once the dish has gained pictures, the order can't be taken any more, so sending it again only
-  // asks whether it was. That usually settles a lost reply, since any try fetches the pictures.
-  task find_out {
-    restart on round.pictures.size
-
-    await until not send.running
-    order = @unsettled.value else return
-    if round.submission is none and round.pictures.size > order.pictures_before {
-      send(order, :retry)
-    }
-  }
-
-  action send(order: Order, attempt: Attempt) {
-    skip if running
-
-    @news = ""
-    @refusal = none
-    fate = await Server.api.take_pictures(round.dish.id, order, attempt) catch error {
-      fate_of(error)
-    }
-
-    match fate {
-      :done => {
-        forget(order)
-        @news = "Took {words.counted(order.series.count, "picture")}."
-      }
-      // Another tab may have settled it meanwhile, but this one still has to say how it ended.
-      :unknown => @unsettled.change(stored => {
-        if stored is none { stored = order }
-      })
-      :refused(sentence) | :not_now(sentence) => {
-        if attempt is :first or fate is :refused(_) { forget(order) }
-        @refusal = sentence
-      }
-    }
-  }
-
-  // The server may answer the first half of a double press before the second half comes.
-  action cool_off(pressed: Entries) {
-    skip if running for pressed
-
-    await sleep(800ms)
-  }
-
-  fn take_shots() {
-    @unsettled.read_again()
-    if send.running or @unsettled.value is not none or cool_off.running_for(entries) { return }
-    cool_off(entries)
-    series = entries.series() catch mistake {
-      @news = ""
-      @refusal = mistake.sentence
-      return
-    }
-
-    // Until they're entered, the first entries follow the dish's minute, which may have moved on.
-    on.enter(entries)
-    order = Order {
-      key: page.uuid(),
-      series,
-      pictures_before: round.pictures.size,
-      made_after: round.read_at,
-    }
-
-    @unsettled.set(order)
-    send(order, :first)
-  }
 
   // A refusal may be how the page learns that the dish was submitted somewhere else.
   if round.submission is not none {
-    if @refusal is some(sentence) { <p class="refusal" role="alert">{sentence}</p> }
+    if @orders.refusal is some(sentence) { <p class="refusal" role="alert">{sentence}</p> }
     return
   }
 
   <form
     class="card"
     aria-label="Take pictures"
-    on.submit={take_shots()}
+    on.submit={@orders.take_shots(entries)}
     on.keydown={
       if event.repeat and event.key == "Enter" { event.prevent_default() }
       if event.in_text_field { event.stop_propagation() }
@@ -167,21 +87,21 @@ pub view ShotForm(round: Round, entries: Entries, on.enter: Entries) {
     <p class="forecast" aria-live="polite">{@outlook}</p>
     <button
       class="primary"
-      aria-disabled={@unsettled.value is not none}
+      aria-disabled={@orders.open_order is not none}
       on.click={if event.click_count > 1 { event.prevent_default() }}
     >
       "Take the shots"
     </button>
-    if @refusal is some(sentence) { <p class="refusal" role="alert">{sentence}</p> }
-    if @unsettled.value is some(order) and not send.running {
+    if @orders.refusal is some(sentence) { <p class="refusal" role="alert">{sentence}</p> }
+    if @orders.open_order is some(order) and not @orders.is_sending {
       <p class="refusal" role="alert">
         "No reply came, so it isn't known whether your {order.series.name()} went through. "
         "Trying again can't spend the light twice."
       </p>
-      <button type="button" on.click={send(order, :retry)}>"Try again"</button>
+      <button type="button" on.click={@orders.try_again(order)}>"Try again"</button>
     }
     <p class="news" role="status">
-      if send.running { "Taking the shots…" } else { "{@news}" }
+      if @orders.is_sending { "Taking the shots…" } else { "{@orders.news}" }
     </p>
   </form>
 }
