@@ -26,6 +26,48 @@ pub fn Entries.new(minute: Int) -> Entries {
   Entries { first_minute: "{minute}", measure: :intensity }
 }
 
+// The entries that are typed.
+pub table Field | label: Str {
+  intensity     | "Intensity"
+  brightness    | "Brightness"
+  first_minute  | "First minute"
+  count         | "Shots"
+  gap           | "Minutes apart"
+  x             | "x"
+  y             | "y"
+  width         | "Width"
+  height        | "Height"
+}
+
+// The form shows only the chosen one of intensity and brightness.
+pub fn Entries.measure_field(self) -> Field {
+  match @measure {
+    :intensity => :intensity
+    :brightness => :brightness
+  }
+}
+
+pub fn Entries.text(self, field: Field) -> edit Text {
+  match field {
+    :intensity => @intensity
+    :brightness => @brightness
+    :first_minute => @first_minute
+    :count => @count
+    :gap => @gap
+    :x => @x
+    :y => @y
+    :width => @width
+    :height => @height
+  }
+}
+
+pub fn Entries.with_text(self, field: Field, typed: Str) -> Entries {
+  var changed = copy self
+  edit text = changed.text(field)
+  text = typed
+  changed
+}
+
 pub fn Entries.with_area(self, area: Area) -> Entries {
   Entries { ..self, x: "{area.x}", y: "{area.y}", width: "{area.width}", height: "{area.height}" }
 }

@@ -1,5 +1,5 @@
 // The form in which a student enters a series of shots, and reads what became of it.
-import ./entries { Entries, Measure }
+import ./entries { Entries, Field, Measure }
 import ./forecast
 import ./ordering { orderer }
 import ./server/api { Round }
@@ -35,48 +35,15 @@ pub view ShotForm(round: Round, entries: Entries, on.enter: Entries) {
           }
         </select>
       </label>
-      match entries.measure {
-        :intensity => <Field
-          label="Intensity"
-          text={entries.intensity}
-          on.type={on.enter(Entries { ..entries, intensity: value })}
-        />
-        :brightness => <Field
-          label="Brightness"
-          text={entries.brightness}
-          on.type={on.enter(Entries { ..entries, brightness: value })}
-        />
+      for field in [entries.measure_field(), :first_minute, :count, :gap] {
+        <NumberField field={field} entries={entries} on.enter={on.enter(value)}/>
       }
-      <Field
-        label="First minute"
-        text={entries.first_minute}
-        on.type={on.enter(Entries { ..entries, first_minute: value })}
-      />
-      <Field
-        label="Shots"
-        text={entries.count}
-        on.type={on.enter(Entries { ..entries, count: value })}
-      />
-      <Field
-        label="Minutes apart"
-        text={entries.gap}
-        on.type={on.enter(Entries { ..entries, gap: value })}
-      />
     </div>
     <fieldset>
       <legend>"Area, in µm"</legend>
-      <Field label="x" text={entries.x} on.type={on.enter(Entries { ..entries, x: value })}/>
-      <Field label="y" text={entries.y} on.type={on.enter(Entries { ..entries, y: value })}/>
-      <Field
-        label="Width"
-        text={entries.width}
-        on.type={on.enter(Entries { ..entries, width: value })}
-      />
-      <Field
-        label="Height"
-        text={entries.height}
-        on.type={on.enter(Entries { ..entries, height: value })}
-      />
+      for field in [Field.x, :y, :width, :height] {
+        <NumberField field={field} entries={entries} on.enter={on.enter(value)}/>
+      }
     </fieldset>
     <p class="hint">
       "Or drag across a picture."
@@ -106,6 +73,13 @@ pub view ShotForm(round: Round, entries: Entries, on.enter: Entries) {
   </form>
 }
 
-view Field(label: Str, text: Text, on.type: Text) {
-  <label>{label} <input inputmode="numeric" value={text} on.input={on.type(value)}/></label>
+view NumberField(field: Field, entries: Entries, on.enter: Entries) {
+  <label>
+    {field.label}
+    <input
+      inputmode="numeric"
+      value={entries.text(field)}
+      on.input={on.enter(entries.with_text(field, value))}
+    />
+  </label>
 }
