@@ -45,6 +45,9 @@ pub data PicturePage is Json { pictures: List<PictureView>, next: Text? }
 pub data LinkView { parent: Label, child: Label, verdict: Verdict }
 pub data SubmissionView is Json { score: Score, links: List<LinkView> }
 
+// The link as it was submitted.
+pub fn LinkView.link(self) -> Link { Link { parent: @parent, child: @child } }
+
 pub data ResultView { student: Text, dish: DishView }
 pub data ResultPage is Json { results: List<ResultView>, next: Text? }
 

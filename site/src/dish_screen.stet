@@ -1,17 +1,16 @@
 // The screen on which one dish is played.
 import storage
-import ./draft
 import ./entries { Entries }
 import ./layout { Layout }
 import ./linking { LinkButtons, linker, LinkList }
 import ./look { Look }
+import ./marks
 import ./primer { Primer }
 import ./server/api
 import ./shot_form { ShotForm }
 import ./submitting { SubmitButton, SubmitOutcome, submitter, Verdicts }
 import ./viewer { Viewer }
 import ./words
-import /share/wire { Link }
 
 view DishScreen(id: Text) at "/dish/{id}" in Layout {
   live round = await Server.api.round(id)
@@ -23,9 +22,8 @@ view DishScreen(id: Text) at "/dish/{id}" in Layout {
   live is_in_play = @round.submission is none
   live work = linker(id, @is_in_play)
   live handing_in = submitter(id, @round.submission)
-  live roles = draft.roles(match @round.submission {
-    some(submission) =>
-      submission.links.map(link => Link { parent: link.parent, child: link.child })
+  live roles = marks.roles(match @round.submission {
+    some(submission) => submission.links.map(scored => scored.link())
     none => @work.links
   })
 

@@ -1,13 +1,13 @@
 // Making and removing a dish's links.
 import storage
-import ./draft { Draft }
+import ./kept_links { KeptLinks }
 import ./words
 import /share/label { Label }
 import /share/wire { Link }
 
 pub helper linker(dish_id: Str, is_in_play: Bool) {
   // Each account has its own `:unsent` area, which waits for its next login.
-  live stored = storage.slot("links/{dish_id}", Draft {}, area: :unsent)
+  live stored = storage.slot("links/{dish_id}", KeptLinks {}, area: :unsent)
   pub live links = @stored.value.links
   pub var mother: Label? = none
   pub var news = ""
@@ -16,7 +16,7 @@ pub helper linker(dish_id: Str, is_in_play: Bool) {
   task tidy_up {
     run while not is_in_play and not @links.is_empty()
 
-    @stored.set(Draft {})
+    @stored.set(KeptLinks {})
   }
 
   pub fn choose_mother(spot: Label?) {
@@ -32,7 +32,7 @@ pub helper linker(dish_id: Str, is_in_play: Bool) {
 
   pub fn add_daughter(spot: Label?) {
     link = link_to(spot) else return
-    @news = match @stored.change(draft => draft.add(link)) {
+    @news = match @stored.change(kept => kept.add(link)) {
       :added => "Linked {words.link(link)}."
       :already_listed => "{words.link(link)} is already listed."
       :too_many => "That link wasn't added, since a dish can have only 2,000."
@@ -40,7 +40,7 @@ pub helper linker(dish_id: Str, is_in_play: Bool) {
   }
 
   pub fn remove(link: Link) {
-    @stored.change(draft => draft.remove(link))
+    @stored.change(kept => kept.remove(link))
     @news = "Removed {words.link(link)}."
   }
 }

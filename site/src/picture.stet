@@ -1,6 +1,6 @@
 // One picture, drawn to scale within the dish. The drawing's units are micrometers.
-import ./draft { Role }
 import ./look { glow, Look }
+import ./marks { Role }
 import ./words
 import /share/label { Label }
 import /share/stage { Area, whole_dish }

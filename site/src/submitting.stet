@@ -1,7 +1,7 @@
 // Handing in a dish's links, and what comes back.
 import storage
 import widgets/dialog
-import ./draft { Draft }
+import ./kept_links { KeptLinks }
 import ./fate { Fate, fate_of }
 import ./save_notices { SaveNotices }
 import ./server/api
@@ -12,8 +12,8 @@ import /share/wire { Link, SubmissionView, Verdict }
 pub helper submitter(id: Str, submission: SubmissionView?) {
   // The score may not be seen until after a reload. But another tab may confirm other links, or the
   // storage may be full, so this page's own come first.
-  live stored = storage.slot<Draft?>("confirmed/{id}", none, area: :unsent, shows_notice: false)
-  var confirmed_here: Draft? = none
+  live stored = storage.slot<KeptLinks?>("confirmed/{id}", none, area: :unsent, shows_notice: false)
+  var confirmed_here: KeptLinks? = none
   pub var fate: Fate? = none
 
   pub live is_other_score = submission is some(scored)
@@ -29,7 +29,7 @@ pub helper submitter(id: Str, submission: SubmissionView?) {
   }
 
   pub fn submit(links: List<Link>) {
-    @confirmed_here = Draft { links }
+    @confirmed_here = KeptLinks { links }
     @stored.set(@confirmed_here)
     @fate = await Server.api.submit(id, links) catch error { fate_of(error) }
   }
@@ -108,11 +108,11 @@ pub view Verdicts(submission: SubmissionView) {
     </ul>
     <p>"You submitted {words.counted(submission.links.size, "link")}."</p>
     <ol class="links" tabindex="0" aria-label="Verdicts">
-      for at, link in submission.links key at {
+      for at, scored in submission.links key at {
         <li>
-          <span>{words.link(Link { parent: link.parent, child: link.child })}</span>
+          <span>{words.link(scored.link())}</span>
           " "
-          <strong class={link.verdict.name}>{verdict_words(link.verdict)}</strong>
+          <strong class={scored.verdict.name}>{verdict_words(scored.verdict)}</strong>
         </li>
       }
     </ol>

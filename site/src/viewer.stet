@@ -1,6 +1,6 @@
 // Two pictures side by side, and the spot that's chosen in them.
-import ./draft { Role }
 import ./look { find_spot, Look, Side }
+import ./marks { Role }
 import ./picture { Picture }
 import ./words
 import /share/label { Label }
