@@ -8,7 +8,7 @@ import ./marks
 import ./primer { Primer }
 import ./server/api
 import ./shot_form { ShotForm }
-import ./submitting { SubmitButton, SubmitOutcome, submitter, Verdicts }
+import ./submitting { SubmitButton, submitter, Verdicts }
 import ./viewer { Viewer }
 import ./words
 
@@ -72,12 +72,10 @@ view DishScreen(id: Text) at "/dish/{id}" in Layout {
       <aside>
         <ShotForm key={id} round={@round} entries={@entries.value} on.enter={@entries.set(value)}/>
         if @round.submission is some(submission) {
-          <SubmitOutcome handing_in={@handing_in} is_in_play={false}/>
-          <Verdicts submission={submission}/>
+          <Verdicts handing_in={@handing_in} submission={submission}/>
         } else {
           <LinkList work={@work}>
             <SubmitButton handing_in={@handing_in} links={@work.links}/>
-            <SubmitOutcome handing_in={@handing_in} is_in_play={true}/>
           </LinkList>
         }
       </aside>

@@ -62,30 +62,19 @@ pub view SubmitButton(handing_in: submitter, links: [Link]) {
       </div>
     </dialog.AlertDialog>
   }
+  if handing_in.fate is some(fate) { <LastTry fate={fate}/> }
 }
 
-// Says what became of the last try, unless the score does.
-pub view SubmitOutcome(handing_in: submitter, is_in_play: Bool) {
-  if handing_in.is_other_score {
-    <p class="refusal" role="alert">
-      "This dish was already submitted with other links, so the ones that you confirmed here "
-      "weren't scored."
-    </p>
-    return
-  }
-
-  fate = handing_in.fate else return
-
+// What became of the last try, while there's no score to show for it.
+view LastTry(fate: Fate) {
   match fate {
-    :done if is_in_play => <p role="status">"Your links were submitted."</p>
-    :refused(sentence) => <p class="refusal" role="alert">{sentence}</p>
-    :not_now(sentence) if is_in_play => <p class="refusal" role="alert">{sentence}</p>
-    :unknown if is_in_play => {
+    :done => <p role="status">"Your links were submitted."</p>
+    :refused(sentence) | :not_now(sentence) => <p class="refusal" role="alert">{sentence}</p>
+    :unknown => {
       <p class="refusal" role="alert">
         "No reply came, so the dish may not be submitted. It's safe to submit again."
       </p>
     }
-    else => {}
   }
 }
 
@@ -95,9 +84,18 @@ table verdict_words(verdict: Verdict) -> Str {
   :repeat  => "↻ Repeat"
 }
 
-pub view Verdicts(submission: SubmissionView) {
+pub view Verdicts(handing_in: submitter, submission: SubmissionView) {
   score = submission.score
 
+  // The score answers her last try, unless it's of other links or that try was refused.
+  if handing_in.is_other_score {
+    <p class="refusal" role="alert">
+      "This dish was already submitted with other links, so the ones that you confirmed here "
+      "weren't scored."
+    </p>
+  } else if handing_in.fate is some(:refused(sentence)) {
+    <p class="refusal" role="alert">{sentence}</p>
+  }
   <section class="card" aria-label="Score">
     <h2>"Score: {score.percent}%"</h2>
     <ul class="counts">
