@@ -1,6 +1,7 @@
 // A comparison's drawing, as a document of its own.
 import markup
 import ../share/tree { DrawnCell, Line, Shape }
+import ../share/tree_words { LegendEntry }
 import ../share/wire { Comparison }
 
 const style: Html = embed "tree_style.html"
@@ -20,23 +21,19 @@ fn group_of(cell: DrawnCell) -> Html {
   "<g class='{cell.outcome.name}'>{cell.shapes.map(svg_of)}</g>"
 }
 
+fn item_of(entry: LegendEntry) -> Html { "<li class='{entry.kind.name}'>{entry.words}</li>\n" }
+
 pub fn render(compared: Comparison) -> Html {
-  (drawing, score) = (tree.draw(compared), compared.score)
+  drawing = tree.draw(compared)
   cells = drawing.cells.map(group_of)
-  unseen = compared.cells.count(cell => cell.outcome is :unseen)
+  summary = tree_words.summary(compared, (count, noun) => count.with_noun(noun)).join("\n")
 
   """
     <!doctype html><meta charset='utf-8'><title>Cells Under Scarce Light</title>{style}
-    <h1>Score: {score.percent}%</h1>
-    <p>With {compared.shots.size.with_noun("picture", "pictures")} taken, the dish had
-    {compared.divisions.with_noun("division", "divisions")}. In the dark it would have had
-    {compared.divisions_in_the_dark}. Each line is a true cell, and each dot is a sighting of it.</p>
+    <h1>Score: {compared.score.percent}%</h1>
+    <p>{summary}</p>
     <ul>
-    <li class='found'>{score.correct} found</li>
-    <li class='missed'>{score.missed - unseen} seen but missed</li>
-    <li class='unseen'>{unseen} with mother or daughter never seen</li>
-    <li class='wrong'>{score.wrong} claimed wrongly</li>
-    </ul>
+    {tree_words.legend(compared).map(item_of)}</ul>
     <svg width='{drawing.width}' height='{drawing.height}'>
     {drawing.hours.map(svg_of)}{cells}{drawing.wrong_links.map(svg_of)}
     {svg_of(drawing.debris_title)}

@@ -3,28 +3,23 @@ import ./layout { Layout }
 import ./server/api
 import ./words
 import /share/tree { Line, Shape }
+import /share/tree_words
 
 view TreeScreen(id: Text) at "/class/trees/{id}" in Layout {
   live found = await Server.api.tree(id)
   live drawing = tree.draw(@found.compared)
 
-  (compared, score) = (@found.compared, @found.compared.score)
-  unseen = compared.cells.count(cell => cell.outcome is :unseen)
+  compared = @found.compared
 
   <title>"{@found.student}'s tree"</title>
   <main class="tree">
     <h1 class="name">{@found.student}</h1>
-    <h2>"{words.dish_name(id)}. Score: {score.percent}%"</h2>
-    <p>
-      "With {words.counted(compared.shots.size, "picture")} taken, the dish had "
-      "{words.counted(compared.divisions, "division")}. In the dark it would have had "
-      "{compared.divisions_in_the_dark}. Each line is a true cell, and each dot is a sighting of it."
-    </p>
+    <h2>"{words.dish_name(id)}. Score: {compared.score.percent}%"</h2>
+    <p>{tree_words.summary(compared, words.counted).join(" ")}</p>
     <ul>
-      <li class="found">"{score.correct} found"</li>
-      <li class="missed">"{score.missed - unseen} seen but missed"</li>
-      <li class="unseen">"{unseen} with mother or daughter never seen"</li>
-      <li class="wrong">"{score.wrong} claimed wrongly"</li>
+      for entry in tree_words.legend(compared) {
+        <li class={entry.kind.name}>{entry.words}</li>
+      }
     </ul>
     <svg width={@drawing.width} height={@drawing.height} role="img" aria-label="The true tree">
       <Shapes shapes={@drawing.hours}/>
