@@ -3,6 +3,9 @@ import json { Json }
 import ./label { Label }
 import ./stage { Area, Minute }
 
+// The `role` in the reply to an instructor's login.
+pub const instructor_role = 1
+
 pub const max_pictures = 1_000
 
 // The largest true tree has under 400 links.

@@ -101,7 +101,7 @@ dialog .tools { justify-content: end; margin-top: 1rem; }
 
 .name { white-space: pre-wrap; }
 
-/* These match src/tree_style.html. */
+/* After the first two, these repeat src/tree_style.html. src/tree_page.tests keeps them alike. */
 .tree { max-width: 66rem; margin-top: 1rem; overflow-x: auto; background: white; }
 .tree ul { display: flex; flex-wrap: wrap; gap: 0 2em; padding: 0; list-style: none; font-weight: 600; }
 .tree li::before { content: ""; display: inline-block; width: 24px; margin: 4px 6px 4px 0; border-top: 3px solid; }

@@ -10,8 +10,6 @@ import ./state { State }
 import ./views { dish_view }
 import ../share/wire { Comparison, DishView, Shot }
 
-pub const instructor_role = 1
-
 // A member at work on their own dishes. The field is private, so that handlers can't read a row
 // themselves.
 pub check Student { reader: Reader }

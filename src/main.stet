@@ -55,6 +55,7 @@ import ./replies
 import ./shut_out
 import ./state { database }
 import ./student_routes
+import ../share/wire { instructor_role }
 
 // A stored row can be read only through these functions, whichever route asks.
 claim never uses private_rows.read_as except [
@@ -103,7 +104,7 @@ fn main() {
 
   http_config = http.Config {
     max_body: 256 * 1_024,  // enough for all of a dish's shots at once
-    staff_role: access.instructor_role,
+    staff_role: instructor_role,
     logged_params: ["id"],  // The log shows each write's :id, so it mustn't be a secret.
   }
 
@@ -114,12 +115,7 @@ fn main() {
   with saved_state.Store = database.open(), settings.Given = settings.give(code) {
     // This comes first, so that a start which it stops adds no instructor.
     shut_out.apply_settings()
-    members.add_admin_from_env(
-      "INSTRUCTOR_NAME",
-      "INSTRUCTOR_PASSWORD",
-      database,
-      access.instructor_role,
-    )
+    members.add_admin_from_env("INSTRUCTOR_NAME", "INSTRUCTOR_PASSWORD", database, instructor_role)
 
     // Up to four cores serve requests. They share what's provided above, and each has its own
     // copy of anything that's created inside this call.

@@ -86,10 +86,10 @@ fn peek(_: http.Staff<Text>, request: http.Request) -> http.Response {
 
 // The real routes, and those two.
 fn serve_with_forgery() {
-  config = http.Config { staff_role: access.instructor_role }
+  config = http.Config { staff_role: instructor_role }
   code = join_code.from_settings()
   with saved_state.Store = database.open(), settings.Given = settings.give(code) {
-    members.add_admin_from_env("NAME", "PASSWORD", database, access.instructor_role)
+    members.add_admin_from_env("NAME", "PASSWORD", database, instructor_role)
     http.serve("127.0.0.1", 8090, config, sign_in, http.coded_errors, router => {
       add_routes(edit router)
       router.write("POST /forge/:id/:shift", forge_pictures)

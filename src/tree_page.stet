@@ -4,6 +4,8 @@ import ../share/tree { DrawnCell, Line, Shape }
 import ../share/tree_words { LegendEntry }
 import ../share/wire { Comparison }
 
+// Html can't take in a stylesheet or a color from elsewhere, so site/style.css has its own copy of
+// the drawing's rules. tree_page.tests keeps the two alike.
 const style: Html = embed "tree_style.html"
 
 fn svg_of(shape: Shape) -> Html {

@@ -59,3 +59,22 @@ test "the page draws each life, sighting and wrong link where it happened" {
     expect page.count(part) == 1
   }
 }
+
+const page_style: Str = embed "../site/style.css"
+
+// Each has its own layout, since one is a whole document.
+fn is_layout(rule: Str) -> Bool {
+  ["body ", "h1 ", "ul ", "\{"].any(start => rule.starts_with(start))
+}
+
+test "the document and the page give the drawing and its legend the same colors and lines" {
+  in_document =
+    style.text().lines().filter(line => line.contains("\{")).map(line => "{line.trim()}")
+  on_page = page_style.lines()
+    .filter(line => line.starts_with(".tree "))
+    .map(line => line.replace(".tree ", "").replace("; }", " }"))
+
+  rules = in_document.filter(rule => not is_layout(rule))
+  expect rules.has(".found \{ color: #0072b2 }")
+  expect on_page.filter(rule => not is_layout(rule)) == rules
+}

@@ -7,11 +7,9 @@ import ../fate { Fate, fate_of }
 import ../order { Attempt, Order }
 import ../refusals { explained }
 import /share/wire {
-  Comparison, DishPage, DishView, Link, PicturePage, PictureView, ResultPage, SubmissionView,
-  WantedShot,
+  Comparison, DishPage, DishView, instructor_role, Link, PicturePage, PictureView, ResultPage,
+  SubmissionView, WantedShot,
 }
-
-const instructor_role = 1
 
 // No route says whose a token is, so all of this is kept from the login, as the session's secret.
 data Login is Json { id: Text, name: Text, role: Int, token: Text }
