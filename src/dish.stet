@@ -17,7 +17,7 @@ pub type Dish {
 
 pub Dish is store.Row
 
-pub type Refusal = in_the_past | too_many_pictures | unknown_spot | already_submitted
+pub type Refusal = already_submitted | dish_changed | in_the_past | too_many_pictures | unknown_spot
 
 pub fn Dish.new(seed: u64) -> Dish { Dish { seed, colony: Colony(seed) } }
 
@@ -31,12 +31,19 @@ pub spec fn Dish.can_take(self, minutes: [Minute]) -> Bool {
   }
 }
 
-// Fails for the first of these minutes at which a shot couldn't be taken. It doesn't look at the
-// cells.
-pub fn Dish.check_schedule(self, minutes: [Minute]) {
-  claim succeeds == @can_take(minutes)
+// Fails if shots at these minutes couldn't be taken, without looking at the cells. A schedule that
+// says how many pictures come before it is only for a dish that has just that many.
+//
+// It gives the first of these refusals that applies:
+// 1. `already_submitted`, since planning again, as `dish_changed` invites, would be no use.
+// 2. `dish_changed`, since the pictures that the student hasn't seen may be the cause of the rest.
+// 3. `in_the_past` or else `too_many_pictures`, for the first shot that's either.
+pub fn Dish.check_schedule(self, minutes: [Minute], pictures_before: Size? = none) {
+  claim succeeds
+    == (@can_take(minutes) and (pictures_before is none or pictures_before == @picture_count))
 
   if @submission is not none { fail Refusal.already_submitted }
+  if pictures_before is some(seen) and seen != @picture_count { fail Refusal.dish_changed }
   for at, minute in minutes {
     earliest = if at == 0 { @minute() } else { minutes[at - 1] }
     if minute < earliest { fail Refusal.in_the_past }

@@ -34,6 +34,17 @@ test "a schedule is refused for the first of its shots that can't be taken" {
   expect dish.take_pictures([4, 4].map(shot_at), [1; 2]).size == 2
 }
 
+test "a schedule that has several faults gets the first refusal in their order" {
+  var dish = Dish { ..Dish(1), colony: Colony(1).grown_until(60), picture_count: 1_000 }
+  expect dish.check_schedule([60], pictures_before: 1_000) fails :too_many_pictures
+  expect dish.check_schedule([59], pictures_before: 1_000) fails :in_the_past
+  expect dish.check_schedule([59], pictures_before: 999) fails :dish_changed
+
+  dish.picture_count = 0
+  dish.submit([], [])
+  expect dish.check_schedule([59], pictures_before: 999) fails :already_submitted
+}
+
 // A student can time a refusal, and have as many as they like. Here memory stands in for time.
 fn cost_of_refusal(take dish: Dish, request: fn(edit Dish) fails Refusal) -> Int {
   var is_refused = false

@@ -21,7 +21,7 @@
 // - Managing an account changes a dish or a role: `State.rules` and the limits in package.stet.
 // - The page spends light twice: the stored order and its key, in site/src/ordering.stet.
 // - It spends light on a dish that has changed since its forecast: the order's `pictures_before`,
-//   and the claims in `student_routes.take_pictures`.
+//   `Dish.check_schedule` and the claims in `student_routes.take_pictures`.
 // - It says that a series was taken when it wasn't: only the server's answer to that order's key
 //   counts, in `Order.fate_after`.
 // - It says that a failed write was saved: site/src/save_notices.stet, which is on every screen.

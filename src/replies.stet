@@ -18,13 +18,14 @@ import ../share/wire {
 
 fn explain(refusal: Refusal) -> error.Error {
   match refusal {
+    :already_submitted => error.conflict("the dish has been submitted", code: "already_submitted")
+    :dish_changed => error.conflict("the dish has another number of pictures", code: "dish_changed")
     :in_the_past => error.conflict("a shot is earlier than the one before it", code: "in_the_past")
     :too_many_pictures => error.conflict("the dish has no pictures left", code: "too_many_pictures")
     :unknown_spot => error.bad_request(
       "a link names a spot that this dish's pictures don't have",
       code: "unknown_spot",
     )
-    :already_submitted => error.conflict("the dish has been submitted", code: "already_submitted")
   }
 }
 
@@ -67,8 +68,8 @@ spec fn has_not_looked() -> Bool {
     and scoring.mark never called
 }
 
-// The shots that a schedule would take in this dish, which are for `take_pictures`. If it says how
-// many pictures come before it, it's only for a dish that has just that many.
+// The shots that a schedule would take in this dish, which are for `take_pictures`.
+// `Dish.check_schedule` gives its refusals, and their order.
 pub fn settle_schedule(
   state: State,
   student: Student,
@@ -93,11 +94,8 @@ pub fn settle_schedule(
   }
 
   dish = student.dish(state, id)
-  if dish.submission is none and pictures_before is some(seen) and seen != dish.picture_count {
-    fail error.conflict("the dish has another number of pictures", code: "dish_changed")
-  }
-
-  dish.check_schedule(schedule.map(wanted => wanted.minute)) catch refusal { fail explain(refusal) }
+  minutes = schedule.map(wanted => wanted.minute)
+  dish.check_schedule(minutes, pictures_before) catch refusal { fail explain(refusal) }
 
   // Without an intensity, the earlier shots make no difference, so they aren't read.
   has_intensity = schedule.any(wanted => wanted.intensity is not none)
