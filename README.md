@@ -156,80 +156,58 @@ may have 200 dishes, each with 1,000 pictures and 2,000 links.
 
 ## How sure it is
 
-**Proved**
-- **Light.** A picture fades each cell that's inside its area at that minute by the amount above,
-  adds to its dose of light, and leaves every other cell exactly as it was. A dose slows growth, by
-  40% at most. Passing time neither fades a cell nor adds to its dose, and no daughter has more dye
-  than her mother. That an unlit family then lives just as it would have in the dark is only tested.
-- **Shots by intensity.** Such a shot lights the cells as any shot does, at the brightness that its
-  picture reports. That brightness is the lowest that's enough for the estimated dye, or else 100, and
-  the estimate uses only the dish's earlier shots. A shot that gives a brightness keeps it. Working
-  out the estimate is only tested, including that it's exact after shots of the whole dish.
-- **Spots.** Each is either faint debris, or a cell that was in the area at that minute, with that
-  cell's place, intensity and size, give or take the noise. No cell makes two spots, and none is missed
-  if its intensity before noise is 80 or more. Where two cells both fit a spot, that it's recorded
-  against the right one is only tested.
-- **Labels.** Spots are listed in order of their visible measurements, and a label is only the
-  picture's number and the spot's place in that list. That ties fall at random is only tested.
-- **Identity stays hidden.** Until a dish is submitted, no reply or refusal from a `/dishes` route
-  tells its student which cell made a spot, beyond the spot's own measurements. No reply gives the
-  cells' true places either, but that isn't proved.
-- **No light on a changed dish.** A schedule that gives `pictures_before` is taken only if its dish
-  has just that many pictures. That the page gives the number that it showed is only tested.
-- **No free looks.** Apart from that, a dish in play takes any schedule that runs forward in time and
-  is within its limit of pictures. It refuses a schedule or a submission before doing any work on its
-  cells, so timing a refusal can't reveal that work. Nothing else about timing is proved: timing many
-  refusals may tell roughly how many cells a dish has, and a server with no room to save may refuse
-  after doing the work.
-- **Scores.** Each picture that a student is sent is saved under the number in its labels. Links
-  between a dish's own spots are accepted once, and traced through its saved pictures to its own
-  cells. Each gets one verdict: a pair of cells is judged against the true tree the first time that
-  it's named, and is a repeat after that. Correct and missed links add up to the true ones, and the
-  score follows the formula above. The student's submission and the instructor's comparison show
-  those verdicts and that score. The comparison also shows each cell's real lifetime and its mother's
-  name. That no two cells share a name is only tested, and so is the score wherever else it's shown,
-  as in the instructor's list of results.
-- **Nothing is taken back,** by any route. Students change only their own dishes. A dish is never
-  removed, rewound, given other cells, given back its dye, or changed once submitted. A picture is
-  never changed or removed, and a dish's count of pictures is right. These are also checked at every
-  save. A dish refuses a picture in its past, and gives out its true tree only once it's submitted.
-- **Chance.** A fresh seed is drawn from the system's random bytes for each new dish, and for each
-  picture's noise. That each then uses its seed, so that dishes and pictures differ, is only tested.
-- **Getting in.** No route but `POST /join` makes an account, and it checks the code first. Once the
-  server has read `JOIN_CODE`, only that code passes, as judged by its SHA-256. Nothing is served
-  until `SHUT_OUT` and `LET_IN` have been dealt with, and no route lets an account back in. Reading
-  those three settings, and shutting out or letting in the right account, are only tested.
-- **On the page,** a series' shots have its area, spacing and brightness or intensity, and the last
-  is at the minute that the forecast works out. The forecast counts a brightness as an estimate just
-  if a shot by intensity follows one of less than the whole dish. Adding a link puts it last, unless
-  it's already listed or there are 2,000, and removing one keeps the others in order. Reading the
-  fields, the rest of the forecast, and keeping, sending or drawing any of it are only tested.
+### Proved for every input, by `stet prove`
 
-**Where those proofs stop**
-- The rules on light and spots, by brightness or by intensity, are proved for one picture at a time.
-  That a schedule's fading and slowing then stay in the saved dish is only tested.
-- Signing in, reading a request and writing its reply are only tested. That includes handing over all
-  of a submission's links to be scored, and adding nothing to a reply.
+- **Light.** One picture fades each cell in its area by the amount above, adds to its dose of light,
+  and touches no other. A dose slows growth by 40% at most. Time alone neither fades a cell nor adds
+  to its dose, and no daughter has more dye than her mother.
+- **Brightness.** A shot lights cells at the brightness that its picture reports. For an intensity,
+  that's the lowest that's enough for the estimated dye, or else 100.
+- **Spots.** Each is faint debris, or fits a cell in the area, give or take the noise. No cell makes
+  two, and none there is missed if its intensity before noise is 80 or more.
+- **Identity.** Labels follow from the spots' measurements. Until a dish is submitted, no `/dishes`
+  route says any more about which cell made a spot.
+- **Refusals.** A dish in play accepts just the schedules that run forward, fit its limit and give no
+  wrong `pictures_before`. It refuses a schedule or a submission before any work on its cells.
+- **Scores.** A dish's links are accepted once, and traced through its own pictures to its own cells.
+  Each pair of cells is judged once, and the score follows the formula. The instructor's comparison
+  comes only after that, with the same verdicts and score, and each cell's real lifetime and mother.
+- **Finality.** Students change only their own dishes. No route removes or rewinds a dish, swaps its
+  cells, restores its dye, alters or miscounts its pictures, or changes it once it's submitted.
+- **Chance.** A fresh random seed is drawn for each dish and each picture.
+- **Getting in.** No route but `POST /join` makes an account, and it checks the code first. Nothing is
+  served before `SHUT_OUT` and `LET_IN` are applied, and no route lets an account back in.
+- **The page's arithmetic.** A series' shots have its area, spacing and light, and end at its last
+  minute. A brightness counts as an estimate just if a shot by intensity follows a smaller area.
+  Adding or removing a link keeps the others in order.
+
+The compiler also limits which code may look behind a spot, read a stored row, photograph a dish or
+submit one. It checks that no code changes a role, and that the page reaches no other host.
+
+### Only tested, by `stet test --scripts`
+
+- **Light.** A whole schedule's effects stay in the saved dish, and an unlit family lives as it would
+  in the dark. Cells wander, divide and slow as described, and sparing schedules score best.
+- **Brightness.** The dye is estimated as described, and exactly after shots of the whole dish.
+- **Spots.** Noise and debris are as described, and ties fall at random. Where two cells fit a spot,
+  it's recorded against the right one.
+- **Privacy.** Each route admits the right people. Students see neither each other's dishes nor their
+  cells' true places.
+- **Requests.** Signing in, reading requests, paging and writing replies lose nothing and add nothing.
+  A valid schedule gets through, and a refused one saves nothing. The limits hold, and crashes, retries
+  and simultaneous requests do no harm.
+- **Results.** The right dish is found and drawn, no two cells share a name, and the rest of the
+  comparison is right. So are the scores shown elsewhere, as in the lists.
+- **Chance.** Each seed is used, so dishes and pictures differ.
+- **Getting in.** The settings are read and applied rightly, and the code lets people in but is never
+  shown. A new password or a shutting out ends every earlier token, and changes no dish.
+- **The rest of the page.** What it reads, forecasts, keeps, sends and shows is tested against the real
+  server, with double clicks, lost requests, two tabs, dead tokens and a shared browser.
+
+### Neither proved nor tested
+
+- **Nobody has tried the page in a real browser.** The simulated one has no layout, so the page's
+  appearance is unchecked, and so is pressing or dragging on a picture of a dish in play.
+- Timing many refusals may tell roughly how many cells a dish has, and a server with no room to save
+  may refuse after doing the work.
 - The proofs trust the server library to store rows, and say nothing of a request that panics.
-
-**Checked by the compiler:** only the code that scores and compares can look up what a spot was,
-only src/replies.stet can photograph or submit a dish, and stored rows are read only through
-src/access.stet. No code changes an account's role. The page reaches no other host, and only the
-file that stores its orders can ask for pictures, and only its confirmation's file can submit.
-
-**Checked at every save:** a student's quota of dishes.
-
-**Only tested,** besides those above: that there's as much noise and debris as described; how cells
-wander and when they divide, and how much a given dose slows them; who may use each route, and that
-students can't see each other's dishes; that the route accepts a valid schedule, and saves nothing
-of a refused one; paging and the limits on pictures and links; finding the dish that an instructor
-asks for, the rest of their comparison, and the drawing; crashes, retries and simultaneous requests;
-that the right code gets in and is never shown; that a new password or a shutting out ends every
-earlier token, and leaves dishes and scores as they were; that someone who's shut out can't log in;
-and that sparing schedules score best.
-
-**The page is only tested,** apart from the above, by scenes that run it against the real server
-(src/page_*.tests). They cover double clicks, lost and late requests, what's submitted, what the
-page says was taken, saved or scored, two tabs, dead tokens, the next student at the same browser, and
-the limits. Their simulated browser has no layout, so **the page's appearance, and pressing or dragging
-on a picture of a dish in play, haven't been tried.** A drag's arithmetic is tested, and so is clicking a spot in a submitted dish.
