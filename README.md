@@ -1,24 +1,47 @@
 # Cells Under Scarce Light
 
-A page and an HTTP service on which students practice before booking a real microscope. They
-schedule pictures of an invented dish of wandering, dividing cells, and then say which cells came
-from which. Every picture fades the dye that they need. An instructor sees each answer beside the
-true family tree.
+This is a game on which students practice before they book a real microscope. They schedule pictures
+of an invented dish of wandering, dividing cells, and then say which cells came from which. Every
+picture fades the dye that they need, so they have to spend light sparingly. An instructor sees each
+answer beside the true family tree. It's one program, which serves a web page and HTTP routes.
 
-## Running it
+## From the build to a score
+
+You need `stet`, `curl` and `python3`. Run this from the project's folder. It builds and starts the
+server, with an instructor named ida and a temporary folder for its data. Then a student named ann
+joins, takes two pictures and claims one link.
 
     stet build
-    INSTRUCTOR_NAME=ida INSTRUCTOR_PASSWORD='choose a long one' tmp/main
+    INSTRUCTOR_NAME=ida INSTRUCTOR_PASSWORD='choose a long one' DATA=$(mktemp -d) \
+      tmp/main > tmp/server.log 2>&1 &
+    server=$!
+    api=127.0.0.1:8080
+    curl -s --retry 10 --retry-connrefused -o /dev/null $api/healthz
+    field() { python3 -c "import json, sys; print(json.load(sys.stdin)['$1'])"; }
 
-It listens on `HOST` and `PORT` (127.0.0.1:8080), and keeps its data in the folder `DATA` (data).
-To add another instructor, start it again with a name that nobody has taken. Earlier instructors keep
-their passwords, and their access until they're shut out.
+    ann=$(curl -s $api/join --json '{"name": "ann", "password": "a long password"}' | field token)
+    dish=$(curl -s $api/dishes --oauth2-bearer "$ann" -X POST | field id)
+    curl -s $api/dishes/$dish/pictures --oauth2-bearer "$ann" -o tmp/pictures.json --json '{"shots": [
+      {"minute": 0, "intensity": 80, "area": {"x": 0, "y": 0, "width": 1000, "height": 1000}},
+      {"minute": 180, "intensity": 80, "area": {"x": 0, "y": 0, "width": 1000, "height": 1000}}]}'
+    curl -s $api/dishes/$dish/submission --oauth2-bearer "$ann" \
+      --json '{"links": [{"parent": "p1s1", "child": "p2s1"}]}' | field score
 
-Give the server 256 MB of memory at least, since a full 64 MB one lets nobody log in.
+    ida=$(curl -s $api/login --json '{"name": "ida", "password": "choose a long one"}' | field token)
+    curl -s $api/results/$dish/tree --oauth2-bearer "$ida" -o tmp/tree.html
 
-## A round
+It prints a score like this one, though the number that's missed differs from dish to dish. The score
+is so low because the link was a guess, and two pictures miss nearly every division.
 
-Open http://127.0.0.1:8080/ in a browser. The page is inside the program, and needs no other host.
+    {'correct': 0, 'wrong': 1, 'repeats': 0, 'missed': 114, 'percent': 0}
+
+Ann's spots are in tmp/pictures.json, and the true tree is in tmp/tree.html. The server is still
+running, so you can play a better round on its page. Stop it with `kill $server`.
+
+## Playing a round
+
+Open http://127.0.0.1:8080/ in a browser.
+
 1. **Join,** or log in, and press "Start a new dish". Each dish has its own address.
 2. **Take pictures.** Try 25 shots at intensity 80, 180 minutes apart, which get brighter as the dye
    fades. A series can be taken by a fixed brightness instead. For a smaller area, type it or drag
@@ -31,37 +54,28 @@ Open http://127.0.0.1:8080/ in a browser. The page is inside the program, and ne
    below its picture. Zooming closes in on the chosen spot.
 4. **Link.** Choose a mother's spot and press M, and then each daughter's and press D, or use the
    buttons. Until they're submitted, links are kept only in that browser, for that dish and account.
-   They stay there unencrypted, even after a logout. The page shows them to nobody else, but someone
-   with that browser's developer tools could read them.
-5. **Submit,** which is final, for the score and each link's verdict. If other links got there first,
-   the page says that the ones you confirmed weren't scored.
+5. **Submit** your links, which is final. You get a score, and a verdict on each link. If other links
+   got there first, the page says that the ones you confirmed weren't scored.
 
 An instructor also has "Results", which lists every student's dishes and opens a submitted one's true
-tree. Any dish can be played through the routes too:
+tree.
 
-    api=127.0.0.1:8080
-    field() { python3 -c "import json, sys; print(json.load(sys.stdin)['$1'])"; }
+**If no reply comes to a series,** the page offers "Try again", which sends the same series, even
+after a reload or a new login. It does that by itself once it sees that the dish has gained pictures.
+Until it finds out whether the series was taken, that dish takes no other from that browser. The server
+remembers a request for a day. So if the dish has gained pictures, and it's 23 hours or more since the
+page read it for your forecast, it may be too late to find out. The page then says so, shows the dish
+and lets you go on.
 
-    ann=$(curl -s $api/join --json '{"name": "ann", "password": "a long password"}' | field token)
-    dish=$(curl -s $api/dishes --oauth2-bearer "$ann" -X POST | field id)
-    curl -s $api/dishes/$dish/pictures --oauth2-bearer "$ann" --json '{"shots": [
-      {"minute": 0, "intensity": 80, "area": {"x": 0, "y": 0, "width": 1000, "height": 1000}},
-      {"minute": 180, "intensity": 80, "area": {"x": 0, "y": 0, "width": 1000, "height": 1000}}]}'
-    curl -s $api/dishes/$dish/submission --oauth2-bearer "$ann" \
-      --json '{"links": [{"parent": "p1s1", "child": "p2s1"}]}'
+**The browser keeps some of your work unencrypted,** even after a logout. That's your unsubmitted
+links, the list that you last confirmed and any series that got no reply. The page shows them to nobody
+else, but someone with that browser's developer tools could read them.
 
-    ida=$(curl -s $api/login --json '{"name": "ida", "password": "choose a long one"}' | field token)
-    curl -s $api/results/$dish/tree --oauth2-bearer "$ida" > tmp/tree.html
-
-**If no reply comes to a series,** the page offers "Try again", which can't spend the light twice. It
-says that the series was taken only if the server says so of that very request, which the server
-remembers for a day. So if the dish has gained pictures, and it's 23 hours or more since the page read
-it for your forecast, the page may no longer find out whether they're that series. It then says so,
-shows the dish and lets you go on.
+## How the game works
 
 **The dish** is 1,000 µm square, starts with six cells, and runs from minute 0 to 4,320 (three days)
-on its own clock. In the dark a cell wanders about 15 µm in an hour, swells from 12 to 24 µm, and
-divides after 16 to 24 hours.
+on its own clock, which jumps forward to each picture. In the dark a cell wanders about 15 µm in an
+hour, swells from 12 to 24 µm, and divides after 16 to 24 hours.
 
 **A shot** has a minute, an area, and either a brightness from 1 to 100 or an intensity (below).
 Send one at a time or many at once, in order of time. Several may share a minute. Each returns spots
@@ -92,40 +106,39 @@ or `repeat` if an earlier link named the same two cells. Submitting ends the rou
 to its last minute, and each true link that's left unclaimed is `missed`. The score is
 2 × correct / (2 × correct + wrong + missed). Intensity 80 every 180 minutes is a good start.
 
-## Who gets in
+## Running it for a class
 
-**A code for joining.** Anyone who can reach the server may join, unless you set a code:
+One server serves one facility. It reads these settings from its environment as it starts.
 
-    JOIN_CODE=spring-class tmp/main
-    curl -s $api/join --json '{"name": "bo", "password": "a long password", "code": "spring-class"}'
+| Setting | What it does |
+|-|-|
+| `HOST`, `PORT` | The server listens there, or else on 127.0.0.1:8080. |
+| `DATA` | It keeps its data in that folder, or else in `data`. |
+| `INSTRUCTOR_NAME`, `INSTRUCTOR_PASSWORD` | It adds an instructor, if nobody has that name. Earlier ones keep their passwords and their access. |
+| `JOIN_CODE` | Joining needs this code. Without it, anyone who can reach the server may join. |
+| `SHUT_OUT`, `LET_IN` | It shuts out the account of that name, or lets it back in. |
 
-A missing or wrong code gets 403 `bad_code`. One of under 8 characters, even an empty one, stops the
-start. Guesses aren't slowed down, so choose a long, random one. It isn't saved, so give it at every
-start. Changing it affects only those who haven't joined yet.
+**A code for joining** has to have 8 characters or more, and a shorter or empty one stops the start.
+A missing or wrong code gets 403 `bad_code`. Guesses aren't slowed down, so that a stranger can't hold
+up a class that shares their address. So choose a long, random code. It isn't saved, so give it at
+every start. Changing it affects only those who haven't joined yet.
 
-**Changing a password** ends the old one and all of the account's tokens, and returns a new `token`:
+**Changing a password** by `POST /password` ends the old one and all of the account's tokens. A wrong
+old password gets 403 `bad_password`, and a new one that joining would refuse gets 400 `bad_password`.
+Starting again with `INSTRUCTOR_PASSWORD` doesn't undo a change.
 
-    curl -s $api/password --oauth2-bearer "$ida" \
-      --json '{"old_password": "choose a long one", "new_password": "a still longer one"}'
+**Shutting an account out** takes a restart, as in `SHUT_OUT=bo tmp/main`, for a student or an
+instructor. Its tokens stop working for good, and its login gets 403 `shut_out` until a start lets it
+in. Its name stays taken, its dishes stay as they were, and instructors still see its results. Names
+match as they do at login. A name that no account has, or one account in both settings, stops the
+start, with nobody shut out or let in.
 
-A wrong old password gets 403 `bad_password`, and a new one that joining would refuse gets 400
-`bad_password`. Starting again with `INSTRUCTOR_PASSWORD` doesn't undo a change.
-
-**Shutting an account out** takes a restart, for a student or an instructor:
-
-    SHUT_OUT=bo tmp/main
-    LET_IN=bo tmp/main
-
-Its tokens stop working for good, and its login gets 403 `shut_out` until a start lets it in. Its name
-stays taken, its dishes stay as they were, and instructors still see its results. Names match as they
-do at login. A name that no account has, or one account in both settings, stops the start, with
-nobody shut out or let in.
-
-**One account can take about 60 MB of memory,** if it fills its 200 dishes with pictures and links.
-If it also sends an `Idempotency-Key` with each request, the replies that are kept for a day bring
-that to about 190 MB. Those are measurements, and not limits. Saving stops for everyone when three
-quarters of the memory is in use, so one such account can fill a 256 MB server. Anyone who has the
-code can make several, and shutting them out frees nothing.
+**Give the server 256 MB of memory at least,** since a full 64 MB one lets nobody log in. One account
+can take about 60 MB, if it fills its 200 dishes with pictures and links. If it also sends an
+`Idempotency-Key` with each request, the replies that are kept for a day bring that to about 190 MB.
+Those are measurements, and not limits. Saving stops for everyone when three quarters of the memory is
+in use, so one such account can fill a 256 MB server. Anyone who has the code can make several, and
+shutting them out frees nothing.
 
 ## Routes
 
@@ -182,7 +195,8 @@ may have 200 dishes, each with 1,000 pictures and 2,000 links.
   Adding or removing a link keeps the others in order.
 
 The compiler also limits which code may look behind a spot, read a stored row, photograph a dish or
-submit one. It checks that no code changes a role, and that the page reaches no other host.
+submit one. It checks that no code changes a role, and that the page reaches no other host. Finality
+and a student's quota of dishes are checked at every save.
 
 ### Only tested, by `stet test --scripts`
 
@@ -208,6 +222,6 @@ submit one. It checks that no code changes a role, and that the page reaches no 
 
 - **Nobody has tried the page in a real browser.** The simulated one has no layout, so the page's
   appearance is unchecked, and so is pressing or dragging on a picture of a dish in play.
-- Timing many refusals may tell roughly how many cells a dish has, and a server with no room to save
-  may refuse after doing the work.
+- Nothing more is proved about timing. Timing many refusals may tell roughly how many cells a dish
+  has, and a server with no room to save may refuse after doing the work.
 - The proofs trust the server library to store rows, and say nothing of a request that panics.

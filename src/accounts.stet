@@ -20,7 +20,7 @@ pub fn add_routes(edit router: http.Router<Text>) {
   })
 }
 
-// server/members limits these two itself, apart from wrong codes (see NOTES.md). Give any other
+// server/members limits these two itself, apart from wrong codes (see README.md). Give any other
 // route that lets anyone write a rate limit.
 fn join(_: Anyone<NoLimit>, request: Request) -> Response {
   // The code comes first, or a 409 would tell a stranger which names are taken.
