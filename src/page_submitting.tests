@@ -127,6 +127,16 @@ test "she's told if the dish had been submitted from somewhere else" {
   })
 }
 
+test "she's told that the dish was already submitted, even with the very links that she confirms" {
+  at_pictured_dish((ann, id, tab) => {
+    link(tab, "p1s1", "p2s1")
+    submit(ann, id, [("p1s1", "p2s1")])
+    confirm(tab)
+    expect refusals(tab) == ["This dish has already been submitted, so it can't be changed."]
+    expect tab.is_visible("You submitted 1 link.")
+  })
+}
+
 test "she's told if a late list was scored in place of the one that she confirmed after it" {
   at_pictured_dish((ann, id, tab) => {
     link(tab, "p1s1", "p2s1")
